@@ -1,0 +1,86 @@
+"""Runs the built adapter, and checks after each test that it left no file or process behind."""
+
+import os
+import random
+import signal
+import subprocess
+import tempfile
+import time
+import unittest
+from pathlib import Path
+
+PROGRAM = os.environ["PROGRAM"]
+PATIENCE = 40  # Seconds. Only a hang should reach this, even on a slow machine.
+
+SMALL = b"elevation 1\nelevation 2\n"  # This fits in a pipe's buffer.
+LARGE = random.Random(1).randbytes(3_000_017)  # This doesn't.
+
+
+def shell(script):
+    """A command that has the file name in $1. It notes the kind of each file that it's given."""
+    note = 'if [ -p "$1" ]; then echo pipe; else echo file; fi >> attempts\n'
+    return ["sh", "-c", note + script, "sh", "{}"]
+
+
+def python(script):
+    """Like `shell`, with the file name in `path`."""
+    prelude = "import os, sys, time\npath = sys.argv[1]\n"
+    return shell('exec python3 -c "$2" "$1"') + [prelude + script]
+
+
+class AdapterTest(unittest.TestCase):
+    def setUp(self):
+        self.folder = Path(tempfile.mkdtemp(dir=os.getcwd()))
+        self.scratch = self.folder / "scratch"
+        self.scratch.mkdir()
+
+    def tearDown(self):
+        survivors = self.processes()
+        for pid in survivors:
+            os.kill(pid, signal.SIGKILL)
+        self.assertEqual(survivors, [])
+        self.assertEqual(os.listdir(self.scratch), [])
+
+    def processes(self):
+        """The running processes that this test started, which all have its TMPDIR."""
+        variable = b"TMPDIR=" + bytes(self.scratch)
+        found = []
+        for pid in filter(str.isdigit, os.listdir("/proc")):
+            try:
+                if variable in Path(f"/proc/{pid}/environ").read_bytes().split(b"\0"):
+                    found.append(int(pid))
+            except OSError:
+                pass  # It has exited, or is another user's.
+        return found
+
+    def start(self, arguments, **options):
+        defaults = {
+            "stdin": subprocess.PIPE,
+            "stdout": subprocess.PIPE,
+            "stderr": subprocess.PIPE,
+            "bufsize": 0,
+            "cwd": self.folder,
+            "env": {**os.environ, "TMPDIR": str(self.scratch), "LC_ALL": "C"},
+        }
+        return subprocess.Popen([PROGRAM, *arguments], **{**defaults, **options})
+
+    def finish(self, adapter, data=None):
+        """Sends the last of the input, and returns the exit code, the output and the errors."""
+        output, errors = adapter.communicate(data, timeout=PATIENCE)
+        return adapter.returncode, output, errors
+
+    def adapt(self, arguments, data, **options):
+        (self.folder / "attempts").unlink(missing_ok=True)
+        return self.finish(self.start(arguments, **options), data)
+
+    def attempts(self):
+        return (self.folder / "attempts").read_text().split()
+
+    def wait_until(self, condition):
+        deadline = time.monotonic() + PATIENCE
+        while not condition():
+            self.assertLess(time.monotonic(), deadline)
+            time.sleep(0.01)
+
+    def wait_for_file(self, name):
+        self.wait_until((self.folder / name).exists)
