@@ -21,5 +21,8 @@ pub fn run(request: Request, scratch: Path) -> Ending {
 
 fn run_with_file(command: Template, file: Path) -> Ending {
   job = Job.start(command.program, command.arguments_for(io.real_path(file)), :inherit)
-  job.wait()
+  job.wait() catch e {
+    job.stop()
+    fail e
+  }
 }

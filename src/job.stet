@@ -2,10 +2,15 @@
 
 import exec
 import io
+import sockets
+import tasks
 import unix
 
 // How long the processes that a command leaves behind get to finish, before they're killed.
 const leftover_grace = 1s
+
+// How long a command gets between SIGTERM and SIGKILL.
+const stop_grace = 1s
 
 pub type Job { child: exec.Child }
 
@@ -46,4 +51,17 @@ pub fn Job.wait(self) -> Ending {
 
     return Ending { code: u8(code), killed_leftovers: Exec.killed_leftovers(@child) }
   }
+}
+
+// Ends the command and all that it started, even in a canceled task.
+pub fn Job.stop(take self) {
+  // A second Ctrl-C during the grace period would end the adapter before it had cleaned up.
+  ending =
+    sockets.ignore_signals(ignored_while_stopping(), () => exec.stop(@child, :term, stop_grace))
+  if ending is :timed_out { fail Failure.lost }
+}
+
+// The first signal is never ignored, since it's the request to stop.
+fn ignored_while_stopping() -> List<unix.SignalKind> {
+  if tasks.is_canceled() { [:int] } else { [] }
 }

@@ -1,12 +1,17 @@
 import cli
 import io
+import sockets
 import system
+import tasks
 import ./adapter
 import ./command { Marker, Template }
 import ./job
 
 // As with env and timeout, this code means that the adapter failed, and not the command.
 const own_failure: u8 = 125
+
+// How long the adapter may take to clean up after a signal. Removing a huge copy can be slow.
+const cleanup_time = 60s
 
 // Runs COMMAND on standard input, with a file name in place of the marker.
 data Options {
@@ -39,9 +44,10 @@ fn read_request() -> adapter.Request {
   adapter.Request { command, suffix: options.suffix }
 }
 
-fn main() -> u8 {
-  request = read_request() catch e { return cli.report(e) }
+// Returns the exit code. An interruption cancels the work, which then fails and cleans up.
+fn adapt(request: adapter.Request) -> u8 {
   ending = io.with_temp_folder(scratch => adapter.run(request, scratch)) catch e {
+    if tasks.is_canceled() { return own_failure }
     return match e {
       job.Failure(failure) =>
         io.report(failure.exit_code, "pipe-it-anyway: {request.command.program}: {failure.message}")
@@ -54,4 +60,12 @@ fn main() -> u8 {
   }
 
   ending.code
+}
+
+fn main() -> u8 {
+  request = read_request() catch e { return cli.report(e) }
+  (code, received) =
+    sockets.until_signal([:int, :term, :hup, :quit], cleanup_time, () => adapt(request))
+  if received is some(signal) { Signals.exit_with_signal(signal) }
+  code
 }

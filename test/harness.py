@@ -28,6 +28,12 @@ def python(script):
     return shell('exec python3 -c "$2" "$1"') + [prelude + script]
 
 
+def restore_signals():
+    """A test that's run in the background or under nohup inherits these as ignored."""
+    for number in [signal.SIGINT, signal.SIGHUP]:
+        signal.signal(number, signal.SIG_DFL)
+
+
 class AdapterTest(unittest.TestCase):
     def setUp(self):
         self.folder = Path(tempfile.mkdtemp(dir=os.getcwd()))
@@ -59,6 +65,7 @@ class AdapterTest(unittest.TestCase):
             "stdout": subprocess.PIPE,
             "stderr": subprocess.PIPE,
             "bufsize": 0,
+            "preexec_fn": restore_signals,
             "cwd": self.folder,
             "env": {**os.environ, "TMPDIR": str(self.scratch), "LC_ALL": "C"},
         }

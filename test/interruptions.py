@@ -1,0 +1,61 @@
+#!/usr/bin/env python3
+"""Signals. After each test, the harness checks that no file or process is left."""
+
+import shutil
+import signal
+import time
+import unittest
+
+from harness import SMALL, AdapterTest, shell
+
+# This reads nothing from a pipe, and hangs with a file, along with a process outside its group.
+HANGS_WITH_A_FILE = '[ -f "$1" ] || exit; setsid sleep 300 & touch ready; sleep 300'
+
+
+class Interruptions(AdapterTest):
+    def start_with_all_input(self, script):
+        (self.folder / "ready").unlink(missing_ok=True)
+        (self.folder / "data").write_bytes(SMALL)
+        with open(self.folder / "data") as data:
+            adapter = self.start(shell(script), stdin=data)
+        self.wait_for_file("ready")
+        return adapter
+
+    def test_each_signal_ends_the_adapter_while_the_command_has_a_file(self):
+        for number in [signal.SIGINT, signal.SIGTERM, signal.SIGHUP]:
+            adapter = self.start_with_all_input(HANGS_WITH_A_FILE)
+            adapter.send_signal(number)
+            self.assertEqual(self.finish(adapter), (-number, b"", b""))
+
+    def test_a_signal_while_the_input_is_collected(self):
+        adapter = self.start(shell('[ -f "$1" ] && touch reran'))
+        adapter.stdin.write(SMALL)
+        self.wait_until(lambda: any(f.stat().st_size for f in self.scratch.glob("*/file/input")))
+        adapter.terminate()
+        self.assertEqual(adapter.wait(), -signal.SIGTERM)
+        self.assertEqual(self.finish(adapter)[1], b"")
+        self.assertFalse((self.folder / "reran").exists())
+
+    def test_the_command_may_clean_up(self):
+        adapter = self.start_with_all_input("trap 'touch cleaned; exit' TERM; " + HANGS_WITH_A_FILE)
+        adapter.terminate()
+        self.assertEqual(self.finish(adapter)[0], -signal.SIGTERM)
+        self.assertTrue((self.folder / "cleaned").exists())
+
+    def test_a_stubborn_command_and_an_impatient_user(self):
+        adapter = self.start_with_all_input("trap '' TERM INT; " + HANGS_WITH_A_FILE)
+        adapter.send_signal(signal.SIGINT)
+        time.sleep(0.4)
+        adapter.send_signal(signal.SIGINT)
+        self.assertEqual(self.finish(adapter), (-signal.SIGINT, b"", b""))
+
+    def test_children_do_not_outlive_a_killed_adapter(self):
+        adapter = self.start_with_all_input(HANGS_WITH_A_FILE)
+        adapter.kill()
+        self.finish(adapter)
+        self.wait_until(lambda: not self.processes())
+        for folder in self.scratch.iterdir():  # Nothing can remove files after SIGKILL.
+            shutil.rmtree(folder)
+
+
+unittest.main()
