@@ -1,0 +1,47 @@
+// The rules that decide between accepting the attempt with a pipe, and rerunning with a file. They
+// aren't told the time or the exit code, since neither says whether the pipe worked.
+
+pub table Reason | message: LogLine {
+  quit_early     | "the command quit without reading all of the input"
+  reopened       | "the command opened the pipe again"
+  wants_to_write | "the command opened the pipe for writing"
+  lost_track     | "the system lost track of how the pipe was used"
+}
+
+// What the command has done with the pipe so far.
+pub data Usage { opens: Int = 0, opened_to_write: Bool = false, has_gaps: Bool = false }
+
+// Returns the reason to stop a command that's still running, if there is one.
+pub fn Usage.misuse(self) -> Reason? {
+  claim (result is none) == (@opens <= 1 and not @opened_to_write and not @has_gaps)
+
+  // A file would start again at its first byte. The pipe gives the rest of the data, or blocks.
+  if @opens > 1 { return :reopened }
+  if @opened_to_write { return :wants_to_write }
+  if @has_gaps { return :lost_track }
+  none
+}
+
+// What's known once the command has ended and the input is complete. `bytes_read` counts what the
+// command took out of the pipe, which can be less than was put in.
+pub data Facts { usage: Usage, bytes_read: Int, input_size: Size }
+
+pub type Verdict = accept | rerun(Reason)
+
+pub fn judge(facts: Facts) -> Verdict {
+  // An answer that came from a part of the data is never believed.
+  claim if result is :accept {
+    facts.bytes_read == facts.input_size and facts.usage.opens == 1
+  }
+
+  // A command that read the data once, from start to end, is never run twice.
+  claim if facts.usage == Usage { opens: 1 } and facts.bytes_read == facts.input_size {
+    result is :accept
+  }
+
+  if facts.usage.misuse() is some(reason) { return :rerun(reason) }
+
+  // Even for an empty input the pipe has to be opened, or the command may have just refused it.
+  if facts.usage.opens == 1 and facts.bytes_read == facts.input_size { return :accept }
+  :rerun(:quit_early)
+}

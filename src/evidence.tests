@@ -1,0 +1,16 @@
+fn after_reading(bytes_read: Int, input_size: Size, usage: Usage = Usage { opens: 1 }) -> Verdict {
+  judge(Facts { usage, bytes_read, input_size })
+}
+
+expect after_reading(10, 10) == :accept
+expect after_reading(0, 0) == :accept
+expect after_reading(9, 10) == :rerun(:quit_early)
+expect after_reading(0, 0, Usage { opens: 0 }) == :rerun(:quit_early)
+
+// Every byte was read in these, but not as it would have been from a file.
+expect after_reading(10, 10, Usage { opens: 2 }) == :rerun(:reopened)
+expect after_reading(10, 10, Usage { opens: 1, opened_to_write: true }) == :rerun(:wants_to_write)
+expect after_reading(10, 10, Usage { opens: 1, has_gaps: true }) == :rerun(:lost_track)
+
+// A command that's slow to open the pipe, or to finish, is left alone.
+expect Usage { opens: each(0, 1) }.misuse() is none
