@@ -6,3 +6,6 @@ limits src/main.stet
   may edit $TMPDIR, /tmp
   only src/job may use exec.any_program
   only src/input may use Stdin
+
+// A sandboxed library can't watch files, so these three system calls are made in this process.
+foreign src/inotify trusted
