@@ -1,22 +1,90 @@
-// Runs the user's command on the piped data.
+// Runs the user's command on the piped data: first with a named pipe, and then if need be with a
+// regular file.
 
 import io
 import system
+import tasks
 import ./command { Template }
+import ./evidence { Facts, Reason }
+import ./held { Held, HeldOutput }
 import ./input { Input }
 import ./job { Ending, Job }
+import ./pipe { Pipe }
 
 pub type Suffix = Text where not it.contains("/"), "can't have a slash"
 
-pub data Request { command: Template, suffix: Suffix }
+pub data Request { command: Template, suffix: Suffix, is_quiet: Bool }
 
-// `scratch` is an empty private folder, which the caller removes.
-pub fn run(request: Request, scratch: Path) -> Ending {
-  name = "input{request.suffix}"
+fn Request.file_name(self) -> Text { "input{@suffix}" }
+
+// The accepted attempt. The rerun holds no output, since it's accepted however it ends.
+pub data Accepted { ending: Ending, held: HeldOutput? }
+
+type Attempt = accepted(Accepted) | rejected(Reason)
+
+// `scratch` is an empty private folder, which the caller removes. Each attempt has its own folder
+// there, so that the rerun can't find what the first one saved beside its input, such as an index.
+pub fn run(request: Request, scratch: Path) -> Accepted {
   io.make_folders("{scratch}/file", durable: false)
-  input = Input.new("{scratch}/file/{name}")
-  _ = input.finish()
-  run_with_file(request.command, "{scratch}/file/{name}")
+  file: Path = "{scratch}/file/{request.file_name()}"
+  var input = Input.new(file)
+  reason = match try_pipe(request, edit input, scratch) {
+    :accepted(accepted) => return accepted
+    :rejected(why) => why
+  }
+
+  if not request.is_quiet {
+    Log.line("pipe-it-anyway: {reason.message}; rerunning with a file")
+  }
+
+  input.save_rest()
+  input.close()
+  Accepted { ending: run_with_file(request.command, file), held: none }
+}
+
+fn try_pipe(request: Request, edit input: Input, scratch: Path) -> Attempt {
+  io.make_folders("{scratch}/pipe", durable: false)
+  io.make_folders("{scratch}/own", durable: false)
+  var pipe = Pipe.create("{scratch}/pipe", request.file_name(), "{scratch}/own")
+  held = HeldOutput { output: Held.new(scratch), errors: Held.new(scratch) }
+  arguments = request.command.arguments_for(io.real_path("{scratch}/pipe/{request.file_name()}"))
+  job = Job.start(request.command.program, arguments, :pipe)
+  ending = supervise(job, edit pipe, edit input, held) catch e {
+    // The pipe is still open, so the command can't take the data so far for the whole.
+    job.stop()
+    match e {
+      Reason(reason) => return :rejected(reason)
+      else => fail e
+    }
+  }
+
+  // The command may have read all that had arrived, so only the rest can show that it was all.
+  (usage, bytes_read) = pipe.finish()
+  input.save_rest()
+  match evidence.judge(Facts { usage, bytes_read, input_size: input.size }) {
+    :accept => :accepted(Accepted { ending, held })
+    :rerun(reason) => :rejected(reason)
+  }
+}
+
+// Serves the pipe and collects the output until the command ends. Fails with a Reason if there's
+// evidence against the attempt before then.
+fn supervise(job: Job, edit pipe: Pipe, edit input: Input, held: HeldOutput) -> Ending {
+  (_, ending) = tasks.all(
+    () => pipe.serve(edit input),
+    () => {
+      (ended, _, _) = tasks.all(
+        () => job.wait(),
+        () => held.output.collect(job.stream(:output)),
+        () => held.errors.collect(job.stream(:error)),
+      )
+
+      tasks.cancel_siblings()
+      ended
+    },
+  )
+
+  ending
 }
 
 fn run_with_file(command: Template, file: Path) -> Ending {

@@ -12,24 +12,35 @@ pub type Input {
 
 pub fn Input.new(copy_path: Path) -> Input { Input { copy_file: io.create_new(copy_path, none) } }
 
-// Returns the next chunk once it's in the copy, or none at the end of the input. A call that's
-// canceled or times out loses nothing.
-pub fn Input.next(edit self) -> List<u8>? {
-  if @is_complete { return none }
-  chunk = io.read_stdin_chunk() else {
-    @is_complete = true
-    return none
+// After `:interrupted`, which is a cancel or a time limit, nothing has been read.
+pub type Next = chunk(List<u8>) | ended | interrupted
+
+// Returns the next chunk, once it's in the copy.
+pub fn Input.next(edit self) -> Next {
+  if @is_complete { return :ended }
+  match Stdin.read(1 << 16) {
+    :ok(bytes) => {
+      @copy_file.write_at(@size, bytes)
+      @size += bytes.size
+      :chunk(bytes)
+    }
+    :closed => {
+      @is_complete = true
+      :ended
+    }
+    :timed_out | :canceled => :interrupted
+    :failed(reason) => fail read_error(reason)
+    :malformed => fail read_error(:other)
   }
-
-  @copy_file.write_at(@size, chunk)
-  @size += chunk.size
-  chunk
 }
 
-// Saves the rest of the input, closes the copy, and returns its size.
-pub fn Input.finish(take self) -> Size {
-  while not @is_complete { _ = @next() }
-  Input { copy_file, size, .. } = take self
-  copy_file.close()
-  size
+fn read_error(reason: system.FsError) -> io.Error { io.Error { path: "standard input", reason } }
+
+pub fn Input.save_rest(edit self) {
+  while not @is_complete {
+    if @next() is :interrupted { fail read_error(:canceled) }
+  }
 }
+
+// Some disks only report a failed write here.
+pub fn Input.close(take self) { (take @copy_file).close() }

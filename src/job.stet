@@ -2,6 +2,7 @@
 
 import exec
 import io
+import net
 import sockets
 import tasks
 import unix
@@ -33,6 +34,11 @@ pub fn Job.start(program: Str, arguments: [Text], output: exec.Stdio) -> Job {
     :failed(:denied) | :not_runnable => fail Failure.not_runnable
     :failed(reason) => fail io.Error { path: program, reason }
   }
+}
+
+// For a job that was started with `:pipe`.
+pub fn Job.stream(self, which: exec.Stream) -> net.ConnId {
+  Exec.stream(@child, which) else panic("the job's output goes to pipes")
 }
 
 // Waits until the command and all that it started have ended.

@@ -1,8 +1,10 @@
 import cli
+import glue
 import io
 import sockets
 import system
 import tasks
+import unix
 import ./adapter
 import ./command { Marker, Template }
 import ./job
@@ -13,10 +15,12 @@ const own_failure: u8 = 125
 // How long the adapter may take to clean up after a signal. Removing a huge copy can be slow.
 const cleanup_time = 60s
 
-// Runs COMMAND on standard input, with a file name in place of the marker.
+// Runs COMMAND on standard input, with a file name in place of the marker. It tries a named pipe
+// first, and reruns the command with a temporary file if that fails.
 data Options {
   marker: Marker = "\{}",       // the text that stands for the file name
   suffix: adapter.Suffix = "",  // how the file name ends, such as .tif
+  quiet: Bool,                  // don't say why the command is rerun
   program: Text,
   arguments: cli.Rest,
 }
@@ -24,6 +28,7 @@ data Options {
 Options is cli.Cli {
   marker as "-m --marker TEXT",
   suffix as "-s --suffix TEXT",
+  quiet as "-q --quiet",
   program as "COMMAND",
   arguments as "ARGUMENT"
 }
@@ -41,31 +46,53 @@ fn read_request() -> adapter.Request {
     fail cli.invalid("pipe-it-anyway", "write {marker} where the command takes its file name")
   }
 
-  adapter.Request { command, suffix: options.suffix }
+  adapter.Request { command, suffix: options.suffix, is_quiet: options.quiet }
 }
 
-// Returns the exit code. An interruption cancels the work, which then fails and cleans up.
-fn adapt(request: adapter.Request) -> u8 {
-  ending = io.with_temp_folder(scratch => adapter.run(request, scratch)) catch e {
-    if tasks.is_canceled() { return own_failure }
-    return match e {
-      job.Failure(failure) =>
-        io.report(failure.exit_code, "pipe-it-anyway: {request.command.program}: {failure.message}")
-      io.Error(cause) => io.report(own_failure, "pipe-it-anyway: {cause}")
+type Interrupted {}
+
+// An interruption cancels the work, which then stops the command, removes its files and fails.
+fn run_until_signal(request: adapter.Request) -> adapter.Accepted {
+  (accepted, received) = sockets.until_signal([:int, :term, :hup, :quit], cleanup_time, () => {
+    io.with_temp_folder(scratch => adapter.run(request, scratch)) catch e {
+      if tasks.is_canceled() { fail Interrupted {} }
+      fail e
+    }
+  })
+
+  if received is some(signal) {
+    Signals.exit_with_signal(signal)
+    fail Interrupted {}
+  }
+
+  accepted
+}
+
+// Held output is released after the cleanup, so a slow or closed reader can't leave files behind.
+fn deliver(accepted: adapter.Accepted) -> u8 {
+  if accepted.held is some(held) {
+    held.release() catch io.Error { reason: :closed, .. } {
+      return unix.SignalKind.pipe.exit_code()
     }
   }
 
-  if ending.killed_leftovers {
+  if accepted.ending.killed_leftovers {
     Log.line("pipe-it-anyway: killed processes that the command left running")
   }
 
-  ending.code
+  accepted.ending.code
 }
 
 fn main() -> u8 {
   request = read_request() catch e { return cli.report(e) }
-  (code, received) =
-    sockets.until_signal([:int, :term, :hup, :quit], cleanup_time, () => adapt(request))
-  if received is some(signal) { Signals.exit_with_signal(signal) }
-  code
+  deliver(run_until_signal(request)) catch e {
+    match e {
+      Interrupted(_) => own_failure  // The signal ends the program in place of this code.
+      job.Failure(failure) =>
+        io.report(failure.exit_code, "pipe-it-anyway: {request.command.program}: {failure.message}")
+      io.Error(cause) => io.report(own_failure, "pipe-it-anyway: {cause}")
+      glue.LibraryError(cause) =>
+        io.report(own_failure, "pipe-it-anyway: can't watch the pipe: {cause}")
+    }
+  }
 }

@@ -1,12 +1,13 @@
 #!/usr/bin/env python3
 """Signals. After each test, the harness checks that no file or process is left."""
 
+import os
 import shutil
 import signal
 import time
 import unittest
 
-from harness import SMALL, AdapterTest, shell
+from harness import LARGE, SMALL, AdapterTest, shell
 
 # This reads nothing from a pipe, and hangs with a file, along with a process outside its group.
 HANGS_WITH_A_FILE = '[ -f "$1" ] || exit; setsid sleep 300 & touch ready; sleep 300'
@@ -17,7 +18,7 @@ class Interruptions(AdapterTest):
         (self.folder / "ready").unlink(missing_ok=True)
         (self.folder / "data").write_bytes(SMALL)
         with open(self.folder / "data") as data:
-            adapter = self.start(shell(script), stdin=data)
+            adapter = self.start(["--quiet", *shell(script)], stdin=data)
         self.wait_for_file("ready")
         return adapter
 
@@ -26,6 +27,23 @@ class Interruptions(AdapterTest):
             adapter = self.start_with_all_input(HANGS_WITH_A_FILE)
             adapter.send_signal(number)
             self.assertEqual(self.finish(adapter), (-number, b"", b""))
+
+    def test_a_signal_while_streaming_never_looks_like_the_end_of_the_data(self):
+        adapter = self.start(shell("trap '' TERM; echo held; touch ready; cat $1 && touch saw_end"))
+        adapter.stdin.write(LARGE)
+        self.wait_for_file("ready")
+        adapter.terminate()
+        self.assertEqual(adapter.wait(), -signal.SIGTERM)
+        self.assertEqual(self.finish(adapter)[1:], (b"", b""))
+        self.assertFalse((self.folder / "saw_end").exists())
+
+    def test_a_reader_that_has_gone(self):
+        for script in ['cat "$1"', '[ -f "$1" ] && exec cat "$1"']:
+            reader, writer = os.pipe()
+            os.close(reader)
+            result = self.adapt(["--quiet", *shell(script)], LARGE, stdout=writer)
+            os.close(writer)
+            self.assertEqual(result, (128 + signal.SIGPIPE, None, b""))
 
     def test_a_signal_while_the_input_is_collected(self):
         adapter = self.start(shell('[ -f "$1" ] && touch reran'))

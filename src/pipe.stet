@@ -1,0 +1,108 @@
+// The named pipe through which the command is offered the input.
+//
+// The adapter holds both ends. Its reading end keeps what the command leaves unread, so that it can
+// be counted. Its writing end keeps the command from seeing the data end before the input does.
+
+import exec
+import file_details
+import io
+import net
+import system
+import tasks
+import ./evidence { Usage }
+import ./input { Input }
+import ./opens { OpenCounter }
+
+// How often the command's use of the pipe is looked at. No decision depends on it.
+const tick = 10ms
+
+type Stage = unopened | feeding | ended
+
+pub type Pipe {
+  own_name: Path,
+  reader: net.Conn,
+  writer: net.Conn,
+  counter: OpenCounter,
+  stage: Stage = :unopened,
+  unsent: List<u8> = [],
+  bytes_sent: Size = 0,
+}
+
+// Makes the pipe `name` in `folder`, for the command, and its second name in `own_folder`.
+pub fn Pipe.create(folder: Path, name: Str, own_folder: Path) -> Pipe {
+  own_name: Path = "{own_folder}/pipe"
+
+  // The folders are private. This is a new file's usual mode, since tools such as cp pass it on.
+  file_details.make_pipe(own_name, 0o666)
+  file_details.make_hard_link(own_name, "{folder}/{name}")
+  counter = OpenCounter.start(own_name, own_folder, folder)
+  reader = open(own_name, :reads)
+  writer = open(own_name, :writes)
+  Pipe { own_name, reader, writer, counter }
+}
+
+fn open(path: Path, direction: exec.Direction) -> net.Conn {
+  match Exec.open_stream(path, direction) {
+    :ok(end) => end
+    :failed(reason) => fail io.error(path, reason)
+  }
+}
+
+// Feeds the input to the command until this task is canceled. Fails with an `evidence.Reason` as
+// soon as the command misuses the pipe.
+pub fn Pipe.serve(edit self, edit input: Input) {
+  while not tasks.is_canceled() {
+    usage = @counter.usage()
+    if usage.misuse() is some(reason) { fail reason }
+
+    match @stage {
+      :unopened => if usage.opens > 0 { @stage = :feeding } else { _ = tasks.sleep(tick) }
+      :feeding => tasks.limit_waits(tick, () => @feed(edit input))
+      :ended => {
+        @unblock_opens()
+        _ = tasks.sleep(tick)
+      }
+    }
+  }
+}
+
+// Goes on from where the last call was interrupted.
+fn Pipe.feed(edit self, edit input: Input) {
+  while tasks.yield_now() {
+    if @unsent.is_empty() {
+      match input.next() {
+        :chunk(bytes) => @unsent = bytes
+        :interrupted => return
+        :ended => return @end()
+      }
+    }
+
+    (outcome, sent) = net.write_counted(@writer, @unsent, forever)
+    if outcome is :closed | :malformed { fail io.error(@own_name, :closed) }
+    @bytes_sent += sent
+    @unsent.remove_range(0, sent)
+  }
+}
+
+// Lets the command see the end of the data.
+fn Pipe.end(edit self) {
+  Net.close(@writer)
+  @stage = :ended
+}
+
+// With no writer, a second open would block forever, and inotify only reports an open that has
+// finished. Being a writer for a moment lets it finish. That turns a stall into evidence.
+fn Pipe.unblock_opens(self) { Net.close(open(@own_name, :writes)) }
+
+// Returns how the pipe was used, and how many bytes were read from it. Call it only after the
+// command has ended, since it takes out the unread bytes to count them.
+pub fn Pipe.finish(take self) -> (Usage, Int) {
+  var unread = List<u8>()
+  loop {
+    match Net.read_some(@reader, edit unread, system.no_limit) {
+      :ok(0) | :closed => return (@counter.usage(), @bytes_sent - unread.size)
+      :ok(_) => {}
+      :broken => fail io.error(@own_name, :other)
+    }
+  }
+}

@@ -1,0 +1,105 @@
+#!/usr/bin/env python3
+"""Which commands are served by the pipe, which are rerun, and what comes out."""
+
+import itertools
+import select
+import subprocess
+import time
+import unittest
+
+from harness import LARGE, SMALL, AdapterTest, python, shell
+
+EARLY = "quit without reading all of the input"
+REOPENED = "opened the pipe again"
+
+
+class Attempts(AdapterTest):
+    def expect_streamed(self, command, data, output, code=0):
+        self.assertEqual(self.adapt(command, data), (code, output, b""))
+        self.assertEqual(self.attempts(), ["pipe"])
+
+    def expect_rerun(self, command, data, output, reason, code=0):
+        notice = f"pipe-it-anyway: the command {reason}; rerunning with a file\n".encode()
+        self.assertEqual(self.adapt(command, data), (code, output, notice))
+        self.assertEqual(self.attempts(), ["pipe", "file"])
+
+    def test_a_command_that_streams_is_run_once(self):
+        scripts = ['cat "$1"', 'cat < "$1"', 'exec 3< "$1"; cat <&3', 'ls "${1%/*}" >&- 2>&-; cat "$1"']
+        for script, data in itertools.product(scripts, [b"", SMALL, LARGE]):
+            self.expect_streamed(shell(script), data, data)
+
+    def test_a_command_that_opens_without_blocking_sees_no_false_end(self):
+        packed = subprocess.run(["gzip"], input=LARGE, capture_output=True, check=True).stdout
+        self.expect_streamed(shell('gzip -dc "$1"'), packed, LARGE)
+
+    def test_a_slow_command_is_left_alone(self):
+        script = 'sleep 2; { head -c 5; sleep 2; cat; } < "$1"; sleep 2'
+        self.expect_streamed(shell(script), LARGE, LARGE)
+
+    def test_a_failure_after_reading_everything_is_passed_on(self):
+        self.expect_streamed(shell('cat "$1"; exit 3'), LARGE, LARGE, code=3)
+
+    def test_data_flows_before_the_input_ends_and_output_is_held(self):
+        adapter = self.start(shell('{ head -c 3; touch ready; cat; } < "$1"'))
+        adapter.stdin.write(b"abc")
+        self.wait_for_file("ready")
+        time.sleep(0.2)
+        self.assertEqual(select.select([adapter.stdout], [], [], 0)[0], [])
+        self.assertEqual(self.finish(adapter, b"def"), (0, b"abcdef", b""))
+
+    def test_success_after_a_part_is_not_trusted(self):
+        for data in [SMALL, LARGE]:
+            for size in [0, 1, len(data) - 1]:
+                script = f"os.dup2(os.open(path, os.O_RDONLY), 0)\nos.system('head -c {size}')"
+                self.expect_rerun(python(script), data, data[:size], EARLY)
+
+    def test_all_that_has_arrived_is_not_all_of_the_input(self):
+        for rest, attempts in [(b"", ["pipe"]), (b"d", ["pipe", "file"])]:
+            adapter = self.start(["-q", *shell('head -c 3 "$1"; touch ready')])
+            adapter.stdin.write(b"abc")
+            self.wait_for_file("ready")
+            time.sleep(0.2)
+            self.assertEqual(self.finish(adapter, rest), (0, b"abc", b""))
+            self.assertEqual(self.attempts(), attempts)
+            (self.folder / "ready").unlink()
+            (self.folder / "attempts").unlink()
+
+    def test_only_the_rerun_is_heard(self):
+        script = '[ -f "$1" ] && exec cat "$1"; echo wrong; echo wrong >&2; exit 1'
+        for data in [b"", SMALL, LARGE]:
+            self.expect_rerun(shell(script), data, data, EARLY)
+
+    def test_a_rerun_that_fails_is_final(self):
+        self.expect_rerun(shell("echo usage; exit 64"), SMALL, b"usage\n", EARLY, code=64)
+
+    def test_a_second_open_after_the_end(self):
+        for data in [b"", SMALL, LARGE]:
+            self.expect_rerun(shell('cat "$1"; cat "$1"'), data, data + data, REOPENED)
+
+    def test_a_second_open_that_would_get_the_middle(self):
+        self.expect_rerun(shell('head -c 4 "$1"; cat "$1"'), LARGE, LARGE[:4] + LARGE, REOPENED)
+
+    def test_a_second_open_that_does_not_block(self):
+        script = 'cat "$1"; dd if="$1" iflag=nonblock status=none'
+        self.expect_rerun(shell(script), SMALL, SMALL + SMALL, REOPENED)
+
+    def test_two_readers_at_once(self):
+        script = 'cat "$1" > a & cat "$1" > b; wait; cat a b'
+        for _ in range(20):
+            self.expect_rerun(shell(script), SMALL, SMALL + SMALL, REOPENED)
+
+    def test_a_command_that_renames_its_input(self):
+        self.expect_streamed(shell('mv "$1" map; cat map; rm map'), LARGE, LARGE)
+        self.expect_rerun(shell('mv "$1" map; cat map map'), SMALL, SMALL + SMALL, REOPENED)
+
+    def test_the_first_attempt_is_over_before_the_rerun(self):
+        script = """
+            [ -f "$1" ] && exec flock --nonblock lock cat "$1"
+            trap '' TERM
+            exec 4> lock; flock 4; setsid sleep 300 &
+            cat "$1" "$1"
+        """
+        self.expect_rerun(shell(script), LARGE, LARGE, REOPENED)
+
+
+unittest.main()
