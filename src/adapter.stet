@@ -5,6 +5,7 @@ import io
 import system
 import tasks
 import ./command { Template }
+import ./complaints
 import ./evidence { Facts, Reason }
 import ./held { Held, HeldOutput }
 import ./input { Input }
@@ -75,8 +76,8 @@ fn supervise(job: Job, edit pipe: Pipe, edit input: Input, held: HeldOutput) -> 
     () => {
       (ended, _, _) = tasks.all(
         () => job.wait(),
-        () => held.output.collect(job.stream(:output)),
-        () => held.errors.collect(job.stream(:error)),
+        () => held.output.collect(job.stream(:output), _ => {}),
+        () => collect_errors(job, held.errors),
       )
 
       tasks.cancel_siblings()
@@ -85,6 +86,14 @@ fn supervise(job: Job, edit pipe: Pipe, edit input: Input, held: HeldOutput) -> 
   )
 
   ending
+}
+
+// Only standard error is searched for complaints, since the output may quote the user's data.
+fn collect_errors(job: Job, errors: Held) {
+  var listener = complaints.Listener.new()
+  errors.collect(job.stream(:error), chunk => {
+    if listener.hears_complaint(chunk) { fail Reason.complained }
+  })
 }
 
 fn run_with_file(command: Template, file: Path) -> Ending {

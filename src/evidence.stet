@@ -3,6 +3,7 @@
 
 pub table Reason | message: LogLine {
   quit_early     | "the command quit without reading all of the input"
+  complained     | "the command complained about seeking"
   reopened       | "the command opened the pipe again"
   wants_to_write | "the command opened the pipe for writing"
   lost_track     | "the system lost track of how the pipe was used"

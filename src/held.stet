@@ -11,13 +11,16 @@ pub type Held { file: io.File }
 
 pub fn Held.new(folder: Path) -> Held { Held { file: file_changes.create_unnamed(folder) } }
 
-// Saves all that comes from `stream`.
-pub fn Held.collect(self, stream: net.ConnId) {
+// Saves all that comes from `stream`, and shows each chunk to `inspect`.
+pub fn Held.collect<E>(self, stream: net.ConnId, inspect: fn([u8]) fails E) {
   var chunk = List<u8>()
   loop {
     chunk.clear()
     match Net.read(stream, edit chunk, 1 << 16) {
-      :ok(_) => @file.add(chunk)
+      :ok(_) => {
+        @file.add(chunk)
+        inspect(chunk)
+      }
       :closed => return
       :timed_out | :canceled => fail @file.error(:canceled)
       :malformed => fail @file.error(:other)

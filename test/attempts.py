@@ -10,6 +10,7 @@ import unittest
 from harness import LARGE, SMALL, AdapterTest, python, shell
 
 EARLY = "quit without reading all of the input"
+COMPLAINED = "complained about seeking"
 REOPENED = "opened the pipe again"
 
 
@@ -71,6 +72,24 @@ class Attempts(AdapterTest):
 
     def test_a_rerun_that_fails_is_final(self):
         self.expect_rerun(shell("echo usage; exit 64"), SMALL, b"usage\n", EARLY, code=64)
+
+    def test_a_complaint_stops_a_command_that_would_go_on(self):
+        script = """
+            [ -f "$1" ] && exec cat "$1"
+            printf 'Illegal ' >&2; sleep 0.1; printf seek >&2; sleep 300
+        """
+        self.expect_rerun(shell(script), LARGE, LARGE, COMPLAINED)
+
+    def test_a_complaint_outweighs_a_whole_read_and_success(self):
+        script = 'cat "$1"; [ -f "$1" ] || echo "warning: cannot seek" >&2'
+        self.expect_rerun(shell(script), SMALL, SMALL, COMPLAINED)
+
+    def test_a_real_seek(self):
+        script = "f = open(path, 'rb')\nf.seek(-9, 2)\nsys.stdout.buffer.write(f.read())"
+        self.expect_rerun(python(script), LARGE, LARGE[-9:], COMPLAINED)
+
+    def test_data_that_looks_like_a_complaint(self):
+        self.expect_streamed(shell('cat "$1"'), b"Illegal seek\n", b"Illegal seek\n")
 
     def test_a_second_open_after_the_end(self):
         for data in [b"", SMALL, LARGE]:
