@@ -60,7 +60,17 @@ fn watch(queue: Queue, path: Path) -> Int {
   queue.watch(system.raw_name_bytes(io.real_path(path)), mask)
 }
 
-pub fn OpenCounter.usage(edit self) -> Usage {
+fn OpenCounter.catch_up(edit self) {
   for event in @queue.take_events() { @tally.add(event) }
+}
+
+pub fn OpenCounter.usage(edit self) -> Usage {
+  @catch_up()
   @tally.usage()
+}
+
+// Whether the command has the pipe open now.
+pub fn OpenCounter.is_open(edit self) -> Bool {
+  @catch_up()
+  @tally.opens > @tally.closes
 }

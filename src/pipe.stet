@@ -9,7 +9,7 @@ import io
 import net
 import system
 import tasks
-import ./evidence { Usage }
+import ./evidence { Reason, Usage }
 import ./input { Input }
 import ./opens { OpenCounter }
 
@@ -48,7 +48,7 @@ fn open(path: Path, direction: exec.Direction) -> net.Conn {
   }
 }
 
-// Feeds the input to the command until this task is canceled. Fails with an `evidence.Reason` as
+// Feeds the input to the command until this task is canceled. Fails with a Reason as
 // soon as the command misuses the pipe.
 pub fn Pipe.serve(edit self, edit input: Input) {
   while not tasks.is_canceled() {
@@ -56,15 +56,39 @@ pub fn Pipe.serve(edit self, edit input: Input) {
     if usage.misuse() is some(reason) { fail reason }
 
     match @stage {
-      :unopened => if usage.opens > 0 { @stage = :feeding } else { _ = tasks.sleep(tick) }
+      :unopened if usage.opens == 0 => _ = tasks.sleep(tick)
+      :unopened => {
+        if @is_open_only_to_write() { fail Reason.wants_to_write }
+        @stage = :feeding
+      }
       :feeding => tasks.limit_waits(tick, () => @feed(edit input))
       :ended => {
+        if @can_never_end() { fail Reason.wants_to_write }
         @unblock_opens()
         _ = tasks.sleep(tick)
       }
     }
   }
 }
+
+// Whether the command has the pipe open but can't read it, so that its writes would block forever.
+// inotify doesn't say how a file was opened. But a pipe refuses a new writer if it has no reader,
+// so the adapter lets go of its own reading end for a moment, while the pipe is still empty.
+fn Pipe.is_open_only_to_write(edit self) -> Bool {
+  Net.close(@reader)
+  has_reader = match Exec.open_stream(@own_name, :writes) {
+    :ok(_) => true
+    :failed(:closed) => false
+    :failed(reason) => fail io.error(@own_name, reason)
+  }
+
+  @reader = open(@own_name, :reads)
+  not has_reader and @counter.is_open()
+}
+
+// Whether the pipe is empty and hasn't ended, although the adapter has closed its writing end. The
+// command must then hold one too, as after O_RDWR, and would wait for the end forever.
+fn Pipe.can_never_end(self) -> Bool { Net.peek(@reader) is :quiet }
 
 // Goes on from where the last call was interrupted.
 fn Pipe.feed(edit self, edit input: Input) {

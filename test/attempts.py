@@ -11,6 +11,7 @@ from harness import LARGE, SMALL, AdapterTest, python, shell
 
 EARLY = "quit without reading all of the input"
 COMPLAINED = "complained about seeking"
+WRITES = "opened the pipe for writing"
 REOPENED = "opened the pipe again"
 
 
@@ -106,6 +107,14 @@ class Attempts(AdapterTest):
         script = 'cat "$1" > a & cat "$1" > b; wait; cat a b'
         for _ in range(20):
             self.expect_rerun(shell(script), SMALL, SMALL + SMALL, REOPENED)
+
+    def test_a_command_that_opens_to_read_and_write(self):
+        for data in [b"", SMALL, LARGE]:
+            self.expect_rerun(shell('cat <> "$1"'), data, data, WRITES)
+
+    def test_a_command_that_opens_only_to_write(self):
+        script = 'head -c 1000000 /dev/zero >> "$1"; wc -c < "$1"'
+        self.expect_rerun(shell(script), LARGE, b"%d\n" % (len(LARGE) + 1000000), WRITES)
 
     def test_a_command_that_renames_its_input(self):
         self.expect_streamed(shell('mv "$1" map; cat map; rm map'), LARGE, LARGE)
