@@ -16,4 +16,4 @@
 4. My command is rerun only on evidence, and at most once. Being slow isn't evidence.
 5. The first attempt is over, with every process that it started, before the rerun begins.
 6. When the adapter ends or is interrupted, no pipe, copy or child is left.
-7. No file that I already had is removed.
+7. The adapter removes only what I said the command creates, and only if that name was free before.

@@ -3,7 +3,8 @@ stet 55 sha384:26ddffcae810c9e652173bd82c143449b901fbec22662ef3d37be99e9c436ea6b
 // All that this program may access. If its code needs more, stet check says what to add.
 limits src/main.stet
   may run anything
-  may edit $TMPDIR, /tmp
+  may read anything  // It looks at the folder that each --creates is in.
+  may edit $TMPDIR, /tmp, each $--creates
   only src/job may use exec.any_program
   only src/input may use Stdin
 

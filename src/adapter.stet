@@ -10,11 +10,12 @@ import ./evidence { Facts, Reason }
 import ./held { Held, HeldOutput }
 import ./input { Input }
 import ./job { Ending, Job }
+import ./outputs { NewOutput, Output }
 import ./pipe { Pipe }
 
 pub type Suffix = Text where not it.contains("/"), "can't have a slash"
 
-pub data Request { command: Template, suffix: Suffix, is_quiet: Bool }
+pub data Request { command: Template, suffix: Suffix, outputs: List<Output>, is_quiet: Bool }
 
 fn Request.file_name(self) -> Text { "input{@suffix}" }
 
@@ -29,6 +30,7 @@ pub fn run(request: Request, scratch: Path) -> Accepted {
   io.make_folders("{scratch}/file", durable: false)
   file: Path = "{scratch}/file/{request.file_name()}"
   var input = Input.new(file)
+  new_outputs = request.outputs.filter_map(output => NewOutput.if_free(output))
   reason = match try_pipe(request, edit input, scratch) {
     :accepted(accepted) => return accepted
     :rejected(why) => why
@@ -38,6 +40,7 @@ pub fn run(request: Request, scratch: Path) -> Accepted {
     Log.line("pipe-it-anyway: {reason.message}; rerunning with a file")
   }
 
+  for output in new_outputs { output.remove() }
   input.save_rest()
   input.close()
   Accepted { ending: run_with_file(request.command, file), held: none }

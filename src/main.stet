@@ -8,6 +8,7 @@ import unix
 import ./adapter
 import ./command { Marker, Template }
 import ./job
+import ./outputs { MissingFolder, Output }
 
 // As with env and timeout, this code means that the adapter failed, and not the command.
 const own_failure: u8 = 125
@@ -20,6 +21,7 @@ const cleanup_time = 60s
 data Options {
   marker: Marker = "\{}",       // the text that stands for the file name
   suffix: adapter.Suffix = "",  // how the file name ends, such as .tif
+  creates: List<cli.File>,      // an output to remove before a rerun, if the first attempt made it
   quiet: Bool,                  // don't say why the command is rerun
   program: Text,
   arguments: cli.Rest,
@@ -28,6 +30,7 @@ data Options {
 Options is cli.Cli {
   marker as "-m --marker TEXT",
   suffix as "-s --suffix TEXT",
+  creates as "-c --creates PATH",
   quiet as "-q --quiet",
   program as "COMMAND",
   arguments as "ARGUMENT"
@@ -46,7 +49,15 @@ fn read_request() -> adapter.Request {
     fail cli.invalid("pipe-it-anyway", "write {marker} where the command takes its file name")
   }
 
-  adapter.Request { command, suffix: options.suffix, is_quiet: options.quiet }
+  adapter.Request {
+    command,
+    suffix: options.suffix,
+    outputs: options.creates.map(file => Output {
+      path: file.path(),
+      folder: "{file.setting().parent_folder()}",
+    }),
+    is_quiet: options.quiet,
+  }
 }
 
 type Interrupted {}
@@ -90,6 +101,10 @@ fn main() -> u8 {
       Interrupted(_) => own_failure  // The signal ends the program in place of this code.
       job.Failure(failure) =>
         io.report(failure.exit_code, "pipe-it-anyway: {request.command.program}: {failure.message}")
+      MissingFolder(missing) => io.report(
+        2,
+        "pipe-it-anyway: --creates: there's no folder {missing.folder}. If the command makes it, name that folder.",
+      )
       io.Error(cause) => io.report(own_failure, "pipe-it-anyway: {cause}")
       glue.LibraryError(cause) =>
         io.report(own_failure, "pipe-it-anyway: can't watch the pipe: {cause}")

@@ -1,0 +1,63 @@
+#!/usr/bin/env python3
+"""What happens to the files that a rejected attempt leaves behind."""
+
+import unittest
+
+from harness import SMALL, AdapterTest, shell
+
+NEEDS_A_FILE = '; [ -f "$1" ] && cat "$1"'
+
+
+class Outputs(AdapterTest):
+    def run_quietly(self, options, script):
+        self.assertEqual(self.adapt(["--quiet", *options, *shell(script)], SMALL), (0, SMALL, b""))
+
+    def text_of(self, name):
+        return (self.folder / name).read_text()
+
+    def test_new_outputs_are_removed_before_the_rerun(self):
+        options = ["-c", "map", "-c", "tiles/", "-c", "never-made"]
+        self.run_quietly(options, "echo x >> map; mkdir tiles; echo x >> tiles/0" + NEEDS_A_FILE)
+        self.assertEqual((self.text_of("map"), self.text_of("tiles/0")), ("x\n", "x\n"))
+
+    def test_an_output_in_a_missing_folder_is_refused(self):
+        self.assertEqual(self.adapt(["-c", "out/map", *shell("mkdir out")], b"")[:2], (2, b""))
+        self.assertFalse((self.folder / "attempts").exists())
+
+    def test_a_path_that_is_led_into_another_folder(self):
+        (self.folder / "map").write_text("mine")
+        (self.folder / "empty").mkdir()
+        (self.folder / "out").symlink_to("empty")
+        self.run_quietly(["-c", "out/map"], "ln -sfT . out" + NEEDS_A_FILE)
+        self.assertEqual(self.text_of("map"), "mine")
+
+    def test_an_accepted_attempt_keeps_its_outputs(self):
+        self.run_quietly(["-c", "map"], 'echo x >> map; cat "$1"')
+        self.assertEqual(self.text_of("map"), "x\n")
+
+    def test_other_files_are_left_alone(self):
+        self.run_quietly([], "echo x >> log" + NEEDS_A_FILE)
+        self.assertEqual(self.text_of("log"), "x\nx\n")
+
+    def test_what_was_already_there_is_never_removed(self):
+        (self.folder / "old").mkdir()
+        (self.folder / "old/map").write_text("mine")
+        (self.folder / "dangling").symlink_to("nowhere")
+        self.run_quietly(["-c", "old", "-c", "old/map", "-c", "dangling"], ":" + NEEDS_A_FILE)
+        self.assertEqual(self.text_of("old/map"), "mine")
+        self.assertTrue((self.folder / "dangling").is_symlink())
+
+    def test_a_new_link_is_removed_and_not_what_it_leads_to(self):
+        (self.folder / "old").mkdir()
+        (self.folder / "old/map").write_text("mine")
+        self.run_quietly(["-c", "latest"], "ln -sT old latest" + NEEDS_A_FILE)
+        self.assertEqual(self.text_of("old/map"), "mine")
+
+    def test_a_path_that_comes_to_lead_to_an_old_file(self):
+        (self.folder / "map").write_text("mine")
+        for path, script in [("out/../map", "mkdir -p out"), ("here/map", "ln -sfT . here")]:
+            self.adapt(["-c", path, *shell(script + NEEDS_A_FILE)], SMALL)
+            self.assertEqual(self.text_of("map"), "mine")
+
+
+unittest.main()
