@@ -4,6 +4,7 @@
 import io
 import system
 import tasks
+import unix
 import ./command { Template }
 import ./complaints
 import ./evidence { Facts, Reason }
@@ -27,6 +28,17 @@ type Attempt = accepted(Accepted) | rejected(Reason)
 // `scratch` is an empty private folder, which the caller removes. Each attempt has its own folder
 // there, so that the rerun can't find what the first one saved beside its input, such as an index.
 pub fn run(request: Request, scratch: Path) -> Accepted {
+  claim Job.start.calls.size <= 2
+  claim before run_with_file { try_pipe returned :rejected(_) and Input.close returned _ }
+  claim before NewOutput.remove { try_pipe returned :rejected(_) }
+
+  // A rejected attempt's output and exit code go no further.
+  claim if succeeds {
+    after try_pipe returned :rejected(_) {
+      result.held is none and any run_with_file returned ending { ending == result.ending }
+    }
+  }
+
   io.make_folders("{scratch}/file", durable: false)
   file: Path = "{scratch}/file/{request.file_name()}"
   var input = Input.new(file)
@@ -47,6 +59,22 @@ pub fn run(request: Request, scratch: Path) -> Accepted {
 }
 
 fn try_pipe(request: Request, edit input: Input, scratch: Path) -> Attempt {
+  claim Job.start.calls.size <= 1
+  claim never uses Stdout
+  claim never uses Stderr
+
+  // The command is believed only if what it read was judged against the whole input.
+  claim if succeeds and result is :accepted(_) {
+    input.is_complete
+      and any evidence.judge(facts) returned :accept { facts.input_size == input.size }
+  }
+
+  // It's rejected only on evidence, and has ended or been stopped by then.
+  claim if succeeds and result is :rejected(_) {
+    (evidence.judge returned :rerun(_) and supervise returned _)
+      or (supervise failed Reason(_) and Job.stop returned _)
+  }
+
   io.make_folders("{scratch}/pipe", durable: false)
   io.make_folders("{scratch}/own", durable: false)
   var pipe = Pipe.create("{scratch}/pipe", request.file_name(), "{scratch}/own")
@@ -100,6 +128,8 @@ fn collect_errors(job: Job, errors: Held) {
 }
 
 fn run_with_file(command: Template, file: Path) -> Ending {
+  claim Job.start.calls.size <= 1
+
   job = Job.start(command.program, command.arguments_for(io.real_path(file)), :inherit)
   job.wait() catch e {
     job.stop()

@@ -17,6 +17,22 @@ pub type Next = chunk(List<u8>) | ended | interrupted
 
 // Returns the next chunk, once it's in the copy.
 pub fn Input.next(edit self) -> Next {
+  // Whatever is taken from standard input is added to the copy, or the call fails.
+  claim Stdin.read.calls.size <= 1
+  claim every Stdin.read returned answer {
+    if succeeds and answer is :ok(bytes) { result == :chunk(bytes) }
+  }
+
+  claim if succeeds and result is :chunk(bytes) {
+    io.File.write_at(at: old @size, data: bytes) returned _ and @size == old @size + bytes.size
+  }
+
+  claim if succeeds and result is not :chunk(_) { @size == old @size }
+
+  // Only the real end counts as the end, and not an error or an interruption.
+  claim if @is_complete { old @is_complete or Stdin.read returned :closed }
+  claim if succeeds and result is :ended { @is_complete }
+
   if @is_complete { return :ended }
   match Stdin.read(1 << 16) {
     :ok(bytes) => {
@@ -37,10 +53,16 @@ pub fn Input.next(edit self) -> Next {
 fn read_error(reason: system.FsError) -> io.Error { io.Error { path: "standard input", reason } }
 
 pub fn Input.save_rest(edit self) {
+  claim if succeeds { @is_complete }
+
   while not @is_complete {
     if @next() is :interrupted { fail read_error(:canceled) }
   }
 }
 
 // Some disks only report a failed write here.
-pub fn Input.close(take self) { (take @copy_file).close() }
+pub fn Input.close(take self) {
+  proved require @is_complete
+
+  (take @copy_file).close()
+}

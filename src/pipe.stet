@@ -97,7 +97,7 @@ fn Pipe.feed(edit self, edit input: Input) {
       match input.next() {
         :chunk(bytes) => @unsent = bytes
         :interrupted => return
-        :ended => return @end()
+        :ended => return @end(input)
       }
     }
 
@@ -109,7 +109,9 @@ fn Pipe.feed(edit self, edit input: Input) {
 }
 
 // Lets the command see the end of the data.
-fn Pipe.end(edit self) {
+fn Pipe.end(edit self, input: Input) {
+  proved require input.is_complete and @unsent.is_empty()
+
   Net.close(@writer)
   @stage = :ended
 }
