@@ -1,6 +1,7 @@
 // Runs the user's command on the piped data: first with a named pipe, and then if need be with a
 // regular file.
 
+import glue
 import io
 import system
 import tasks
@@ -73,11 +74,21 @@ fn try_pipe(request: Request, edit input: Input, scratch: Path) -> Attempt {
   claim if succeeds and result is :rejected(_) {
     (evidence.judge returned :rerun(_) and supervise returned _)
       or (supervise failed Reason(_) and Job.stop returned _)
+      or Job.start never called
   }
 
   io.make_folders("{scratch}/pipe", durable: false)
   io.make_folders("{scratch}/own", durable: false)
-  var pipe = Pipe.create("{scratch}/pipe", request.file_name(), "{scratch}/own")
+  var pipe = Pipe.create(
+    "{scratch}/pipe",
+    request.file_name(),
+    "{scratch}/own",
+  ) catch glue.LibraryError(_) {
+    // A user's inotify instances can run out. Failing here would lose a stream that a file can
+    // save.
+    return :rejected(:unwatched)
+  }
+
   held = HeldOutput { output: Held.new(scratch), errors: Held.new(scratch) }
   arguments = request.command.arguments_for(io.real_path("{scratch}/pipe/{request.file_name()}"))
   job = Job.start(request.command.program, arguments, :pipe)

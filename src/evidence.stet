@@ -6,6 +6,7 @@ pub table Reason | message: LogLine {
   complained     | "the command complained about seeking"
   reopened       | "the command opened the pipe again"
   wants_to_write | "the command opened the pipe for writing"
+  unwatched      | "the system can't watch the pipe"
   lost_track     | "the system lost track of how the pipe was used"
 }
 
