@@ -8,5 +8,6 @@ limits src/main.stet
   only src/job may use exec.any_program
   only src/input may use Stdin
 
-// A sandboxed library can't watch files, so these three system calls are made in this process.
+// A sandboxed library can't watch files, so these few system calls are made in this process.
 foreign src/inotify trusted
+foreign src/fanotify trusted

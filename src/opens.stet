@@ -5,10 +5,15 @@
 // pipe. So the command's events are the pipe's less those of the adapter's folder, even if the
 // command renames the pipe. The command's folder is watched only because inotify merges equal
 // events that are next to each other, and that folder's events keep the pipe's apart.
+//
+// Two processes in lockstep can still have both their opens and their closes merged. So where the
+// system offers fanotify, that counts the opens too. Each count can only be too low.
 
 import io
 import system
+import unix
 import ./evidence { Usage }
+import ./fanotify { OpenLog }
 import ./inotify { Event, Queue }
 
 type Tally {
@@ -17,6 +22,7 @@ type Tally {
   opens: Int = 0,
   closes: Int = 0,
   closes_after_writing: Int = 0,
+  logged_opens: Int = 0,
   has_gaps: Bool = false,
 }
 
@@ -39,20 +45,24 @@ fn Tally.add(edit self, event: Event) {
 
 fn Tally.usage(self) -> Usage {
   Usage {
-    // Two opens at the same instant can still be merged, and then their closes show them.
-    opens: max(@opens, @closes),
+    opens: max(max(@opens, @closes), @logged_opens),
     opened_to_write: @closes_after_writing > 0,
     has_gaps: @has_gaps,
   }
 }
 
-pub type OpenCounter { queue: Queue, tally: Tally }
+pub type OpenCounter { queue: Queue, log: OpenLog?, tally: Tally }
 
 pub fn OpenCounter.start(pipe: Path, own_folder: Path, command_folder: Path) -> OpenCounter {
   queue = Queue.open()
   _ = watch(queue, command_folder)
   tally = Tally { pipe_watch: watch(queue, pipe), own_folder_watch: watch(queue, own_folder) }
-  OpenCounter { queue, tally }
+  OpenCounter { queue, log: start_log(pipe), tally }
+}
+
+fn start_log(pipe: Path) -> OpenLog? {
+  name = system.raw_name_bytes(io.real_path(pipe))
+  OpenLog.start(name) catch _ { return none }
 }
 
 fn watch(queue: Queue, path: Path) -> Int {
@@ -62,6 +72,10 @@ fn watch(queue: Queue, path: Path) -> Int {
 
 fn OpenCounter.catch_up(edit self) {
   for event in @queue.take_events() { @tally.add(event) }
+  if @log is some(log) {
+    own_id = Process.pid()
+    @tally.logged_opens += log.take_openers().count(opener => opener != own_id)
+  }
 }
 
 pub fn OpenCounter.usage(edit self) -> Usage {

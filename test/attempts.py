@@ -1,11 +1,14 @@
 #!/usr/bin/env python3
 """Which commands are served by the pipe, which are rerun, and what comes out."""
 
+import ctypes
 import itertools
+import os
 import select
 import subprocess
 import time
 import unittest
+from pathlib import Path
 
 from harness import LARGE, SMALL, AdapterTest, python, shell
 
@@ -13,6 +16,14 @@ EARLY = "quit without reading all of the input"
 COMPLAINED = "complained about seeking"
 WRITES = "opened the pipe for writing"
 REOPENED = "opened the pipe again"
+
+
+def has_fanotify():
+    report_fid = 0x200
+    descriptor = ctypes.CDLL(None).fanotify_init(report_fid, os.O_RDONLY)
+    if descriptor >= 0:
+        os.close(descriptor)
+    return descriptor >= 0
 
 
 class Attempts(AdapterTest):
@@ -107,6 +118,13 @@ class Attempts(AdapterTest):
         script = 'cat "$1" > a & cat "$1" > b; wait; cat a b'
         for _ in range(20):
             self.expect_rerun(shell(script), SMALL, SMALL + SMALL, REOPENED)
+
+    @unittest.skipUnless(has_fanotify(), "inotify alone can miss this, as README.md says")
+    def test_two_readers_in_the_same_instant(self):
+        source = Path(__file__).with_name("lockstep.c")
+        subprocess.run(["cc", "-O2", "-o", self.folder / "lockstep", source], check=True)
+        for _ in range(50):
+            self.expect_rerun(shell('./lockstep "$1"'), SMALL, b"%d\n" % (2 * len(SMALL)), REOPENED)
 
     def test_a_command_that_opens_to_read_and_write(self):
         for data in [b"", SMALL, LARGE]:
