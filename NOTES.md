@@ -17,3 +17,20 @@
 5. The first attempt is over, with every process that it started, before the rerun begins.
 6. When the adapter ends or is interrupted, no pipe, copy or child is left.
 7. The adapter removes only what I said the command creates, and only if that name was free before.
+
+## Other rules that a user would notice
+- The command's standard input is /dev/null, and it gets no descriptors above 2. So a `<(…)` among
+  its arguments fails, where otherwise the rerun would silently find it used up.
+- The command can't read the terminal. If it tries, it's stopped and the adapter exits with 125.
+- Stopping a command means SIGTERM to its group, and SIGKILL to all that it started a second later.
+- Processes that a command leaves behind get a second to finish, and are then killed. If that was in
+  the accepted attempt, the adapter says so, and the exit code is still the command's.
+- SIGINT, SIGTERM, SIGHUP and SIGQUIT end the adapter by that signal, after it has cleaned up. Paths
+  named by `--creates` are then left as they are.
+- Held errors are released before held output, so the two aren't interleaved.
+- The adapter always reads its input to the end, even if the command needs only the start.
+- A command that never opens the pipe is rerun, even if the input is empty.
+- If the system can't watch the pipe, as when the user's inotify instances have run out, the command
+  is run only with a file. If it drops events, the command is rerun.
+- The folder that a `--creates` path is in has to exist already. Whatever the first attempt puts at
+  that path counts as its output, even something that it moved there.
