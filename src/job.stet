@@ -28,7 +28,10 @@ pub table Failure | exit_code: u8 | message: LogLine {
 // The command's standard input is /dev/null. `output` is for both of its other streams.
 pub fn Job.start(program: Str, arguments: [Text], output: exec.Stdio) -> Job {
   options = exec.Start { output, error: output, group: :tree(leftover_grace) }
-  match exec.start(exec.any_program(program, arguments), options) {
+  if tasks.is_canceled() { fail io.Error { path: program, reason: :canceled } }
+
+  // The command may already be running when a start is canceled, and would get no time to clean up.
+  match tasks.uncanceled(forever, () => exec.start(exec.any_program(program, arguments), options)) {
     :started(child) => Job { child }
     :failed(:missing) => fail Failure.not_found
     :failed(:denied) | :not_runnable => fail Failure.not_runnable

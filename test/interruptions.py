@@ -55,7 +55,9 @@ class Interruptions(AdapterTest):
         self.assertFalse((self.folder / "reran").exists())
 
     def test_the_command_may_clean_up(self):
-        adapter = self.start_with_all_input("trap 'touch cleaned; exit' TERM; " + HANGS_WITH_A_FILE)
+        # It waits with `wait`, since a shell puts off a trap until a foreground command has ended.
+        script = "[ -f $1 ] || exit; trap 'touch cleaned; exit' TERM; sleep 300 & touch ready; wait"
+        adapter = self.start_with_all_input(script)
         adapter.terminate()
         self.assertEqual(self.finish(adapter)[0], -signal.SIGTERM)
         self.assertTrue((self.folder / "cleaned").exists())
