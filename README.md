@@ -48,8 +48,9 @@ Proved:
 - The command is started at most twice. Before a rerun, or the removal of an output, the first
   attempt has been rejected, and has ended or been stopped. That this ends all of its processes is
   only tested.
-- The first attempt prints nothing while it runs. If it's rejected, its held output is dropped, and
-  the exit status is the rerun's. Sending the command's streams to the holding files is only tested.
+- The adapter writes no output during the first attempt. If that's rejected, its held output is
+  dropped, and the rerun's exit status is the one that's kept. Catching the command's streams, and
+  passing on what was kept, are only tested.
 
 The scripts in test/ run real commands to test the rest, including that slow commands are left
 alone, the cleanup after signals, and which outputs are removed. They need Python 3. The proofs

@@ -63,6 +63,7 @@ fn try_pipe(request: Request, edit input: Input, scratch: Path) -> Attempt {
   claim Job.start.calls.size <= 1
   claim never uses Stdout
   claim never uses Stderr
+  claim never uses Console
 
   // The command is believed only if what it read was judged against the whole input.
   claim if succeeds and result is :accepted(_) {
