@@ -3,7 +3,6 @@
 import exec
 import io
 import net
-import sockets
 import tasks
 import unix
 
@@ -64,13 +63,5 @@ pub fn Job.wait(self) -> Ending {
 
 // Ends the command and all that it started, even in a canceled task.
 pub fn Job.stop(take self) {
-  // A second Ctrl-C during the grace period would end the adapter before it had cleaned up.
-  ending =
-    sockets.ignore_signals(ignored_while_stopping(), () => exec.stop(@child, :term, stop_grace))
-  if ending is :timed_out { fail Failure.lost }
-}
-
-// The first signal is never ignored, since it's the request to stop.
-fn ignored_while_stopping() -> List<unix.SignalKind> {
-  if tasks.is_canceled() { [:int] } else { [] }
+  if exec.stop(@child, :term, stop_grace) is :timed_out { fail Failure.lost }
 }

@@ -1,20 +1,16 @@
 import cli
 import glue
 import io
-import sockets
 import system
-import tasks
 import unix
 import ./adapter
 import ./command { Marker, Template }
+import ./interruption { Interrupted }
 import ./job
 import ./outputs { MissingFolder, Output }
 
 // As with env and timeout, this code means that the adapter failed, and not the command.
 const own_failure: u8 = 125
-
-// How long the adapter may take to clean up after a signal. Removing a huge copy can be slow.
-const cleanup_time = 60s
 
 // Runs COMMAND on standard input, with a file name in place of the marker. It tries a named pipe
 // first, and reruns the command with a temporary file if that fails.
@@ -60,23 +56,9 @@ fn read_request() -> adapter.Request {
   }
 }
 
-type Interrupted {}
-
 // An interruption cancels the work, which then stops the command, removes its files and fails.
 fn run_until_signal(request: adapter.Request) -> adapter.Accepted {
-  (accepted, received) = sockets.until_signal([:int, :term, :hup, :quit], cleanup_time, () => {
-    io.with_temp_folder(scratch => adapter.run(request, scratch)) catch e {
-      if tasks.is_canceled() { fail Interrupted {} }
-      fail e
-    }
-  })
-
-  if received is some(signal) {
-    Signals.exit_with_signal(signal)
-    fail Interrupted {}
-  }
-
-  accepted
+  interruption.run(() => io.with_temp_folder(scratch => adapter.run(request, scratch)))
 }
 
 // Held output is released after the cleanup, so a slow or closed reader can't leave files behind.

@@ -2,6 +2,7 @@
 
 import os
 import random
+import resource
 import signal
 import subprocess
 import tempfile
@@ -11,6 +12,7 @@ from pathlib import Path
 
 PROGRAM = os.environ["PROGRAM"]
 PATIENCE = 40  # Seconds. Only a hang should reach this, even on a slow machine.
+STOP_SIGNALS = [signal.SIGINT, signal.SIGTERM, signal.SIGHUP, signal.SIGQUIT]
 
 SMALL = b"elevation 1\nelevation 2\n"  # This fits in a pipe's buffer.
 LARGE = random.Random(1).randbytes(3_000_017)  # This doesn't.
@@ -30,8 +32,9 @@ def python(script):
 
 def restore_signals():
     """A test that's run in the background or under nohup inherits these as ignored."""
-    for number in [signal.SIGINT, signal.SIGHUP]:
+    for number in STOP_SIGNALS:
         signal.signal(number, signal.SIG_DFL)
+    resource.setrlimit(resource.RLIMIT_CORE, (0, 0))  # SIGQUIT would dump core.
 
 
 class AdapterTest(unittest.TestCase):
