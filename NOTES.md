@@ -35,3 +35,5 @@
   is run only with a file. If it drops events, the command is rerun.
 - The folder that a `--creates` path is in has to exist already. Whatever the first attempt puts at
   that path counts as its output, even something that it moved there.
+- A folder that the command made read-only is still removed, if it's beside the input or inside a
+  `--creates` path. If an output can't be removed, the adapter exits with 125 and doesn't rerun.

@@ -2,12 +2,14 @@ import cli
 import glue
 import io
 import system
+import tasks
 import unix
 import ./adapter
 import ./command { Marker, Template }
 import ./interruption { Interrupted }
 import ./job
 import ./outputs { MissingFolder, Output }
+import ./trees
 
 // As with env and timeout, this code means that the adapter failed, and not the command.
 const own_failure: u8 = 125
@@ -58,7 +60,26 @@ fn read_request() -> adapter.Request {
 
 // An interruption cancels the work, which then stops the command, removes its files and fails.
 fn run_until_signal(request: adapter.Request) -> adapter.Accepted {
-  interruption.run(() => io.with_temp_folder(scratch => adapter.run(request, scratch)))
+  interruption.run(() => io.with_temp_folder(scratch => run_and_clean_up(request, scratch)))
+}
+
+fn run_and_clean_up(request: adapter.Request, scratch: Path) -> adapter.Accepted {
+  claim after adapter.run returned _ { trees.remove(scratch) called }
+  claim after adapter.run failed _ { trees.remove(scratch) called }
+
+  accepted = adapter.run(request, scratch) catch e {
+    remove_scratch(scratch)
+    fail e
+  }
+
+  remove_scratch(scratch)
+  accepted
+}
+
+// `with_temp_folder` alone would leave read-only folders. It tries again after a failure here, and
+// says what it had to leave.
+fn remove_scratch(scratch: Path) {
+  tasks.uncanceled(forever, () => trees.remove(scratch)) catch _ {}
 }
 
 // Held output is released after the cleanup, so a slow or closed reader can't leave files behind.

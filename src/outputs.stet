@@ -3,6 +3,7 @@
 
 import io
 import system
+import ./trees
 
 // `folder` is the one that `path` is in.
 pub data Output { path: Path, folder: Path }
@@ -23,6 +24,6 @@ pub fn NewOutput.if_free(output: Output) -> NewOutput? {
 // Does nothing if the path now leads into another folder, as when a link on the way has changed.
 pub fn NewOutput.remove(self) {
   if io.stat(@output.folder) is some(folder) and folder.is_same_file(@folder_before) {
-    io.remove_tree(@output.path, durable: false)
+    trees.remove(@output.path)
   }
 }

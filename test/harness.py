@@ -1,5 +1,6 @@
 """Runs the built adapter, and checks after each test that it left no file or process behind."""
 
+import ctypes
 import os
 import random
 import resource
@@ -35,6 +36,15 @@ def restore_signals():
     for number in STOP_SIGNALS:
         signal.signal(number, signal.SIG_DFL)
     resource.setrlimit(resource.RLIMIT_CORE, (0, 0))  # SIGQUIT would dump core.
+
+
+def obey_permissions():
+    """Gives up root's right to ignore a file's mode, so that modes bind as they do for any user."""
+    restore_signals()
+    if os.geteuid() == 0:
+        drop_from_bounding_set, dac_override, dac_read_search, fowner = 24, 1, 2, 3
+        for capability in [dac_override, dac_read_search, fowner]:
+            assert ctypes.CDLL(None).prctl(drop_from_bounding_set, capability, 0, 0, 0) == 0
 
 
 class AdapterTest(unittest.TestCase):

@@ -1,0 +1,30 @@
+// Removes what a command has left, even if it made its folders read-only, as an unpacked archive's
+// often are.
+
+import file_details
+import io
+import system
+
+// Like `io.remove_tree`, this follows no link.
+pub fn remove(path: Path) {
+  io.remove_tree(path, durable: false) catch io.Error { reason: :denied, .. } {
+    unlock_folders(path)
+    io.remove_tree(path, durable: false)
+  }
+}
+
+// Files keep their modes, since one may be a hard link to a file of the user's.
+fn unlock_folders(path: Path) {
+  if file_details.metadata(path, follow: false)?.kind is not some(:folder) { return }
+
+  file_details.chmod(path, 0o700)
+  top = io.Folder.open_to_edit(path)
+  _ = top.walk(
+    enter: below => {
+      // Another user's folder can't be changed. If that matters, the removal will say so.
+      file_details.set_metadata(top, below, mode: 0o700) catch io.Error { reason: :denied, .. } {}
+      true
+    },
+    on_failure: (_, _) => {},
+  )
+}
