@@ -16,6 +16,9 @@ import ./opens { OpenCounter }
 // How often the command's use of the pipe is looked at. No decision depends on it.
 const tick = 10ms
 
+// The folders are private. This is a new file's usual mode, since tools such as cp pass it on.
+const mode = 0o666
+
 type Stage = unopened | feeding | ended
 
 pub type Pipe {
@@ -31,9 +34,7 @@ pub type Pipe {
 // Makes the pipe `name` in `folder`, for the command, and its second name in `own_folder`.
 pub fn Pipe.create(folder: Path, name: Str, own_folder: Path) -> Pipe {
   own_name: Path = "{own_folder}/pipe"
-
-  // The folders are private. This is a new file's usual mode, since tools such as cp pass it on.
-  file_details.make_pipe(own_name, 0o666)
+  file_details.make_pipe(own_name, mode)
   file_details.make_hard_link(own_name, "{folder}/{name}")
   counter = OpenCounter.start(own_name, own_folder, folder)
   reader = open(own_name, :reads)
@@ -42,10 +43,19 @@ pub fn Pipe.create(folder: Path, name: Str, own_folder: Path) -> Pipe {
 }
 
 fn open(path: Path, direction: exec.Direction) -> net.Conn {
-  match Exec.open_stream(path, direction) {
+  match try_to_open(path, direction) {
     :ok(end) => end
     :failed(reason) => fail io.error(path, reason)
   }
+}
+
+// The command may have made its input read-only, which mustn't lock the adapter out.
+fn try_to_open(path: Path, direction: exec.Direction) -> Exec.open_stream {
+  outcome = Exec.open_stream(path, direction)
+  if outcome is not :failed(:denied) { return outcome }
+
+  file_details.chmod(path, mode)
+  Exec.open_stream(path, direction)
 }
 
 // Feeds the input to the command until this task is canceled. Fails with a Reason as
@@ -76,7 +86,7 @@ pub fn Pipe.serve(edit self, edit input: Input) {
 // so the adapter lets go of its own reading end for a moment, while the pipe is still empty.
 fn Pipe.is_open_only_to_write(edit self) -> Bool {
   Net.close(@reader)
-  has_reader = match Exec.open_stream(@own_name, :writes) {
+  has_reader = match try_to_open(@own_name, :writes) {
     :ok(_) => true
     :failed(:closed) => false
     :failed(reason) => fail io.error(@own_name, reason)

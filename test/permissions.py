@@ -53,6 +53,15 @@ class Permissions(AdapterTest):
         script += "for _ in range(50): os.mkdir('d' * 200); os.chmod('.', 0o500); os.chdir('d' * 200)"
         self.assertEqual(self.adapt(python(script), SMALL), (0, SMALL, b""))
 
+    def test_a_command_that_makes_its_input_read_only(self):
+        for script, output, attempts in [
+            ('chmod 444 "$1"; cat "$1"', SMALL, ["pipe"]),
+            ('cat "$1"; chmod 444 "$1"; sleep 0.1', SMALL, ["pipe"]),
+            ('cat "$1"; chmod 444 "$1"; cat "$1"', SMALL + SMALL, ["pipe", "file"]),
+        ]:
+            self.assertEqual(self.adapt(shell(script), SMALL), (0, output, b""))
+            self.assertEqual(self.attempts(), attempts)
+
     def test_nothing_is_unlocked_through_a_link(self):
         (self.folder / "old").mkdir()
         (self.folder / "old/map").write_text("mine")
