@@ -12,8 +12,9 @@ import ./evidence { Facts, Reason }
 import ./held { Held, HeldOutput }
 import ./input { Input }
 import ./job { Ending, Job }
+import ./opens { OpenCounter }
 import ./outputs { NewOutput, Output }
-import ./pipe { Pipe }
+import ./pipe { Pipe, was_misused }
 
 pub type Suffix = Text where not it.contains("/"), "can't have a slash"
 
@@ -72,10 +73,12 @@ fn try_pipe(request: Request, edit input: Input, scratch: Path) -> Attempt {
   }
 
   // It's rejected only on evidence, and has ended or been stopped by then.
-  claim if succeeds and result is :rejected(_) {
-    (evidence.judge returned :rerun(_) and supervise returned _)
-      or (supervise failed Reason(_) and Job.stop returned _)
-      or Job.start never called
+  claim if succeeds and result is :rejected(reason) {
+    (evidence.judge returned :rerun(reason) and Job.wait returned _)
+      or (was_seen(reason) and Job.stop returned _)
+      or (reason is :unwatched
+        and OpenCounter.start failed glue.LibraryError(_)
+        and Job.start never called)
   }
 
   io.make_folders("{scratch}/pipe", durable: false)
@@ -111,9 +114,18 @@ fn try_pipe(request: Request, edit input: Input, scratch: Path) -> Attempt {
   }
 }
 
+// Whether the running command was seen to do what `reason` says. Time passing is no part of it.
+spec fn was_seen(reason: Reason) -> Bool {
+  was_misused(reason)
+    or (reason is :complained and complaints.Listener.hears_complaint returned true)
+}
+
 // Serves the pipe and collects the output until the command ends. Fails with a Reason if there's
 // evidence against the attempt before then.
 fn supervise(job: Job, edit pipe: Pipe, edit input: Input, held: HeldOutput) -> Ending {
+  claim if fails Reason(reason) { was_seen(reason) }
+  claim if succeeds { Job.wait returned _ }
+
   (_, ending) = tasks.all(
     () => pipe.serve(edit input),
     () => {
@@ -133,6 +145,10 @@ fn supervise(job: Job, edit pipe: Pipe, edit input: Input, held: HeldOutput) -> 
 
 // Only standard error is searched for complaints, since the output may quote the user's data.
 fn collect_errors(job: Job, errors: Held) {
+  claim if fails Reason(reason) {
+    reason is :complained and complaints.Listener.hears_complaint returned true
+  }
+
   var listener = complaints.Listener.new()
   errors.collect(job.stream(:error), chunk => {
     if listener.hears_complaint(chunk) { fail Reason.complained }

@@ -30,6 +30,8 @@ pub fn Listener.new() -> Listener { Listener {} }
 
 // Returns whether there's a complaint in `chunk`, or one that ends in it.
 pub fn Listener.hears_complaint(edit self, chunk: [u8]) -> Bool {
+  claim result == phrases.any(phrase => concat([old @tail, chunk.lower_ascii()]).contains(phrase))
+
   text = concat([@tail, chunk.lower_ascii()])
   @tail = copy text.last_items(longest_phrase)
   phrases.any(phrase => text.contains(phrase))

@@ -41,6 +41,17 @@ pub fn judge(facts: Facts) -> Verdict {
     result is :accept
   }
 
+  // A verdict against it names something that it did.
+  claim if result is :rerun(reason) {
+    match reason {
+      :quit_early => facts.usage.opens < 1 or facts.bytes_read != facts.input_size
+      :reopened => facts.usage.opens > 1
+      :wants_to_write => facts.usage.opened_to_write
+      :lost_track => facts.usage.has_gaps
+      :complained | :unwatched => false
+    }
+  }
+
   if facts.usage.misuse() is some(reason) { return :rerun(reason) }
 
   // Even for an empty input the pipe has to be opened, or the command may have just refused it.

@@ -58,9 +58,23 @@ fn try_to_open(path: Path, direction: exec.Direction) -> Exec.open_stream {
   Exec.open_stream(path, direction)
 }
 
+// Whether the system has reported the misuse that `reason` names.
+pub spec fn was_misused(reason: Reason) -> Bool {
+  match reason {
+    :reopened => any OpenCounter.usage returned usage { usage.opens > 1 }
+    :lost_track => any OpenCounter.usage returned usage { usage.has_gaps }
+    :wants_to_write => (any OpenCounter.usage returned usage { usage.opened_to_write })
+      or Pipe.is_open_only_to_write returned true
+      or Pipe.can_never_end returned true
+    :quit_early | :complained | :unwatched => false
+  }
+}
+
 // Feeds the input to the command until this task is canceled. Fails with a Reason as
 // soon as the command misuses the pipe.
 pub fn Pipe.serve(edit self, edit input: Input) {
+  claim if fails Reason(reason) { was_misused(reason) }
+
   while not tasks.is_canceled() {
     usage = @counter.usage()
     if usage.misuse() is some(reason) { fail reason }
@@ -85,6 +99,10 @@ pub fn Pipe.serve(edit self, edit input: Input) {
 // inotify doesn't say how a file was opened. But a pipe refuses a new writer if it has no reader,
 // so the adapter lets go of its own reading end for a moment, while the pipe is still empty.
 fn Pipe.is_open_only_to_write(edit self) -> Bool {
+  claim if succeeds and result {
+    Exec.open_stream(_, :writes) returned :failed(:closed) and OpenCounter.is_open returned true
+  }
+
   Net.close(@reader)
   has_reader = match try_to_open(@own_name, :writes) {
     :ok(_) => true
@@ -98,7 +116,12 @@ fn Pipe.is_open_only_to_write(edit self) -> Bool {
 
 // Whether the pipe is empty and hasn't ended, although the adapter has closed its writing end. The
 // command must then hold one too, as after O_RDWR, and would wait for the end forever.
-fn Pipe.can_never_end(self) -> Bool { Net.peek(@reader) is :quiet }
+fn Pipe.can_never_end(self) -> Bool {
+  proved require @stage is :ended
+  claim if result { Net.peek returned :quiet }
+
+  Net.peek(@reader) is :quiet
+}
 
 // Goes on from where the last call was interrupted.
 fn Pipe.feed(edit self, edit input: Input) {
