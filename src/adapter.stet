@@ -61,15 +61,28 @@ pub fn run(request: Request, scratch: Path) -> Accepted {
 }
 
 fn try_pipe(request: Request, edit input: Input, scratch: Path) -> Attempt {
+  proved require input.size == 0
   claim Job.start.calls.size <= 1
   claim never uses Stdout
   claim never uses Stderr
   claim never uses Console
 
-  // The command is believed only if what it read was judged against the whole input.
+  // The command is believed only if the pipe reported one open, and as many bytes as the whole
+  // input.
   claim if succeeds and result is :accepted(_) {
     input.is_complete
-      and any evidence.judge(facts) returned :accept { facts.input_size == input.size }
+      and evidence.judge returned :accept
+      and any Pipe.finish returned report { report.0.opens == 1 and report.1 == input.size }
+  }
+
+  // What's judged is what the pipe reported once the command had ended, whatever the verdict.
+  claim before Pipe.finish { Job.wait returned _ }
+  claim before evidence.judge(facts) {
+    last Pipe.finish returned report and report == (facts.usage, facts.bytes_read)
+  }
+
+  claim every evidence.judge(facts) returned _ {
+    input.is_complete and facts.input_size == input.size
   }
 
   // It's rejected only on evidence, and has ended or been stopped by then.
@@ -123,6 +136,7 @@ spec fn was_seen(reason: Reason) -> Bool {
 // Serves the pipe and collects the output until the command ends. Fails with a Reason if there's
 // evidence against the attempt before then.
 fn supervise(job: Job, edit pipe: Pipe, edit input: Input, held: HeldOutput) -> Ending {
+  proved require pipe.is_in_step_with(input)
   claim if fails Reason(reason) { was_seen(reason) }
   claim if succeeds { Job.wait returned _ }
 

@@ -8,7 +8,9 @@ pub type Input {
   copy_file: io.File,
   pub readonly size: Size = 0,
   pub readonly is_complete: Bool = false,
+  pub readonly so_far: ProofOnly<List<u8>> = proof_only([]),
 }
+  claim @size == @so_far.size
 
 pub fn Input.new(copy_path: Path) -> Input { Input { copy_file: io.create_new(copy_path, none) } }
 
@@ -27,6 +29,10 @@ pub fn Input.next(edit self) -> Next {
     io.File.write_at(at: old @size, data: bytes) returned _ and @size == old @size + bytes.size
   }
 
+  claim if succeeds {
+    @so_far == if result is :chunk(bytes) { old @so_far + bytes } else { old @so_far }
+  }
+
   claim if succeeds and result is not :chunk(_) { @size == old @size }
 
   // Only the real end counts as the end, and not an error or an interruption.
@@ -38,6 +44,7 @@ pub fn Input.next(edit self) -> Next {
     :ok(bytes) => {
       @copy_file.write_at(@size, bytes)
       @size += bytes.size
+      @so_far = proof_only(@so_far + bytes)
       :chunk(bytes)
     }
     :closed => {

@@ -29,7 +29,12 @@ pub type Pipe {
   stage: Stage = :unopened,
   unsent: List<u8> = [],
   bytes_sent: Size = 0,
+  sent: ProofOnly<List<u8>> = proof_only([]),
 }
+  claim @bytes_sent == @sent.size
+
+// Whether all of the input so far has been sent or is waiting to be, in order and once.
+pub spec fn Pipe.is_in_step_with(self, input: Input) -> Bool { @sent + @unsent == input.so_far }
 
 // Makes the pipe `name` in `folder`, for the command, and its second name in `own_folder`.
 pub fn Pipe.create(folder: Path, name: Str, own_folder: Path) -> Pipe {
@@ -73,9 +78,14 @@ pub spec fn was_misused(reason: Reason) -> Bool {
 // Feeds the input to the command until this task is canceled. Fails with a Reason as
 // soon as the command misuses the pipe.
 pub fn Pipe.serve(edit self, edit input: Input) {
+  proved require @is_in_step_with(input)
   claim if fails Reason(reason) { was_misused(reason) }
+  claim never uses Net.close except [Pipe.end, Pipe.is_open_only_to_write, Pipe.unblock_opens]
+  claim never uses net.write_counted except [Pipe.send]
 
   while not tasks.is_canceled() {
+    invariant @is_in_step_with(input)
+
     usage = @counter.usage()
     if usage.misuse() is some(reason) { fail reason }
 
@@ -125,7 +135,12 @@ fn Pipe.can_never_end(self) -> Bool {
 
 // Goes on from where the last call was interrupted.
 fn Pipe.feed(edit self, edit input: Input) {
+  proved require @is_in_step_with(input)
+  claim if succeeds { @is_in_step_with(input) }
+
   while tasks.yield_now() {
+    invariant @is_in_step_with(input)
+
     if @unsent.is_empty() {
       match input.next() {
         :chunk(bytes) => @unsent = bytes
@@ -134,16 +149,31 @@ fn Pipe.feed(edit self, edit input: Input) {
       }
     }
 
-    (outcome, sent) = net.write_counted(@writer, @unsent, forever)
-    if outcome is :closed | :malformed { fail io.error(@own_name, :closed) }
-    @bytes_sent += sent
-    @unsent.remove_range(0, sent)
+    @send()
   }
+}
+
+// Sends what's waiting, or as much as the pipe takes before an interruption.
+fn Pipe.send(edit self) {
+  claim net.write_counted.calls.size <= 1
+  claim if succeeds {
+    any net.write_counted(_, bytes, _) returned answer {
+      @sent == old @sent + bytes[..answer.1]
+        and @unsent == bytes[answer.1..]
+        and bytes == old @unsent
+    }
+  }
+
+  (outcome, count) = net.write_counted(@writer, @unsent, forever)
+  if outcome is :closed | :malformed { fail io.error(@own_name, :closed) }
+  @bytes_sent += count
+  @sent = proof_only(@sent + @unsent[..count])
+  @unsent.remove_range(0, count)
 }
 
 // Lets the command see the end of the data.
 fn Pipe.end(edit self, input: Input) {
-  proved require input.is_complete and @unsent.is_empty()
+  proved require input.is_complete and @unsent.is_empty() and @sent == input.so_far
 
   Net.close(@writer)
   @stage = :ended
@@ -153,14 +183,28 @@ fn Pipe.end(edit self, input: Input) {
 // finished. Being a writer for a moment lets it finish. That turns a stall into evidence.
 fn Pipe.unblock_opens(self) { Net.close(open(@own_name, :writes)) }
 
+spec fn bytes_taken_back() -> Int {
+  Net.read_some.calls.sum(call => if call.result is :ok(count) { count } else { 0 })
+}
+
 // Returns how the pipe was used, and how many bytes were read from it. Call it only after the
 // command has ended, since it takes out the unread bytes to count them.
 pub fn Pipe.finish(take self) -> (Usage, Int) {
-  var unread = List<u8>()
+  claim if succeeds { last OpenCounter.usage returned usage and result.0 == usage }
+
+  // Whatever was still in the pipe isn't counted as read.
+  claim if succeeds {
+    result.1 == @bytes_sent - bytes_taken_back() and last Net.read_some returned :ok(0) | :closed
+  }
+
+  var unread = 0
   loop {
-    match Net.read_some(@reader, edit unread, system.no_limit) {
-      :ok(0) | :closed => return (@counter.usage(), @bytes_sent - unread.size)
-      :ok(_) => {}
+    invariant unread == bytes_taken_back()
+
+    var discarded = List<u8>()
+    match Net.read_some(@reader, edit discarded, system.no_limit) {
+      :ok(0) | :closed => return (@counter.usage(), @bytes_sent - unread)
+      :ok(count) => unread += count
       :broken => fail io.error(@own_name, :other)
     }
   }
