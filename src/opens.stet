@@ -43,6 +43,29 @@ fn Tally.add(edit self, event: Event) {
   if event.has(inotify.closed_after_writing) { @closes_after_writing += change }
 }
 
+// How many of `events` have one of the `flags` and are the command's.
+spec fn Tally.count_in(self, events: [Event], flags: u32) -> Int {
+  events.count(event => is_on(event, @pipe_watch, flags))
+    - events.count(event => is_on(event, @own_folder_watch, flags) and event.watch != @pipe_watch)
+}
+
+spec fn is_on(event: Event, id: Int, flags: u32) -> Bool {
+  event.watch == id and (event.mask & flags) != 0 and (event.mask & inotify.is_about_folder) == 0
+}
+
+// Whether this is `earlier` with `events` counted.
+spec fn Tally.follows(self, earlier: Tally, events: [Event]) -> Bool {
+  any_close = inotify.closed_after_reading | inotify.closed_after_writing
+  @pipe_watch == earlier.pipe_watch
+    and @own_folder_watch == earlier.own_folder_watch
+    and @opens == earlier.opens + earlier.count_in(events, inotify.opened)
+    and @closes == earlier.closes + earlier.count_in(events, any_close)
+    and @closes_after_writing
+      == earlier.closes_after_writing + earlier.count_in(events, inotify.closed_after_writing)
+    and @has_gaps
+      == (earlier.has_gaps or events.any(event => (event.mask & inotify.overflowed) != 0))
+}
+
 fn Tally.usage(self) -> Usage {
   Usage {
     opens: max(max(@opens, @closes), @logged_opens),
@@ -71,7 +94,29 @@ fn watch(queue: Queue, path: Path) -> Int {
 }
 
 fn OpenCounter.catch_up(edit self) {
-  for event in @queue.take_events() { @tally.add(event) }
+  // Every event is counted, and nothing else is.
+  claim Queue.take_events.calls.size <= 1
+  claim if succeeds {
+    any Queue.take_events returned events { @tally.follows(old @tally, events) }
+  }
+
+  claim if succeeds and @log is none { @tally.logged_opens == old @tally.logged_opens }
+  claim if succeeds and @log is not none {
+    any OpenLog.take_openers returned openers {
+      any Process.pid returned own_id {
+        @tally.logged_opens == old @tally.logged_opens + openers.count(opener => opener != own_id)
+      }
+    }
+  }
+
+  events = @queue.take_events()
+  for at, event in events {
+    invariant @tally.follows(old @tally, events[..at])
+      and @tally.logged_opens == old @tally.logged_opens
+
+    @tally.add(event)
+  }
+
   if @log is some(log) {
     own_id = Process.pid()
     @tally.logged_opens += log.take_openers().count(opener => opener != own_id)
@@ -79,6 +124,19 @@ fn OpenCounter.catch_up(edit self) {
 }
 
 pub fn OpenCounter.usage(edit self) -> Usage {
+  claim if succeeds {
+    any Queue.take_events returned events { @tally.follows(old @tally, events) }
+  }
+
+  // The opens are the highest of three counts, since each can only be too low.
+  claim if succeeds {
+    counts = [@tally.opens, @tally.closes, @tally.logged_opens]
+    counts.has(result.opens)
+      and counts.all(count => count <= result.opens)
+      and result.opened_to_write == (@tally.closes_after_writing > 0)
+      and result.has_gaps == @tally.has_gaps
+  }
+
   @catch_up()
   @tally.usage()
 }
