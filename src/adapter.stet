@@ -1,6 +1,7 @@
 // Runs the user's command on the piped data: first with a named pipe, and then if need be with a
 // regular file.
 
+import exec
 import glue
 import io
 import system
@@ -33,6 +34,12 @@ pub fn run(request: Request, scratch: Path) -> Accepted {
   claim Job.start.calls.size <= 2
   claim before run_with_file { try_pipe returned :rejected(_) and Input.close returned _ }
   claim before NewOutput.remove { try_pipe returned :rejected(_) }
+
+  // An accepted attempt's output and exit code are returned as they are.
+  claim try_pipe.calls.size <= 1
+  claim every try_pipe returned attempt {
+    if attempt is :accepted(accepted) { succeeds and identical(result, accepted) }
+  }
 
   // A rejected attempt's output and exit code go no further.
   claim if succeeds {
@@ -73,6 +80,11 @@ fn try_pipe(request: Request, edit input: Input, scratch: Path) -> Attempt {
     input.is_complete
       and evidence.judge returned :accept
       and any Pipe.finish returned report { report.0.opens == 1 and report.1 == input.size }
+  }
+
+  // What's accepted is how the command ended, and all that it wrote to each stream.
+  claim if succeeds and result is :accepted(accepted) {
+    Job.wait returned accepted.ending and accepted.held is some(held) and was_collected(held)
   }
 
   // What's judged is what the pipe reported once the command had ended, whatever the verdict.
@@ -133,12 +145,23 @@ spec fn was_seen(reason: Reason) -> Bool {
     or (reason is :complained and complaints.Listener.hears_complaint returned true)
 }
 
+// Whether each of the command's streams was saved to its end, in the right part of `held`.
+spec fn was_collected(held: HeldOutput) -> Bool {
+  was_collected_in(held.output, :output) and was_collected_in(held.errors, :error)
+}
+
+spec fn was_collected_in(held: Held, which: exec.Stream) -> Bool {
+  any Held.collect(into, stream, _) returned _ {
+    identical(into, held) and Job.stream(_, which) returned stream
+  }
+}
+
 // Serves the pipe and collects the output until the command ends. Fails with a Reason if there's
 // evidence against the attempt before then.
 fn supervise(job: Job, edit pipe: Pipe, edit input: Input, held: HeldOutput) -> Ending {
   proved require pipe.is_in_step_with(input)
   claim if fails Reason(reason) { was_seen(reason) }
-  claim if succeeds { Job.wait returned _ }
+  claim if succeeds { Job.wait returned result and was_collected(held) }
 
   (_, ending) = tasks.all(
     () => pipe.serve(edit input),
@@ -171,6 +194,7 @@ fn collect_errors(job: Job, errors: Held) {
 
 fn run_with_file(command: Template, file: Path) -> Ending {
   claim Job.start.calls.size <= 1
+  claim if succeeds { Job.wait returned result }
 
   job = Job.start(command.program, command.arguments_for(io.real_path(file)), :inherit)
   job.wait() catch e {

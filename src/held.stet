@@ -13,6 +13,11 @@ pub fn Held.new(folder: Path) -> Held { Held { file: file_changes.create_unnamed
 
 // Saves all that comes from `stream`, and shows each chunk to `inspect`.
 pub fn Held.collect<E>(self, stream: net.ConnId, inspect: fn([u8]) fails E) {
+  claim if succeeds {
+    last Net.read(stream) returned :closed
+      and after Net.read(_, chunk, _) returned :ok(_) { io.File.add(_, chunk) returned _ }
+  } except [inspect]
+
   var chunk = List<u8>()
   loop {
     chunk.clear()

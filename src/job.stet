@@ -40,11 +40,21 @@ pub fn Job.start(program: Str, arguments: [Text], output: exec.Stdio) -> Job {
 
 // For a job that was started with `:pipe`.
 pub fn Job.stream(self, which: exec.Stream) -> net.ConnId {
+  claim Exec.stream(_, which) returned some(result)
+
   Exec.stream(@child, which) else panic("the job's output goes to pipes")
 }
 
 // Waits until the command and all that it started have ended.
 pub fn Job.wait(self) -> Ending {
+  claim if succeeds {
+    last Exec.wait returned status and match status {
+      :exited(code) => result.code == code
+      :killed(signal) => result.code == 128 + signal
+      else => false
+    }
+  }
+
   Exec.defer_reaping(@child, true)
   loop {
     code = match Exec.wait(@child) {

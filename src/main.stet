@@ -6,10 +6,19 @@ import tasks
 import unix
 import ./adapter
 import ./command { Marker, Template }
+import ./held { HeldOutput }
 import ./interruption { Interrupted }
 import ./job
 import ./outputs { MissingFolder, Output }
 import ./trees
+
+// Only the accepted attempt's output is passed on. The rerun writes its own.
+claim before deliver(accepted) {
+  any adapter.run returned kept { identical(accepted, kept) }
+}
+
+claim never uses HeldOutput.release except [deliver]
+claim never uses Stdout except [HeldOutput.release, cli.read, cli.report]
 
 // As with env and timeout, this code means that the adapter failed, and not the command.
 const own_failure: u8 = 125
@@ -84,6 +93,15 @@ fn remove_scratch(scratch: Path) {
 
 // Held output is released after the cleanup, so a slow or closed reader can't leave files behind.
 fn deliver(accepted: adapter.Accepted) -> u8 {
+  claim before HeldOutput.release(held) { identical(some(held), accepted.held) }
+  claim HeldOutput.release.calls.size <= 1
+  claim if succeeds and HeldOutput.release never failed {
+    result == accepted.ending.code and (accepted.held is none or HeldOutput.release returned _)
+  }
+
+  // If the output couldn't be passed on, the exit code doesn't say that all went well.
+  claim if succeeds and HeldOutput.release failed _ { result != 0 }
+
   if accepted.held is some(held) {
     held.release() catch io.Error { reason: :closed, .. } {
       return unix.SignalKind.pipe.exit_code()
@@ -98,6 +116,9 @@ fn deliver(accepted: adapter.Accepted) -> u8 {
 }
 
 fn main() -> u8 {
+  claim every deliver returned code { result == code }
+  claim if result == 0 { deliver returned 0 or read_request failed _ }
+
   request = read_request() catch e { return cli.report(e) }
   deliver(run_until_signal(request)) catch e {
     match e {
