@@ -16,6 +16,7 @@ import ./job { Ending, Job }
 import ./opens { OpenCounter }
 import ./outputs { NewOutput, Output }
 import ./pipe { Pipe, was_misused }
+import ./trees
 
 pub type Suffix = Text where not it.contains("/"), "can't have a slash"
 
@@ -33,7 +34,18 @@ type Attempt = accepted(Accepted) | rejected(Reason)
 pub fn run(request: Request, scratch: Path) -> Accepted {
   claim Job.start.calls.size <= 2
   claim before run_with_file { try_pipe returned :rejected(_) and Input.close returned _ }
-  claim before NewOutput.remove { try_pipe returned :rejected(_) }
+
+  // An output is removed only between the attempts, if the user named it and nothing had its name
+  // before the command first started.
+  claim before outputs.find_new { Job.start never called }
+  claim before NewOutput.remove(removed) {
+    try_pipe returned :rejected(_)
+      and run_with_file never called
+      and outputs.is_among(removed, request.outputs)
+      and any outputs.find_new returned found { found.any(new => identical(new, removed)) }
+  }
+
+  claim never uses trees.remove except [NewOutput.remove]
 
   // An accepted attempt's output and exit code are returned as they are.
   claim try_pipe.calls.size <= 1
@@ -51,7 +63,7 @@ pub fn run(request: Request, scratch: Path) -> Accepted {
   io.make_folders("{scratch}/file", durable: false)
   file: Path = "{scratch}/file/{request.file_name()}"
   var input = Input.new(file)
-  new_outputs = request.outputs.filter_map(output => NewOutput.if_free(output))
+  new_outputs = outputs.find_new(request.outputs)
   reason = match try_pipe(request, edit input, scratch) {
     :accepted(accepted) => return accepted
     :rejected(why) => why

@@ -1,4 +1,7 @@
 import cli
+import exec
+import file_changes
+import file_details
 import glue
 import io
 import system
@@ -6,10 +9,13 @@ import tasks
 import unix
 import ./adapter
 import ./command { Marker, Template }
+import ./fanotify { Fanotify }
 import ./held { HeldOutput }
+import ./inotify { Inotify }
 import ./interruption { Interrupted }
 import ./job
 import ./outputs { MissingFolder, Output }
+import ./pipe
 import ./trees
 
 // Only the accepted attempt's output is passed on. The rerun writes its own.
@@ -19,6 +25,30 @@ claim before deliver(accepted) {
 
 claim never uses HeldOutput.release except [deliver]
 claim never uses Stdout except [HeldOutput.release, cli.read, cli.report]
+
+// Apart from the temporary folder, `trees.remove` is the only way to remove, rename or replace
+// anything. The other calls here read, watch, start the command, or are about files that the
+// adapter has just made.
+claim never uses files except [
+  files.read,
+  trees.remove,
+  io.with_temp_folder,
+  io.make_folders,
+  io.create_new,
+  io.File.write_at,
+  io.File.add,
+  io.File.close,
+  file_changes.create_unnamed,
+  file_details.make_pipe,
+  file_details.make_hard_link,
+  pipe.try_to_open,
+  exec.start,
+  Inotify,
+  Fanotify,
+]
+
+claim never uses trees.remove except [adapter.run, remove_scratch]
+claim before remove_scratch(folder) { adapter.run(_, folder) called }
 
 // As with env and timeout, this code means that the adapter failed, and not the command.
 const own_failure: u8 = 125
@@ -88,6 +118,8 @@ fn run_and_clean_up(request: adapter.Request, scratch: Path) -> adapter.Accepted
 // `with_temp_folder` alone would leave read-only folders. It tries again after a failure here, and
 // says what it had to leave.
 fn remove_scratch(scratch: Path) {
+  claim before trees.remove(folder) { identical(folder, scratch) }
+
   tasks.uncanceled(forever, () => trees.remove(scratch)) catch _ {}
 }
 

@@ -11,18 +11,54 @@ pub data Output { path: Path, folder: Path }
 pub data MissingFolder { folder: Text }
 
 // An output whose name was free before the command first ran.
-pub type NewOutput { output: Output, folder_before: io.Stat }
+pub type NewOutput { pub readonly output: Output, folder_before: io.Stat }
 
 // The folder has to exist already. Otherwise a path that's free now, such as new/../map, could come
 // to lead to one of the user's files.
-pub fn NewOutput.if_free(output: Output) -> NewOutput? {
+fn NewOutput.if_free(output: Output) -> NewOutput? {
+  claim if succeeds {
+    (result is not none) == (io.exists(output.path) returned false)
+  }
+
+  claim if succeeds and result is some(new) {
+    identical(new.output, output) and io.stat(output.folder) returned some(new.folder_before)
+  }
+
   folder_before = io.stat(output.folder) else fail MissingFolder { folder: output.folder.display() }
   if io.exists(output.path) { return none }
   NewOutput { output, folder_before }
 }
 
+// Those of `outputs` whose names are free now.
+pub fn find_new(outputs: [Output]) -> List<NewOutput> {
+  claim if succeeds {
+    every new in result { was_free(new) and is_among(new, outputs) }
+  }
+
+  var found = List<NewOutput>()
+  for output in outputs {
+    invariant every new in found { was_free(new) and is_among(new, outputs) }
+
+    if NewOutput.if_free(output) is some(new) { found.push(new) }
+  }
+
+  found
+}
+
+pub spec fn was_free(new: NewOutput) -> Bool { io.exists(new.output.path) returned false }
+
+pub spec fn is_among(new: NewOutput, outputs: [Output]) -> Bool {
+  outputs.any(named => identical(named, new.output))
+}
+
 // Does nothing if the path now leads into another folder, as when a link on the way has changed.
 pub fn NewOutput.remove(self) {
+  claim before trees.remove(path) {
+    identical(path, @output.path) and any io.stat(folder) returned found {
+      identical(folder, @output.folder) and found is some(now) and now.is_same_file(@folder_before)
+    }
+  }
+
   if io.stat(@output.folder) is some(folder) and folder.is_same_file(@folder_before) {
     trees.remove(@output.path)
   }

@@ -7,6 +7,10 @@ import system
 
 // Like `io.remove_tree`, this follows no link.
 pub fn remove(path: Path) {
+  claim before io.remove_tree(removed, _) { identical(removed, path) }
+  claim before unlock_folders(unlocked) { identical(unlocked, path) }
+  claim never uses files except [io.remove_tree, unlock_folders]
+
   io.remove_tree(path, durable: false) catch io.Error { reason: :denied, .. } {
     unlock_folders(path)
     io.remove_tree(path, durable: false)
@@ -15,6 +19,14 @@ pub fn remove(path: Path) {
 
 // Files keep their modes, since one may be a hard link to a file of the user's.
 fn unlock_folders(path: Path) {
+  claim never uses files except [
+    files.read,
+    file_details.chmod,
+    io.Folder.open_to_edit,
+    io.Folder.walk,
+    file_details.set_metadata,
+  ]
+
   if file_details.metadata(path, follow: false)?.kind is not some(:folder) { return }
 
   file_details.chmod(path, 0o700)

@@ -47,6 +47,36 @@ class Outputs(AdapterTest):
         self.assertEqual(self.text_of("old/map"), "mine")
         self.assertTrue((self.folder / "dangling").is_symlink())
 
+    def test_a_slash_does_not_make_a_taken_name_look_free(self):
+        (self.folder / "map").write_text("mine")
+        (self.folder / "dangling").symlink_to("nowhere")
+        script = '[ -f "$1" ] || { mkdir new nowhere; mv map new; mv new map; touch nowhere/x; }'
+        self.run_quietly(["-c", "map/", "-c", "dangling/"], script + NEEDS_A_FILE)
+        self.assertEqual((self.text_of("map/map"), self.text_of("dangling/x")), ("mine", ""))
+
+    def test_the_working_folder_is_never_removed(self):
+        (self.folder / "old").mkdir()
+        (self.folder / "old/map").write_text("mine")
+        for path in [".", "old/.", "old/..", "old/../old", str(self.folder)]:
+            self.run_quietly(["-c", path], ":" + NEEDS_A_FILE)
+            self.assertEqual(self.text_of("old/map"), "mine")
+
+    def test_an_output_can_be_named_twice(self):
+        self.run_quietly(["-c", "map", "-c", "./map"], "echo x >> map" + NEEDS_A_FILE)
+        self.assertEqual(self.text_of("map"), "x\n")
+
+    def test_a_failed_rerun_keeps_its_outputs(self):
+        result = self.adapt(["-q", "-c", "map", *shell("echo x >> map; exit 3")], SMALL)
+        self.assertEqual((result, self.text_of("map")), ((3, b"", b""), "x\n"))
+
+    def test_an_interrupted_attempt_keeps_its_outputs(self):
+        adapter = self.start(["-c", "map", *shell("echo x >> map; touch ready; sleep 300")])
+        self.wait_for_file("ready")
+        adapter.terminate()
+        adapter.wait()
+        self.finish(adapter)
+        self.assertEqual(self.text_of("map"), "x\n")
+
     def test_a_new_link_is_removed_and_not_what_it_leads_to(self):
         (self.folder / "old").mkdir()
         (self.folder / "old/map").write_text("mine")
