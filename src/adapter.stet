@@ -35,6 +35,9 @@ pub fn run(request: Request, scratch: Path) -> Accepted {
   claim Job.start.calls.size <= 2
   claim before run_with_file { try_pipe returned :rejected(_) and Input.close returned _ }
 
+  // The rerun is given the copy.
+  claim before run_with_file(_, file) { Input.new(file) returned _ }
+
   // An output is removed only between the attempts, if the user named it and nothing had its name
   // before the command first started.
   claim before outputs.find_new { Job.start never called }
@@ -85,6 +88,12 @@ fn try_pipe(request: Request, edit input: Input, scratch: Path) -> Attempt {
   claim never uses Stdout
   claim never uses Stderr
   claim never uses Console
+
+  // However this ends, a command that was started has ended or been told to stop.
+  claim after Job.start returned _ { Job.wait returned _ or Job.stop called }
+
+  // It's stopped only if serving it failed, and so never just for taking its time.
+  claim before Job.stop { supervise failed _ }
 
   // The command is believed only if the pipe reported one open, and as many bytes as the whole
   // input.
@@ -207,6 +216,8 @@ fn collect_errors(job: Job, errors: Held) {
 fn run_with_file(command: Template, file: Path) -> Ending {
   claim Job.start.calls.size <= 1
   claim if succeeds { Job.wait returned result }
+  claim after Job.start returned _ { Job.wait returned _ or Job.stop called }
+  claim before Job.stop { Job.wait failed _ }
 
   job = Job.start(command.program, command.arguments_for(io.real_path(file)), :inherit)
   job.wait() catch e {

@@ -26,6 +26,10 @@ pub table Failure | exit_code: u8 | message: LogLine {
 
 // The command's standard input is /dev/null. `output` is for both of its other streams.
 pub fn Job.start(program: Str, arguments: [Text], output: exec.Stdio) -> Job {
+  // Waiting for the job, or stopping it, then covers every process that the command starts.
+  claim before exec.start(_, options) { options.group is :tree(_) }
+  claim exec.start.calls.size <= 1
+
   options = exec.Start { output, error: output, group: :tree(leftover_grace) }
   if tasks.is_canceled() { fail io.Error { path: program, reason: :canceled } }
 
@@ -73,5 +77,8 @@ pub fn Job.wait(self) -> Ending {
 
 // Ends the command and all that it started, even in a canceled task.
 pub fn Job.stop(take self) {
+  claim exec.stop called
+  claim if succeeds { exec.stop never returned :timed_out }
+
   if exec.stop(@child, :term, stop_grace) is :timed_out { fail Failure.lost }
 }

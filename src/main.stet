@@ -13,7 +13,7 @@ import ./fanotify { Fanotify }
 import ./held { HeldOutput }
 import ./inotify { Inotify }
 import ./interruption { Interrupted }
-import ./job
+import ./job { Job }
 import ./outputs { MissingFolder, Output }
 import ./pipe
 import ./trees
@@ -49,6 +49,11 @@ claim never uses files except [
 
 claim never uses trees.remove except [adapter.run, remove_scratch]
 claim before remove_scratch(folder) { adapter.run(_, folder) called }
+
+// Every process is started and stopped as a Job.
+claim never uses exec.start except [Job.start]
+claim never uses exec.stop except [Job.stop]
+claim never uses Job.start except [adapter.run]
 
 // As with env and timeout, this code means that the adapter failed, and not the command.
 const own_failure: u8 = 125
