@@ -35,6 +35,9 @@ pub fn run(request: Request, scratch: Path) -> Accepted {
   claim Job.start.calls.size <= 2
   claim before run_with_file { try_pipe returned :rejected(_) and Input.close returned _ }
 
+  // A time limit needs `tasks`. So there's none on the rerun, or on the rest of the input.
+  claim never uses tasks except [supervise, Job.start, Job.stop, trees.remove]
+
   // The rerun is given the copy.
   claim before run_with_file(_, file) { Input.new(file) returned _ }
 

@@ -55,6 +55,9 @@ claim never uses exec.start except [Job.start]
 claim never uses exec.stop except [Job.stop]
 claim never uses Job.start except [adapter.run]
 
+// Being slow is never held against a command, so nothing needs to know the time.
+claim never uses Clock except [exec.start, exec.stop]
+
 // As with env and timeout, this code means that the adapter failed, and not the command.
 const own_failure: u8 = 125
 
