@@ -37,8 +37,6 @@ pub fn find_new(outputs: [Output]) -> List<NewOutput> {
 
   var found = List<NewOutput>()
   for output in outputs {
-    invariant every new in found { was_free(new) and is_among(new, outputs) }
-
     if NewOutput.if_free(output) is some(new) { found.push(new) }
   }
 

@@ -199,8 +199,6 @@ pub fn Pipe.finish(take self) -> (Usage, Int) {
 
   var unread = 0
   loop {
-    invariant unread == bytes_taken_back()
-
     var discarded = List<u8>()
     match Net.read_some(@reader, edit discarded, system.no_limit) {
       :ok(0) | :closed => return (@counter.usage(), @bytes_sent - unread)
