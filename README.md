@@ -36,25 +36,43 @@ There's no timeout. The command is rerun, once, if it:
 The command may run twice, so anything else that it does, such as an upload, may happen twice.
 
 ## What's proved, and what's only tested
-Proved:
-- Each chunk that's read from standard input is written to the end of the copy, or the read fails.
-  The rerun starts only after the real end of the input has been read and the copy closed.
-- The adapter signals the end of the data only when the input has ended and nothing is waiting to be
-  sent. That it stops the command before it drops the pipe, after a failure, is only tested.
-- The first attempt is accepted only if it's counted as having opened the pipe once and read as many
-  bytes as the whole input has. Judged on those counts, such an attempt is always accepted, unless
-  it opened the pipe to write or events were lost. Counting opens and bytes is only tested, and so
-  is recognizing a complaint or a stall while the command runs.
-- The command is started at most twice. Before a rerun, or the removal of an output, the first
-  attempt has been rejected, and has ended or been stopped. That this ends all of its processes is
-  only tested.
-- The adapter writes no output during the first attempt. If that's rejected, its held output is
-  dropped, and the rerun's exit status is the one that's kept. Catching the command's streams, and
-  passing on what was kept, are only tested.
+These follow the rules in NOTES.md. Each says what's proved, and then where the proof stops.
 
-The scripts in test/ run real commands to test the rest, including that slow commands are left
-alone, the cleanup after signals, and which outputs are removed. They need Python 3. The proofs
-assume that the two small C files, which call inotify and fanotify, behave.
+1. **Every byte.** Each chunk that's read from standard input is written to the end of the copy, or
+   the read fails. The rerun starts only after the real end of the input has been read and the copy
+   closed. The pipe is sent the input in order, and the adapter signals its end only when all of it
+   has been sent. Only tested: putting the file's name in the command, and stopping the command
+   before the pipe is dropped after a failure.
+2. **Only the accepted attempt.** The adapter writes no output during the first attempt. If that's
+   accepted, both of its streams have been saved to their ends, and they and its exit status are
+   what's kept. If it's rejected, they're dropped, and the rerun's status is kept. That status is the
+   adapter's exit code, unless passing on the output fails or a signal arrives. Only tested:
+   connecting the command's streams, and copying the held files to the right streams.
+3. **A part isn't believed.** The first attempt is accepted only if the pipe reported one open, and
+   as many bytes read as the whole input has. Those are the bytes that the pipe took, less those
+   still in it after the command ended, and the opens are counted from the system's events. Only
+   tested: that the right files are watched, and that the events match what the command did.
+4. **A rerun takes evidence.** The command is started at most twice. The first attempt is rejected
+   only for the reason that's given: the counts above don't fit, a listed complaint was heard, the
+   system reported a second open, a writer or lost events, a probe of the pipe found a writer, or the
+   pipe couldn't be watched. So no timeout causes a rerun, and there's no time limit on the rerun.
+   Only tested: that the probes mean what they're taken to, that a complaint or a stall is noticed
+   while the command runs, and that a slow first attempt isn't given up with an error. That last
+   test pauses for 22 s in each stage, or for `$PAUSE` seconds.
+5. **One attempt at a time.** Before a rerun, or the removal of an output, the first attempt has been
+   rejected, and has ended or been stopped. Only tested: that this ends all of its processes.
+6. **Nothing is left.** Whether the work succeeds or fails, a command that was started has ended or
+   been told to stop, and the temporary folder's removal is tried. Only tested: that these work, and
+   all that's about signals. The tests repeat SIGINT, SIGTERM, SIGHUP and SIGQUIT in each stage, and
+   leave read-only folders without root's right to ignore them. A panic isn't ruled out, and would
+   leave the folder.
+7. **Only new outputs are removed.** Apart from its temporary folder, the adapter removes a path only
+   between the attempts, if `--creates` named it, nothing had that name before the command started,
+   and the folder that it's in is still the same one. Only tested: reading the paths from the command
+   line, that new outputs do get removed, and that no link is followed.
+
+The scripts in test/ run real commands for what's only tested. They need Python 3 and a C compiler.
+The proofs assume that the two small C files, which call inotify and fanotify, behave.
 
 ## What it can't see
 - A command that reads everything once, but silently answers differently for a pipe, is believed.
@@ -63,4 +81,5 @@ assume that the two small C files, which call inotify and fanotify, behave.
   two threads of one process, or else a system without fanotify, such as a default Docker container.
 - A command that opens the pipe to both read and write, and writes while it's full, hangs until you
   interrupt it.
-- After SIGKILL the children still die, but the temporary folder stays.
+- After SIGKILL the children still die, but the temporary folder stays. It also stays after any other
+  fatal signal than the four above, such as SIGUSR1.
