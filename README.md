@@ -45,9 +45,10 @@ These follow the rules in NOTES.md. Each says what's proved, and then where the 
    before the pipe is dropped after a failure.
 2. **Only the accepted attempt.** The adapter writes no output during the first attempt. If that's
    accepted, both of its streams have been saved to their ends, and they and its exit status are
-   what's kept. If it's rejected, they're dropped, and the rerun's status is kept. That status is the
-   adapter's exit code, unless passing on the output fails or a signal arrives. Only tested:
-   connecting the command's streams, and copying the held files to the right streams.
+   what's kept. If it's rejected, they're dropped, and the rerun's status is kept. Once the cleanup
+   has passed without a signal or an error, what was kept is passed on, and its status is the exit
+   code unless the output can't be written. Only tested: connecting the command's streams, and
+   copying the held files to the right streams.
 3. **A part isn't believed.** The first attempt is accepted only if the pipe reported one open, and
    as many bytes read as the whole input has. Those are the bytes that the pipe took, less those
    still in it after the command ended, and the opens are counted from the system's events. Only
@@ -55,10 +56,10 @@ These follow the rules in NOTES.md. Each says what's proved, and then where the 
 4. **A rerun takes evidence.** The command is started at most twice. The first attempt is rejected
    only for the reason that's given: the counts above don't fit, a listed complaint was heard, the
    system reported a second open, a writer or lost events, a probe of the pipe found a writer, or the
-   pipe couldn't be watched. So no timeout causes a rerun, and there's no time limit on the rerun.
-   Only tested: that the probes mean what they're taken to, that a complaint or a stall is noticed
-   while the command runs, and that a slow first attempt isn't given up with an error. That last
-   test pauses for 22 s in each stage, or for `$PAUSE` seconds.
+   pipe couldn't be watched. So no timeout causes a rerun. Only tested: that the probes mean what
+   they're taken to, that a complaint or a stall is noticed while the command runs, and that a slow
+   command isn't given up with an error. That test pauses for 22 s in each stage, or for `$PAUSE`
+   seconds.
 5. **One attempt at a time.** Before a rerun, or the removal of an output, the first attempt has been
    rejected, and has ended or been stopped. Only tested: that this ends all of its processes.
 6. **Nothing is left.** Whether the work succeeds or fails, a command that was started has ended or

@@ -156,6 +156,7 @@ fn deliver(accepted: adapter.Accepted) -> u8 {
 }
 
 fn main() -> u8 {
+  claim after run_until_signal returned _ { deliver called }
   claim every deliver returned code { result == code }
   claim if result == 0 { deliver returned 0 or read_request failed _ }
 
