@@ -83,6 +83,10 @@ class Outputs(AdapterTest):
         self.run_quietly(["-c", "latest"], "ln -sT old latest" + NEEDS_A_FILE)
         self.assertEqual(self.text_of("old/map"), "mine")
 
+    def test_a_path_with_a_slash_where_the_command_makes_a_link(self):
+        (self.folder / "old").mkdir()
+        self.run_quietly(["-c", "latest/"], "ln -sT old latest" + NEEDS_A_FILE)
+
     def test_a_path_that_comes_to_lead_to_an_old_file(self):
         (self.folder / "map").write_text("mine")
         for path, script in [("out/../map", "mkdir -p out"), ("here/map", "ln -sfT . here")]:
