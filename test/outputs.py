@@ -1,6 +1,7 @@
 #!/usr/bin/env python3
 """What happens to the files that a rejected attempt leaves behind."""
 
+import itertools
 import unittest
 
 from harness import SMALL, AdapterTest, shell
@@ -19,6 +20,19 @@ class Outputs(AdapterTest):
         options = ["-c", "map", "-c", "tiles/", "-c", "never-made"]
         self.run_quietly(options, "echo x >> map; mkdir tiles; echo x >> tiles/0" + NEEDS_A_FILE)
         self.assertEqual((self.text_of("map"), self.text_of("tiles/0")), ("x\n", "x\n"))
+
+    def test_any_output_is_removed_however_its_path_is_spelled(self):
+        (self.folder / "old").mkdir()
+        (self.folder / "old/map").write_text("mine")
+        (self.folder / "here").symlink_to(".")
+        folders = ["", "./", "old/../", "here//", f"{self.folder}/"]
+        makers = ["touch", "mkdir", "mkfifo", "ln -s old", "ln -s old/map", "ln -s ..", "ln -s nowhere"]
+        for folder, ending, make in itertools.product(folders, ["", "/", "//"], makers):
+            with self.subTest(folder=folder, ending=ending, make=make):
+                (self.folder / "new").unlink(missing_ok=True)
+                script = f'[ -f "$1" ] || exec {make} new; ls | grep -x new; cat "$1"'
+                self.run_quietly(["-c", f"{folder}new{ending}"], script)
+                self.assertEqual(self.text_of("old/map"), "mine")
 
     def test_an_output_in_a_missing_folder_is_refused(self):
         self.assertEqual(self.adapt(["-c", "out/map", *shell("mkdir out")], b"")[:2], (2, b""))
