@@ -97,10 +97,7 @@ fn read_request() -> adapter.Request {
   adapter.Request {
     command,
     suffix: options.suffix,
-    outputs: options.creates.map(file => Output {
-      path: file.path(),
-      folder: "{file.setting().parent_folder()}",
-    }),
+    outputs: options.creates.map(file => Output.named(file.setting())),
     is_quiet: options.quiet,
   }
 }

@@ -8,6 +8,19 @@ import ./trees
 // `folder` is the one that `path` is in.
 pub data Output { path: Path, folder: Path }
 
+// A slash at the end is dropped. With it, the path couldn't name a link or a file to be removed.
+pub fn Output.named(typed: Setting) -> Output {
+  folder = typed.parent_folder()
+  name = typed.split_settings("/").last_where(part => not part.is_empty())
+  path = if name is some(last) and last != "." and last != ".." {
+    folder.join_path(last)
+  } else {
+    typed
+  }
+
+  Output { path: "{path}", folder: "{folder}" }
+}
+
 pub data MissingFolder { folder: Text }
 
 // An output whose name was free before the command first ran.
