@@ -134,6 +134,10 @@ class Attempts(AdapterTest):
         script = 'head -c 1000000 /dev/zero >> "$1"; wc -c < "$1"'
         self.expect_rerun(shell(script), LARGE, b"%d\n" % (len(LARGE) + 1000000), WRITES)
 
+    def test_a_command_that_updates_its_input_while_the_pipe_is_full(self):
+        script = 'exec 3<> "$1"; sleep 0.3; printf x >&3; cat <&3'
+        self.expect_rerun(shell(script), LARGE, LARGE[1:], WRITES)
+
     def test_a_command_that_renames_its_input(self):
         self.expect_streamed(shell('mv "$1" map; cat map; rm map'), LARGE, LARGE)
         self.expect_rerun(shell('mv "$1" map; cat map map'), SMALL, SMALL + SMALL, REOPENED)
