@@ -55,7 +55,7 @@ These follow the rules in NOTES.md. Each says what's proved, and then where the 
    tested: that the right files are watched, and that the events match what the command did.
 4. **A rerun takes evidence.** The command is started at most twice. The first attempt is rejected
    only for the reason that's given: the counts above don't fit, a listed complaint was heard, the
-   system reported a second open, a writer or lost events, a probe of the pipe found a writer, or the
+   system reported a second open, a writer or lost events, a probe found a writer, or the
    pipe couldn't be watched. So no timeout causes a rerun. Only tested: that the probes mean what
    they're taken to, that a complaint or a stall is noticed while the command runs, and that a slow
    command isn't given up with an error. That test pauses for 22 s in each stage, or for `$PAUSE`
@@ -80,7 +80,7 @@ The proofs assume that the two small C files, which call inotify and fanotify, b
 - Complaints are only recognized in English.
 - Two opens in the same microsecond, whose closes coincide too, can be counted as one. That takes
   two threads of one process, or else a system without fanotify, such as a default Docker container.
-- A command that opens the pipe to both read and write, and writes while it's full, hangs until you
-  interrupt it.
+- A command that opens the pipe to both read and write, and writes while it's full, is found through
+  /proc. If it's hidden there, as under sudo, it hangs until you interrupt it.
 - After SIGKILL the children still die, but the temporary folder stays. It also stays after any other
   fatal signal than the four above, such as SIGUSR1.

@@ -7,6 +7,7 @@ limits src/main.stet
   may edit $TMPDIR, /tmp, each $--creates
   only src/job may use exec.any_program
   only src/input may use Stdin
+  only src/descriptors may use system.Path.any_links
 
 // A sandboxed library can't watch files, so these few system calls are made in this process.
 foreign src/inotify trusted

@@ -9,12 +9,16 @@ import io
 import net
 import system
 import tasks
+import ./descriptors
 import ./evidence { Reason, Usage }
 import ./input { Input }
 import ./opens { OpenCounter }
 
 // How often the command's use of the pipe is looked at. No decision depends on it.
 const tick = 10ms
+
+// A search of the command's descriptors costs more, so it's made about once a second.
+const ticks_between_searches = 100
 
 // The folders are private. This is a new file's usual mode, since tools such as cp pass it on.
 const mode = 0o666
@@ -23,6 +27,7 @@ type Stage = unopened | feeding | ended
 
 pub type Pipe {
   own_name: Path,
+  identity: io.Stat,
   reader: net.Conn,
   writer: net.Conn,
   counter: OpenCounter,
@@ -41,10 +46,11 @@ pub fn Pipe.create(folder: Path, name: Str, own_folder: Path) -> Pipe {
   own_name: Path = "{own_folder}/pipe"
   file_details.make_pipe(own_name, mode)
   file_details.make_hard_link(own_name, "{folder}/{name}")
+  identity = io.stat(own_name) else fail io.error(own_name, :missing)
   counter = OpenCounter.start(own_name, own_folder, folder)
   reader = open(own_name, :reads)
   writer = open(own_name, :writes)
-  Pipe { own_name, reader, writer, counter }
+  Pipe { own_name, identity, reader, writer, counter }
 }
 
 fn open(path: Path, direction: exec.Direction) -> net.Conn {
@@ -71,6 +77,7 @@ pub spec fn was_misused(reason: Reason) -> Bool {
     :wants_to_write => (any OpenCounter.usage returned usage { usage.opened_to_write })
       or Pipe.is_open_only_to_write returned true
       or Pipe.can_never_end returned true
+      or descriptors.has_writer returned true
     :quit_early | :complained | :unwatched => false
   }
 }
@@ -83,11 +90,17 @@ pub fn Pipe.serve(edit self, edit input: Input) {
   claim never uses Net.close except [Pipe.end, Pipe.is_open_only_to_write, Pipe.unblock_opens]
   claim never uses net.write_counted except [Pipe.send]
 
+  var ticks = 0
   while not tasks.is_canceled() {
     invariant @is_in_step_with(input)
 
     usage = @counter.usage()
     if usage.misuse() is some(reason) { fail reason }
+
+    // A command that can read too, and is blocked in a write to the full pipe, causes no event and
+    // passes both of the probes below.
+    ticks = (ticks + 1) % ticks_between_searches
+    if ticks == 0 and descriptors.has_writer(@identity) { fail Reason.wants_to_write }
 
     match @stage {
       :unopened if usage.opens == 0 => _ = tasks.sleep(tick)
