@@ -4,19 +4,24 @@ a part. These tests trace the adapter, to signal it at that very moment and paus
 machine may."""
 
 import ctypes
+import itertools
 import os
-import signal
 import struct
 import time
 import unittest
 
-from harness import SMALL, AdapterTest, shell
+from harness import SMALL, STOP_SIGNALS, AdapterTest, shell
 
 SEIZE, INTERRUPT, NEXT_CALL, CALL_INFO, DETACH = 0x4206, 0x4207, 24, 0x420E, 17
 MARK_CALLS, ENTERING, LEAVING = 1, 1, 2
 
-# The first attempt has a second to see the end, since it ignores being told to stop.
-STREAMS = "trap '' TERM; touch ready; cat $1 > /dev/null && touch saw_end"
+# Each stage in which the adapter reads its input. A command that streams has a second to see the
+# end, since it ignores being told to stop.
+STAGES = {
+    "streaming": "trap '' TERM; touch ready; cat $1 > /dev/null && touch saw_end",
+    "before a verdict": f"head -c {len(SMALL)} $1; touch ready",
+    "before a rerun": "touch ready; echo Illegal seek >&2",
+}
 
 
 def ptrace(request, pid, address=0, data=0):
@@ -39,6 +44,8 @@ def run_to_end_of_input(pid):
 
 class CutOff(AdapterTest):
     def cut_off(self, script, number, pause):
+        for name in ["ready", "saw_end", "attempts"]:
+            (self.folder / name).unlink(missing_ok=True)
         adapter = self.start(["-q", *shell(script)])
         adapter.stdin.write(SMALL)
         self.wait_for_file("ready")
@@ -57,9 +64,12 @@ class CutOff(AdapterTest):
         ptrace(DETACH, adapter.pid)
         self.assertEqual(self.finish(adapter), (-number, b"", b""))
         self.assertFalse((self.folder / "saw_end").exists())
+        self.assertEqual(self.attempts(), ["pipe"])
 
-    def test_a_command_that_streams_does_not_see_the_end(self):
-        self.cut_off(STREAMS, signal.SIGINT, 0.03)
+    def test_an_end_that_comes_with_a_signal_is_never_acted_on(self):
+        for stage, number, pause in itertools.product(STAGES, STOP_SIGNALS, [0, 0.03]):
+            with self.subTest(stage=stage, signal=number.name, pause=pause):
+                self.cut_off(STAGES[stage], number, pause)
 
 
 unittest.main()
