@@ -12,6 +12,7 @@ import ./complaints
 import ./evidence { Facts, Reason }
 import ./held { Held, HeldOutput }
 import ./input { Input }
+import ./interruption
 import ./job { Ending, Job }
 import ./opens { OpenCounter }
 import ./outputs { NewOutput, Output }
@@ -36,7 +37,7 @@ pub fn run(request: Request, scratch: Path) -> Accepted {
   claim before run_with_file { try_pipe returned :rejected(_) and Input.close returned _ }
 
   // A time limit needs `tasks`. So there's none on the rerun, or on the rest of the input.
-  claim never uses tasks except [supervise, Job.start, Job.stop, trees.remove]
+  claim never uses tasks except [supervise, Job.start, Job.stop, trees.remove, interruption.check]
 
   // The rerun is given the copy.
   claim before run_with_file(_, file) { Input.new(file) returned _ }

@@ -3,6 +3,7 @@
 
 import io
 import system
+import ./interruption
 
 pub type Input {
   copy_file: io.File,
@@ -39,6 +40,10 @@ pub fn Input.next(edit self) -> Next {
   claim if @is_complete { old @is_complete or Stdin.read returned :closed }
   claim if succeeds and result is :ended { @is_complete }
 
+  // Ctrl-C ends the producer too, so an end only counts if no signal had come once it was read.
+  claim if @is_complete { old @is_complete or interruption.check returned _ }
+  claim before interruption.check { Stdin.read returned :closed }
+
   if @is_complete { return :ended }
   match Stdin.read(1 << 16) {
     :ok(bytes) => {
@@ -48,6 +53,7 @@ pub fn Input.next(edit self) -> Next {
       :chunk(bytes)
     }
     :closed => {
+      interruption.check()
       @is_complete = true
       :ended
     }

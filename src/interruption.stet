@@ -9,29 +9,58 @@ const stop_signals: List<SignalKind> = [:int, :term, :hup, :quit]
 
 pub type Interrupted {}
 
+// `queue` is the level of `Signals` that they arrive at, and `first` is the first one taken from
+// it.
+type Arrivals { queue: Int? = none, first: SignalKind? = none }
+
+fn Arrivals.set_queue(edit self, queue: Int?) { @queue = queue }
+
+fn Arrivals.queue_level(self) -> Int? { @queue }
+
+fn Arrivals.note(edit self, signal: SignalKind) { @first = @first else signal }
+
+fn Arrivals.first_signal(self) -> SignalKind? { @first }
+
+shared port Caught = Arrivals { set_queue, queue_level, note, first_signal }
+
+default Caught = Arrivals {}
+
 // Runs `work`, and cancels it at the first signal. Once it has ended, this fails with Interrupted,
 // and that signal ends the program when main returns.
 pub fn run<R: Owned, E>(work: fn() -> R fails E) -> R {
   // This drops the signals that come after the first. `caught` leaves out those that the adapter
   // was started to ignore, as under nohup or after a script's `&`.
   :held(level, caught) = Signals.catch(stop_signals, true, 0) else return work()
-  var first: SignalKind? = none
-  outcome = sockets.receive_signals(caught, signals => {
-    tasks.cancel_when_with(edit first, work, (edit received) => { received = signals.next() })
-  }) catch e {
-    release(level, first)
+  queue = Signals.open_queue(caught) else panic("main's task can queue signals")
+  Caught.set_queue(queue)
+  outcome = tasks.cancel_when(work, () => take_signal(queue, forever)) catch e {
+    release(queue, level)
     fail e
   }
 
-  release(level, first)
+  release(queue, level)
   outcome
 }
 
-// Stops catching signals, and fails if there was one. `first` misses any that came after the work's
+// Fails if a signal has been sent by now, even if it hasn't yet canceled the work.
+pub fn check() {
+  claim if succeeds { last Caught.first_signal returned none }
+
+  if Caught.queue_level() is some(queue) { tasks.uncanceled(forever, () => take_signal(queue, 0s)) }
+  if Caught.first_signal() is not none { fail Interrupted {} }
+}
+
+fn take_signal(queue: Int, wait: Duration) {
+  if Signals.received(queue, wait.ms()) is :ok(signal) { Caught.note(signal) }
+}
+
+// Stops catching signals, and fails if there was one. `dropped` has any that came after the work's
 // last wait.
-fn release(level: Int, first: SignalKind?) {
+fn release(queue: Int, level: Int) {
+  Caught.set_queue(none)
+  _ = Signals.release(queue, false)
   dropped = Signals.release(level, false)
-  if (first else dropped) is some(signal) {
+  if (Caught.first_signal() else dropped) is some(signal) {
     Signals.exit_with_signal(signal)
     fail Interrupted {}
   }
