@@ -28,6 +28,11 @@ class Interruptions(AdapterTest):
             adapter.send_signal(number)
             self.assertEqual(self.finish(adapter), (-number, b"", b""))
 
+    def test_a_schedulers_warning_leaves_no_copy(self):
+        adapter = self.start_with_all_input(HANGS_WITH_A_FILE)
+        adapter.send_signal(signal.SIGUSR1)
+        self.assertEqual(self.finish(adapter), (-signal.SIGUSR1, b"", b""))
+
     def test_a_signal_while_streaming_never_looks_like_the_end_of_the_data(self):
         adapter = self.start(shell("trap '' TERM; echo held; touch ready; cat $1 && touch saw_end"))
         adapter.stdin.write(LARGE)
