@@ -13,7 +13,7 @@ from pathlib import Path
 
 PROGRAM = os.environ["PROGRAM"]
 PATIENCE = 40  # Seconds. Only a hang should reach this, even on a slow machine.
-STOP_SIGNALS = [signal.SIGINT, signal.SIGTERM, signal.SIGHUP, signal.SIGQUIT]
+STOP_SIGNALS = [signal.Signals["SIG" + name] for name in "INT TERM HUP QUIT XCPU USR1 USR2".split()]
 
 SMALL = b"elevation 1\nelevation 2\n"  # This fits in a pipe's buffer.
 LARGE = random.Random(1).randbytes(3_000_017)  # This doesn't.
@@ -35,7 +35,7 @@ def restore_signals():
     """A test that's run in the background or under nohup inherits these as ignored."""
     for number in STOP_SIGNALS:
         signal.signal(number, signal.SIG_DFL)
-    resource.setrlimit(resource.RLIMIT_CORE, (0, 0))  # SIGQUIT would dump core.
+    resource.setrlimit(resource.RLIMIT_CORE, (0, 0))  # SIGQUIT and SIGXCPU would dump core.
 
 
 def obey_permissions():
