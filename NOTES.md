@@ -25,9 +25,10 @@
 - Stopping a command means SIGTERM to its group, and SIGKILL to all that it started a second later.
 - Processes that a command leaves behind get a second to finish, and are then killed. If that was in
   the accepted attempt, the adapter says so, and the exit code is still the command's.
-- SIGINT, SIGTERM, SIGHUP and SIGQUIT end the adapter by that signal, after it has cleaned up. More
-  of them don't cut that short, and nor does a time limit. Paths named by `--creates` are left as
-  they are. A signal that was ignored when the adapter started, as under nohup, stays ignored.
+- SIGINT, SIGTERM, SIGHUP, SIGQUIT, SIGXCPU, SIGUSR1 and SIGUSR2 end the adapter by that signal,
+  after it has cleaned up. More of them don't cut that short, and nor does a time limit. Paths named
+  by `--creates` are left as they are. A signal that was ignored when the adapter started, as under
+  nohup, stays ignored.
 - Held errors are released before held output, so the two aren't interleaved.
 - The adapter always reads its input to the end, even if the command needs only the start.
 - A command that never opens the pipe is rerun, even if the input is empty.

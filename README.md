@@ -64,7 +64,7 @@ These follow the rules in NOTES.md. Each says what's proved, and then where the 
    rejected, and has ended or been stopped. Only tested: that this ends all of its processes.
 6. **Nothing is left.** Whether the work succeeds or fails, a command that was started has ended or
    been told to stop, and the temporary folder's removal is tried. Only tested: that these work, and
-   all that's about signals. The tests repeat SIGINT, SIGTERM, SIGHUP and SIGQUIT in each stage, and
+   all that's about signals. The tests repeat each signal that NOTES.md lists in each stage, and
    leave read-only folders without root's right to ignore them. A panic isn't ruled out, and would
    leave the folder.
 7. **Only new outputs are removed.** Apart from its temporary folder, the adapter removes a path only
@@ -82,5 +82,5 @@ The proofs assume that the two small C files, which call inotify and fanotify, b
   two threads of one process, or else a system without fanotify, such as a default Docker container.
 - A command that opens the pipe to both read and write, and writes while it's full, is found through
   /proc. If it's hidden there, as under sudo, it hangs until you interrupt it.
-- After SIGKILL the children still die, but the temporary folder stays. It also stays after any other
-  fatal signal than the four above, such as SIGUSR1.
+- After SIGKILL the children still die, but the temporary folder stays. It also stays after a fatal
+  signal that NOTES.md doesn't list, such as SIGALRM.

@@ -1,11 +1,15 @@
 // Lets the work clean up after a signal, however many more arrive meanwhile. The standard library's
 // `until_signal` won't do, since it ends the program at a second Ctrl-C or after a set time.
 
+import io
 import sockets { Signals }
 import tasks
 import unix { SignalKind }
 
-const stop_signals: List<SignalKind> = [:int, :term, :hup, :quit]
+const stop_signals: List<SignalKind> = [:int, :term, :hup, :quit, :xcpu]
+
+// These end a program too, but `Signals.catch` doesn't take them, so they're only queued.
+const user_signals: List<SignalKind> = [:usr1, :usr2]
 
 pub type Interrupted {}
 
@@ -31,7 +35,8 @@ pub fn run<R: Owned, E>(work: fn() -> R fails E) -> R {
   // This drops the signals that come after the first. `caught` leaves out those that the adapter
   // was started to ignore, as under nohup or after a script's `&`.
   :held(level, caught) = Signals.catch(stop_signals, true, 0) else return work()
-  queue = Signals.open_queue(caught) else panic("main's task can queue signals")
+  queue = Signals.open_queue(caught + not_ignored(user_signals))
+    else panic("main's task can queue signals")
   Caught.set_queue(queue)
   outcome = tasks.cancel_when(work, () => take_signal(queue, forever)) catch e {
     release(queue, level)
@@ -40,6 +45,14 @@ pub fn run<R: Owned, E>(work: fn() -> R fails E) -> R {
 
   release(queue, level)
   outcome
+}
+
+fn not_ignored(signals: [SignalKind]) -> List<SignalKind> {
+  // Without /proc there's no telling, and they keep their usual effect.
+  status = io.read_text("/proc/self/status") catch _ { return [] }
+  line = status.lines().first_where(line => line.starts_with("SigIgn:")) else return []
+  ignored = line.last_bytes(8).parse_digits(16) else return []  // a bit for each of the first 32
+  signals.filter(signal => ((ignored >> (signal.number - 1)) & 1) == 0)
 }
 
 // Fails if a signal has been sent by now, even if it hasn't yet canceled the work.
@@ -54,9 +67,10 @@ fn take_signal(queue: Int, wait: Duration) {
   if Signals.received(queue, wait.ms()) is :ok(signal) { Caught.note(signal) }
 }
 
-// Stops catching signals, and fails if there was one. `dropped` has any that came after the work's
-// last wait.
+// Stops catching signals, and fails if there was one. Some may have come after the work's last
+// wait, and `dropped` has any that came after the queue was closed.
 fn release(queue: Int, level: Int) {
+  take_signal(queue, 0s)
   Caught.set_queue(none)
   _ = Signals.release(queue, false)
   dropped = Signals.release(level, false)
