@@ -76,6 +76,7 @@ pub fn Input.save_rest(edit self) {
 // Some disks only report a failed write here.
 pub fn Input.close(take self) {
   proved require @is_complete
+  claim if succeeds { io.File.close returned _ }
 
   (take @copy_file).close()
 }

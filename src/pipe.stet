@@ -126,6 +126,8 @@ fn Pipe.is_open_only_to_write(edit self) -> Bool {
     Exec.open_stream(_, :writes) returned :failed(:closed) and OpenCounter.is_open returned true
   }
 
+  claim before Net.close(closed) { closed == (old @reader).id() }
+
   Net.close(@reader)
   has_reader = match try_to_open(@own_name, :writes) {
     :ok(_) => true
@@ -169,6 +171,7 @@ fn Pipe.feed(edit self, edit input: Input) {
 // Sends what's waiting, or as much as the pipe takes before an interruption.
 fn Pipe.send(edit self) {
   claim net.write_counted.calls.size <= 1
+  claim before net.write_counted(into, _, _) { into == (old @writer).id() }
   claim if succeeds {
     any net.write_counted(_, bytes, _) returned answer {
       @sent == old @sent + bytes[..answer.1]
@@ -194,7 +197,11 @@ fn Pipe.end(edit self, input: Input) {
 
 // With no writer, a second open would block forever, and inotify only reports an open that has
 // finished. Being a writer for a moment lets it finish. That turns a stall into evidence.
-fn Pipe.unblock_opens(self) { Net.close(open(@own_name, :writes)) }
+fn Pipe.unblock_opens(self) {
+  proved require @stage is :ended
+
+  Net.close(open(@own_name, :writes))
+}
 
 spec fn bytes_taken_back() -> Int {
   Net.read_some.calls.sum(call => if call.result is :ok(count) { count } else { 0 })
@@ -206,6 +213,7 @@ pub fn Pipe.finish(take self) -> (Usage, Int) {
   claim if succeeds { last OpenCounter.usage returned usage and result.0 == usage }
 
   // Whatever was still in the pipe isn't counted as read.
+  claim before Net.read_some(from, _, _) { from == @reader.id() }
   claim if succeeds {
     result.1 == @bytes_sent - bytes_taken_back() and last Net.read_some returned :ok(0) | :closed
   }
