@@ -7,6 +7,20 @@
   isn't retried.
 - **Is the rerun always the accepted attempt?** Today it is, even if it fails or reads only a part,
   because there's nothing better left to try. So its output isn't held back.
+- **Should moving the input count as evidence?** Today it doesn't. So `sha1sum {}` and then
+  `mv {} kept` succeeds, but `kept` is an empty named pipe and the data is gone. Rerunning whenever
+  the pipe's name has gone would save it, and would also run twice a command that removes its input.
+- **Should `--creates` outputs be set aside, and not removed?** Today a file of the user's that the
+  first attempt moved to such a path is removed, and lost. Setting outputs aside would keep it, and
+  leave clutter after every rerun.
+- **Should the adapter wait for what a command leaves running?** Today that's killed after a second,
+  so `tee >(slow)` loses output, with a warning and the command's exit code. Waiting would hang on a
+  command that starts a daemon.
+- **Should a `$TMPDIR` that can't hold a named pipe, as on exFAT, mean going straight to a file?**
+  Today the adapter exits with 125, before it reads any input.
+- **Is it enough that rules 1, 3 and 6 have the exceptions under "What it can't see" in README.md?**
+  Surviving SIGKILL would take a second process that holds the pipe and removes the folder. Telling
+  apart two threads' simultaneous opens would take privileges, or tracing the command.
 
 ## Rules that must always hold
 1. The rerun gets every byte that I piped in, and my command never sees a part of my data end as if
@@ -21,7 +35,9 @@
 ## Other rules that a user would notice
 - The command's standard input is /dev/null, and it gets no descriptors above 2. So a `<(…)` among
   its arguments fails, where otherwise the rerun would silently find it used up.
-- The command can't read the terminal. If it tries, it's stopped and the adapter exits with 125.
+- The command can't read the terminal, nor write to it after `stty tostop`. If it tries, it's
+  stopped and the adapter exits with 125. If it has made a process group of its own, as `timeout`
+  may, it just stays paused.
 - Stopping a command means SIGTERM to its group, and SIGKILL to all that it started a second later.
 - Processes that a command leaves behind get a second to finish, and are then killed. If that was in
   the accepted attempt, the adapter says so, and the exit code is still the command's.
@@ -35,6 +51,7 @@
 - If the system can't watch the pipe, as when the user's inotify instances have run out, the command
   is run only with a file. If it drops events, the command is rerun.
 - The folder that a `--creates` path is in has to exist already. Whatever the first attempt puts at
-  that path counts as its output, even something that it moved there.
+  that path counts as its output, even something that it moved there, or a link or a file where the
+  path ends in a slash.
 - A folder that the command made read-only is still removed, if it's beside the input or inside a
   `--creates` path. If an output can't be removed, the adapter exits with 125 and doesn't rerun.

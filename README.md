@@ -33,16 +33,21 @@ There's no timeout. The command is rerun, once, if it:
 - opens the pipe a second time, where it would stall or get the middle of the data, or
 - opens the pipe for writing.
 
-The command may run twice, so anything else that it does, such as an upload, may happen twice.
+The command may run twice, so anything else that it does, such as an upload, may happen twice, and
+the first time with the wrong data. Name its outputs with `--creates`, or the rerun finds what the
+first attempt left. Without that, `cp -a {} out` makes `out` a named pipe, and the rerun hangs on
+it.
 
 ## What's proved, and what's only tested
-These follow the rules in NOTES.md. Each says what's proved, and then where the proof stops.
+These follow the rules in NOTES.md. Each says what's proved, and then where the proof stops. The
+proofs allow a run to hang or end in an error, so that it gets to a result at all is only tested.
 
 1. **Every byte.** Each chunk that's read from standard input is written to the end of the copy, or
-   the read fails. The rerun starts only after the real end of the input has been read and the copy
-   closed. The pipe is sent the input in order, and the adapter signals its end only when all of it
-   has been sent. Only tested: putting the file's name in the command, and stopping the command
-   before the pipe is dropped after a failure.
+   the read fails. The end of the input counts only if a check for signals then passes. The rerun
+   starts only after that end, once the copy is closed. The pipe is sent the input in order, and the
+   adapter signals its end only when all of it has been sent. Only tested: that the check finds a
+   signal, putting the file's name in the command, and stopping the command before the pipe is
+   dropped after a failure.
 2. **Only the accepted attempt.** The adapter writes no output during the first attempt. If that's
    accepted, both of its streams have been saved to their ends, and they and its exit status are
    what's kept. If it's rejected, they're dropped, and the rerun's status is kept. Once the cleanup
@@ -55,11 +60,11 @@ These follow the rules in NOTES.md. Each says what's proved, and then where the 
    tested: that the right files are watched, and that the events match what the command did.
 4. **A rerun takes evidence.** The command is started at most twice. The first attempt is rejected
    only for the reason that's given: the counts above don't fit, a listed complaint was heard, the
-   system reported a second open, a writer or lost events, a probe found a writer, or the
-   pipe couldn't be watched. So no timeout causes a rerun. Only tested: that the probes mean what
-   they're taken to, that a complaint or a stall is noticed while the command runs, and that a slow
-   command isn't given up with an error. That test pauses for 22 s in each stage, or for `$PAUSE`
-   seconds.
+   system reported a second open, a writer or lost events, a probe of the pipe or of /proc found a
+   writer, or the pipe couldn't be watched. So no timeout causes a rerun. Only tested: that the
+   probes mean what they're taken to, that a complaint or a stall is noticed while the command runs,
+   and that a slow command isn't given up with an error. That test pauses for 22 s in each stage, or
+   for `$PAUSE` seconds.
 5. **One attempt at a time.** Before a rerun, or the removal of an output, the first attempt has been
    rejected, and has ended or been stopped. Only tested: that this ends all of its processes.
 6. **Nothing is left.** Whether the work succeeds or fails, a command that was started has ended or
@@ -77,10 +82,13 @@ The proofs assume that the two small C files, which call inotify and fanotify, b
 
 ## What it can't see
 - A command that reads everything once, but silently answers differently for a pipe, is believed.
+  That includes one that ignores a failed seek, pads short reads as `dd conv=sync` does, or moves
+  its input away to keep it.
+- If the program that feeds the adapter dies by itself, what it sent looks like the whole input.
 - Complaints are only recognized in English.
 - Two opens in the same microsecond, whose closes coincide too, can be counted as one. That takes
   two threads of one process, or else a system without fanotify, such as a default Docker container.
 - A command that opens the pipe to both read and write, and writes while it's full, is found through
   /proc. If it's hidden there, as under sudo, it hangs until you interrupt it.
-- After SIGKILL the children still die, but the temporary folder stays. It also stays after a fatal
-  signal that NOTES.md doesn't list, such as SIGALRM.
+- After SIGKILL, or a fatal signal that NOTES.md doesn't list, such as SIGALRM, the temporary folder
+  stays. The children still die, but a command that's streaming may first see its data end early.
