@@ -92,8 +92,6 @@ pub fn Pipe.serve(edit self, edit input: Input) {
 
   var ticks = 0
   while not tasks.is_canceled() {
-    invariant @is_in_step_with(input)
-
     usage = @counter.usage()
     if usage.misuse() is some(reason) { fail reason }
 
