@@ -16,6 +16,7 @@ EARLY = "quit without reading all of the input"
 COMPLAINED = "complained about seeking"
 WRITES = "opened the pipe for writing"
 REOPENED = "opened the pipe again"
+MOVED = "moved or linked its input"
 
 
 def has_fanotify():
@@ -141,6 +142,14 @@ class Attempts(AdapterTest):
     def test_a_command_that_renames_its_input(self):
         self.expect_streamed(shell('mv "$1" map; cat map; rm map'), LARGE, LARGE)
         self.expect_rerun(shell('mv "$1" map; cat map map'), SMALL, SMALL + SMALL, REOPENED)
+
+    def test_a_command_that_keeps_its_input(self):
+        script = 'wc -l < "$1"; mv "$1" kept; if test -f kept; then cat kept; fi'
+        self.expect_rerun(shell(script), SMALL, b"2\n" + SMALL, MOVED)
+
+    def test_a_command_that_links_its_input(self):
+        script = 'wc -l < "$1"; ln "$1" "$1.old"; if test -f "$1.old"; then cat "$1.old"; fi'
+        self.expect_rerun(shell(script), SMALL, b"2\n" + SMALL, MOVED)
 
     def test_the_first_attempt_is_over_before_the_rerun(self):
         script = """
