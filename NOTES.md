@@ -7,9 +7,6 @@
   isn't retried.
 - **Is the rerun always the accepted attempt?** Today it is, even if it fails or reads only a part,
   because there's nothing better left to try. So its output isn't held back.
-- **Should moving the input count as evidence?** Today it doesn't. So `sha1sum {}` and then
-  `mv {} kept` succeeds, but `kept` is an empty named pipe and the data is gone. Rerunning whenever
-  the pipe's name has gone would save it, and would also run twice a command that removes its input.
 - **Should `--creates` outputs be set aside, and not removed?** Today a file of the user's that the
   first attempt moved to such a path is removed, and lost. Setting outputs aside would keep it, and
   leave clutter after every rerun.
@@ -31,6 +28,7 @@
 5. The first attempt is over, with every process that it started, before the rerun begins.
 6. When the adapter ends or is interrupted, no pipe, copy or child is left.
 7. The adapter removes only what I said the command creates, and only if that name was free before.
+8. A first attempt that leaves its input moved or linked is never accepted.
 
 ## Other rules that a user would notice
 - The command's standard input is /dev/null, and it gets no descriptors above 2. So a `<(…)` among

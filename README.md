@@ -30,13 +30,15 @@ failure. `$TMPDIR` needs room for the input and for the held output.
 There's no timeout. The command is rerun, once, if it:
 - ends without having read every byte, whatever its exit code,
 - complains about seeking on standard error, as in "Illegal seek",
-- opens the pipe a second time, where it would stall or get the middle of the data, or
-- opens the pipe for writing.
+- opens the pipe a second time, where it would stall or get the middle of the data,
+- opens the pipe for writing, or
+- ends with its input moved, deleted, replaced or given another name by a hard link, since what it
+  kept would be an empty pipe.
 
 The command may run twice, so anything else that it does, such as an upload, may happen twice, and
 the first time with the wrong data. Name its outputs with `--creates`, or the rerun finds what the
-first attempt left. Without that, `cp -a {} out` makes `out` a named pipe, and the rerun hangs on
-it.
+first attempt left. Without that, `ln {} out` fails in the rerun because `out` exists, and
+`cp -a {} out` makes `out` a named pipe, which the rerun hangs on.
 
 ## What's proved, and what's only tested
 These follow the rules in NOTES.md. Each says what's proved, and then where the proof stops. The
@@ -61,10 +63,10 @@ proofs allow a run to hang or end in an error, so that it gets to a result at al
 4. **A rerun takes evidence.** The command is started at most twice. The first attempt is rejected
    only for the reason that's given: the counts above don't fit, a listed complaint was heard, the
    system reported a second open, a writer or lost events, a probe of the pipe or of /proc found a
-   writer, or the pipe couldn't be watched. So no timeout causes a rerun. Only tested: that the
-   probes mean what they're taken to, that a complaint or a stall is noticed while the command runs,
-   and that a slow command isn't given up with an error. That test pauses for 22 s in each stage, or
-   for `$PAUSE` seconds.
+   writer, a look at the pipe's names found a change, or the pipe couldn't be watched. So no timeout
+   causes a rerun. Only tested: that the probes and that look mean what they're taken to, that a
+   complaint or a stall is noticed while the command runs, and that a slow command isn't given up
+   with an error. That test pauses for 22 s in each stage, or for `$PAUSE` seconds.
 5. **One attempt at a time.** Before a rerun, or the removal of an output, the first attempt has been
    rejected, and has ended or been stopped. Only tested: that this ends all of its processes.
 6. **Nothing is left.** Whether the work succeeds or fails, a command that was started has ended or
@@ -76,14 +78,19 @@ proofs allow a run to hang or end in an error, so that it gets to a result at al
    between the attempts, if `--creates` named it, nothing had that name before the command started,
    and the folder that it's in is still the same one. Only tested: reading the paths from the command
    line, that new outputs do get removed, and that no link is followed.
+8. **A moved input isn't believed.** The first attempt is accepted only if, after it ended, the
+   system showed the pipe itself at both of the names that the adapter gave it, with no third. Only
+   tested: that the command is given one of those names, and that moving its folder is noticed even
+   if a symbolic link takes the folder's place.
 
 The scripts in test/ run real commands for what's only tested. They need Python 3 and a C compiler.
 The proofs assume that the two small C files, which call inotify and fanotify, behave.
 
 ## What it can't see
 - A command that reads everything once, but silently answers differently for a pipe, is believed.
-  That includes one that ignores a failed seek, pads short reads as `dd conv=sync` does, or moves
-  its input away to keep it.
+  That includes one that ignores a failed seek, or pads short reads as `dd conv=sync` does.
+- A copy of the pipe itself, as by `cp -a`, isn't seen. A command that reads its input and then
+  keeps it that way has an empty named pipe.
 - If the program that feeds the adapter dies by itself, what it sent looks like the whole input.
 - Complaints are only recognized in English.
 - Two opens in the same microsecond, whose closes coincide too, can be counted as one. That takes

@@ -37,7 +37,14 @@ pub fn run(request: Request, scratch: Path) -> Accepted {
   claim before run_with_file { try_pipe returned :rejected(_) and Input.close returned _ }
 
   // A time limit needs `tasks`. So there's none on the rerun, or on the rest of the input.
-  claim never uses tasks except [supervise, Job.start, Job.stop, trees.remove, interruption.check]
+  claim never uses tasks except [
+    supervise,
+    Job.start,
+    Job.stop,
+    trees.remove,
+    trees.unlock_folders,
+    interruption.check,
+  ]
 
   // The rerun is given the copy.
   claim before run_with_file(_, file) { Input.new(file) returned _ }
@@ -107,6 +114,11 @@ fn try_pipe(request: Request, edit input: Input, scratch: Path) -> Attempt {
       and any Pipe.finish returned report { report.0.opens == 1 and report.1 == input.size }
   }
 
+  // It's never believed if it left the pipe moved or linked, which is asked once it has ended.
+  claim if succeeds and result is :accepted(_) { last Pipe.is_in_place returned true }
+  claim before Pipe.is_in_place { Job.wait returned _ }
+  claim before evidence.judge(facts) { last Pipe.is_in_place returned facts.is_in_place }
+
   // What's accepted is how the command ended, and all that it wrote to each stream.
   claim if succeeds and result is :accepted(accepted) {
     Job.wait returned accepted.ending and accepted.held is some(held) and was_collected(held)
@@ -144,7 +156,7 @@ fn try_pipe(request: Request, edit input: Input, scratch: Path) -> Attempt {
   }
 
   held = HeldOutput { output: Held.new(scratch), errors: Held.new(scratch) }
-  arguments = request.command.arguments_for(io.real_path("{scratch}/pipe/{request.file_name()}"))
+  arguments = request.command.arguments_for(pipe.real_name)
   job = Job.start(request.command.program, arguments, :pipe)
   ending = supervise(job, edit pipe, edit input, held) catch e {
     // The pipe is still open, so the command can't take the data so far for the whole.
@@ -155,10 +167,15 @@ fn try_pipe(request: Request, edit input: Input, scratch: Path) -> Attempt {
     }
   }
 
+  is_in_place = pipe.is_in_place() catch io.Error { reason: :denied, .. } {
+    trees.unlock_folders(scratch)
+    pipe.is_in_place()
+  }
+
   // The command may have read all that had arrived, so only the rest can show that it was all.
   (usage, bytes_read) = pipe.finish()
   input.save_rest()
-  match evidence.judge(Facts { usage, bytes_read, input_size: input.size }) {
+  match evidence.judge(Facts { usage, bytes_read, input_size: input.size, is_in_place }) {
     :accept => :accepted(Accepted { ending, held })
     :rerun(reason) => :rejected(reason)
   }

@@ -6,6 +6,7 @@ pub table Reason | message: LogLine {
   complained     | "the command complained about seeking"
   reopened       | "the command opened the pipe again"
   wants_to_write | "the command opened the pipe for writing"
+  moved          | "the command moved or linked its input"
   unwatched      | "the system can't watch the pipe"
   lost_track     | "the system lost track of how the pipe was used"
 }
@@ -25,8 +26,9 @@ pub fn Usage.misuse(self) -> Reason? {
 }
 
 // What's known once the command has ended and the input is complete. `bytes_read` counts what the
-// command took out of the pipe, which can be less than was put in.
-pub data Facts { usage: Usage, bytes_read: Int, input_size: Size }
+// command took out of the pipe, which can be less than was put in. `is_in_place` is whether the
+// pipe still has the name that the command was given, and has gained no other.
+pub data Facts { usage: Usage, bytes_read: Int, input_size: Size, is_in_place: Bool }
 
 pub type Verdict = accept | rerun(Reason)
 
@@ -36,9 +38,12 @@ pub fn judge(facts: Facts) -> Verdict {
     facts.bytes_read == facts.input_size and facts.usage.opens == 1
   }
 
-  // A command that read the data once, from start to end, is never run twice.
+  // Nor is a command that may have kept the pipe, in the belief that it holds the data.
+  claim if result is :accept { facts.is_in_place }
+
+  // A command that read the data once, from start to end, is run twice for nothing else.
   claim if facts.usage == Usage { opens: 1 } and facts.bytes_read == facts.input_size {
-    result is :accept
+    result == if facts.is_in_place { :accept } else { :rerun(:moved) }
   }
 
   // A verdict against it names something that it did.
@@ -48,6 +53,7 @@ pub fn judge(facts: Facts) -> Verdict {
       :reopened => facts.usage.opens > 1
       :wants_to_write => facts.usage.opened_to_write
       :lost_track => facts.usage.has_gaps
+      :moved => not facts.is_in_place
       :complained | :unwatched => false
     }
   }
@@ -55,6 +61,6 @@ pub fn judge(facts: Facts) -> Verdict {
   if facts.usage.misuse() is some(reason) { return :rerun(reason) }
 
   // Even for an empty input the pipe has to be opened, or the command may have just refused it.
-  if facts.usage.opens == 1 and facts.bytes_read == facts.input_size { return :accept }
-  :rerun(:quit_early)
+  if facts.usage.opens != 1 or facts.bytes_read != facts.input_size { return :rerun(:quit_early) }
+  if facts.is_in_place { :accept } else { :rerun(:moved) }
 }

@@ -32,6 +32,7 @@ claim never uses Stdout except [HeldOutput.release, cli.read, cli.report]
 claim never uses files except [
   files.read,
   trees.remove,
+  trees.unlock_folders,
   io.with_temp_folder,
   io.make_folders,
   io.create_new,

@@ -26,6 +26,8 @@ const mode = 0o666
 type Stage = unopened | feeding | ended
 
 pub type Pipe {
+  name: Path,
+  pub readonly real_name: Text,  // what the command is given
   own_name: Path,
   identity: io.Stat,
   reader: net.Conn,
@@ -41,16 +43,17 @@ pub type Pipe {
 // Whether all of the input so far has been sent or is waiting to be, in order and once.
 pub spec fn Pipe.is_in_step_with(self, input: Input) -> Bool { @sent + @unsent == input.so_far }
 
-// Makes the pipe `name` in `folder`, for the command, and its second name in `own_folder`.
-pub fn Pipe.create(folder: Path, name: Str, own_folder: Path) -> Pipe {
+// Makes the pipe `file_name` in `folder`, for the command, and its second name in `own_folder`.
+pub fn Pipe.create(folder: Path, file_name: Str, own_folder: Path) -> Pipe {
+  name: Path = "{folder}/{file_name}"
   own_name: Path = "{own_folder}/pipe"
   file_details.make_pipe(own_name, mode)
-  file_details.make_hard_link(own_name, "{folder}/{name}")
+  file_details.make_hard_link(own_name, name)
   identity = io.stat(own_name) else fail io.error(own_name, :missing)
   counter = OpenCounter.start(own_name, own_folder, folder)
   reader = open(own_name, :reads)
   writer = open(own_name, :writes)
-  Pipe { own_name, identity, reader, writer, counter }
+  Pipe { name, real_name: io.real_path(name), own_name, identity, reader, writer, counter }
 }
 
 fn open(path: Path, direction: exec.Direction) -> net.Conn {
@@ -78,7 +81,7 @@ pub spec fn was_misused(reason: Reason) -> Bool {
       or Pipe.is_open_only_to_write returned true
       or Pipe.can_never_end returned true
       or descriptors.has_writer returned true
-    :quit_early | :complained | :unwatched => false
+    :quit_early | :complained | :moved | :unwatched => false
   }
 }
 
@@ -199,6 +202,34 @@ fn Pipe.unblock_opens(self) {
   proved require @stage is :ended
 
   Net.close(open(@own_name, :writes))
+}
+
+// Whether the pipe has the two names that it was made with, and no other.
+pub fn Pipe.is_in_place(self) -> Bool {
+  claim if succeeds and result {
+    @was_one_of_two_names(@name) and @was_one_of_two_names(@own_name)
+  }
+
+  // The real path differs if the name's folder was moved, and a symbolic link left in its place.
+  @is_one_of_two_names(@name)
+    and @is_one_of_two_names(@own_name)
+    and io.real_path(@name) == @real_name
+}
+
+fn Pipe.is_one_of_two_names(self, path: Path) -> Bool {
+  found = file_details.metadata(path, follow: false) else return false
+  (found.device, found.inode) == (@identity.device, @identity.inode) and found.links == 2
+}
+
+spec fn Pipe.was_one_of_two_names(self, path: Path) -> Bool {
+  any file_details.metadata(looked_at, follows) returned answer {
+    identical(looked_at, path)
+      and not follows
+      and answer is some(found)
+      and found.device == @identity.device
+      and found.inode == @identity.inode
+      and found.links == 2
+  }
 }
 
 spec fn bytes_taken_back() -> Int {

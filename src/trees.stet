@@ -18,7 +18,7 @@ pub fn remove(path: Path) {
 }
 
 // Files keep their modes, since one may be a hard link to a file of the user's.
-fn unlock_folders(path: Path) {
+pub fn unlock_folders(path: Path) {
   claim never uses files except [
     files.read,
     file_details.chmod,

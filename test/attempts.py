@@ -140,7 +140,7 @@ class Attempts(AdapterTest):
         self.expect_rerun(shell(script), LARGE, LARGE[1:], WRITES)
 
     def test_a_command_that_renames_its_input(self):
-        self.expect_streamed(shell('mv "$1" map; cat map; rm map'), LARGE, LARGE)
+        self.expect_rerun(shell('mv "$1" map; cat map; rm map'), LARGE, LARGE, MOVED)
         self.expect_rerun(shell('mv "$1" map; cat map map'), SMALL, SMALL + SMALL, REOPENED)
 
     def test_a_command_that_keeps_its_input(self):
