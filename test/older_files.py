@@ -1,0 +1,137 @@
+#!/usr/bin/env python3
+"""What's older than the command is never deleted, wherever the command puts it. What's new is."""
+
+import itertools
+import os
+import random
+import subprocess
+import unittest
+
+from harness import SMALL, AdapterTest, obey_permissions, python, shell
+
+# Each kind of thing that can be called `mine`.
+KINDS = [
+    "echo x > mine",
+    "echo x > mine; chmod 0 mine",
+    "echo x > mine; touch -d 2100-01-01 mine",
+    "echo x > mine; touch -d 2001-01-01 mine",
+    "mkdir mine",
+    "mkdir mine; echo x > mine/map; chmod 300 mine",
+    "ln -s nowhere mine",
+    'ln -s "$PWD/scratch" mine',
+    "mkfifo mine",
+]
+
+# Each way for `mine` to end up at or inside `out`, and where it then is.
+PLACES = [
+    ("mv mine out", ""),
+    ("mkdir out; touch out/a out/z; mv mine out", "/mine"),
+    ("mkdir -p out/a/b out/z; mv mine out/a/b/.x", "/a/b/.x"),
+    ("mkdir -p out/a; mv mine out/a; chmod 0 out/a; chmod 400 out", "/a/mine"),
+    ("odd=out/$(printf '\\377\\n x'); mkdir -p \"$odd\"; mv mine \"$odd\"", "/\udcff\n x/mine"),
+]
+
+
+def first_attempt(script):
+    """A command that runs `script` and is rejected. Its rerun checks that `out` is free."""
+    return shell(f'[ -p "$1" ] && {{ {script}; exit; }}; ls | grep -x out; cat "$1"')
+
+
+def notice(path, kept):
+    return f"pipe-it-anyway: {path} has something older than the command; moved it to {kept}\n".encode()
+
+
+def identity(path):
+    found = os.lstat(path)
+    return found.st_ino, found.st_mode, found.st_size, found.st_mtime_ns
+
+
+class OlderFiles(AdapterTest):
+    def setUp(self):
+        super().setUp()
+        if self.sh("stat -c %W .") == b"0\n":
+            self.skipTest("this file system has no creation times")
+
+    def start(self, arguments, **options):
+        return super().start(["--quiet", *arguments], preexec_fn=obey_permissions, **options)
+
+    def sh(self, script):
+        return subprocess.run(script, shell=True, cwd=self.folder, check=True, capture_output=True).stdout
+
+    def outputs(self):
+        return sorted(path.name for path in self.folder.glob("out*"))
+
+    def clear(self):
+        # chmod follows a link that it's given by name, so it's only given the test's own folder.
+        self.sh("chmod -R u+rwx . && rm -rf mine out*")
+
+    def test_anything_old_is_set_aside_wherever_it_is_put(self):
+        for kind, (move, place) in itertools.product(KINDS, PLACES):
+            with self.subTest(kind=kind, move=move):
+                self.clear()
+                self.sh(kind)
+                before = identity(self.folder / "mine")
+                result = self.adapt(["-c", "out/", *first_attempt(move)], SMALL)
+                self.assertEqual(result, (0, SMALL, notice("./out", "./out.kept")))
+                self.assertEqual(identity(self.folder / f"out.kept{place}"), before)
+
+    def test_anything_new_is_removed_wherever_it_is_put(self):
+        for kind, (move, _) in itertools.product(KINDS, PLACES):
+            with self.subTest(kind=kind, move=move):
+                self.clear()
+                result = self.adapt(["-c", "out/", *first_attempt(f"{kind}; {move}")], SMALL)
+                self.assertEqual((result, self.outputs()), ((0, SMALL, b""), []))
+
+    def test_a_hard_link_to_an_old_file_is_old(self):
+        self.sh("echo x > mine")
+        self.adapt(["-c", "out", *first_attempt("ln mine out")], SMALL)
+        self.assertEqual(self.outputs(), ["out.kept"])
+
+    def test_the_pipe_is_not_old(self):
+        result = self.adapt(["-c", "out", *shell('cat "$1"; ln "$1" out')], SMALL)
+        self.assertEqual((result, self.outputs()), ((0, SMALL, b""), ["out"]))
+        self.assertTrue((self.folder / "out").is_file())
+        self.assertEqual((self.folder / "out").read_bytes(), SMALL)
+
+    def test_files_from_just_before_and_just_after_the_start(self):
+        """A file system's clock ticks less often than it takes to start the command."""
+        for _ in range(100):
+            self.clear()
+            (self.folder / "mine").touch()
+            self.adapt(["-c", "out1", "-c", "out2", *first_attempt(": > out1; mv mine out2")], SMALL)
+            self.assertEqual(self.outputs(), ["out2.kept"])
+
+    def test_deeper_than_a_path_can_name(self):
+        descend = "top = os.getcwd()\nfor name in ['out'] + ['d' * 200] * 50: os.mkdir(name); os.chdir(name)\n"
+        for last, outputs in [("open('x', 'w')", []), ("os.rename(top + '/mine', 'x')", ["out.kept"])]:
+            self.sh("touch mine")
+            script = "os.path.isfile(path) and sys.exit()\n" + descend + last
+            self.assertEqual(self.adapt(["-c", "out", *python(script)], SMALL)[0], 0)
+            self.assertEqual(self.outputs(), outputs)
+        self.clear()
+
+    def test_the_first_free_name_is_taken_and_nothing_is_overwritten(self):
+        names = ["out.kept"] + [f"out.kept.{number}" for number in range(2, 7)]
+        rng = random.Random(1)
+        for _ in range(30):
+            self.clear()
+            taken = [name for name in names[:-1] if rng.random() < 0.7]
+            for name in [*taken, "mine"]:
+                self.sh(rng.choice(KINDS).replace("mine", name))
+            before = {name: identity(self.folder / name) for name in taken}
+            free = next(name for name in names if name not in taken)
+            before[free] = identity(self.folder / "mine")
+            result = self.adapt(["-c", "out", *first_attempt("mv mine out")], SMALL)
+            self.assertEqual(result, (0, SMALL, notice("./out", f"./{free}")))
+            self.assertEqual({name: identity(self.folder / name) for name in self.outputs()}, before)
+
+    def test_what_cannot_be_renamed_is_left(self):
+        for path, lock in [("out/map", "chmod 555 out"), ("out/" + "m" * 255, ":")]:
+            self.clear()
+            self.sh("mkdir out; echo x > mine")
+            result = self.adapt(["-c", path, *first_attempt(f"mv mine {path}; {lock}")], SMALL)
+            self.assertEqual((result[:2], self.attempts()), ((125, b""), ["pipe"]))
+            self.assertEqual((self.folder / path).read_text(), "x\n")
+
+
+unittest.main()
