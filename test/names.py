@@ -50,7 +50,7 @@ class Names(AdapterTest):
             with self.subTest(action=action, order=order, size=len(data)):
                 shutil.rmtree(out, ignore_errors=True)
                 out.mkdir()
-                command = shell("OUT=$PWD/out; " + order.replace("ACT", action))
+                command = shell("IFS=; OUT=$PWD/out; " + order.replace("ACT", action))
                 result = self.adapt(command, data, preexec_fn=obey_permissions)
                 self.assertEqual((result[0], result[1] == data, result[2]), (0, True, errors))
                 self.assertEqual(self.attempts(), attempts)
