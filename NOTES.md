@@ -7,9 +7,6 @@
   isn't retried.
 - **Is the rerun always the accepted attempt?** Today it is, even if it fails or reads only a part,
   because there's nothing better left to try. So its output isn't held back.
-- **Should `--creates` outputs be set aside, and not removed?** Today a file of the user's that the
-  first attempt moved to such a path is removed, and lost. Setting outputs aside would keep it, and
-  leave clutter after every rerun.
 - **Should the adapter wait for what a command leaves running?** Today that's killed after a second,
   so `tee >(slow)` loses output, with a warning and the command's exit code. Waiting would hang on a
   command that starts a daemon.
@@ -29,6 +26,8 @@
 6. When the adapter ends or is interrupted, no pipe, copy or child is left.
 7. The adapter removes only what I said the command creates, and only if that name was free before.
 8. A first attempt that leaves its input moved or linked is never accepted.
+9. The adapter never deletes what the file system shows to be older than my command, and setting it
+   aside overwrites nothing.
 
 ## Other rules that a user would notice
 - The command's standard input is /dev/null, and it gets no descriptors above 2. So a `<(…)` among
@@ -49,7 +48,9 @@
 - If the system can't watch the pipe, as when the user's inotify instances have run out, the command
   is run only with a file. If it drops events, the command is rerun.
 - The folder that a `--creates` path is in has to exist already. Whatever the first attempt puts at
-  that path counts as its output, even something that it moved there, or a link or a file where the
-  path ends in a slash.
+  that path counts as its output, even a link or a file where the path ends in a slash. The pipe
+  counts as new, and a hard link to an old file counts as old.
 - A folder that the command made read-only is still removed, if it's beside the input or inside a
-  `--creates` path. If an output can't be removed, the adapter exits with 125 and doesn't rerun.
+  `--creates` path. In an output that's set aside, a new folder that couldn't be looked in may have
+  been given mode 700. If an output can't be looked in or removed, the adapter exits with 125 and
+  doesn't rerun.

@@ -19,7 +19,7 @@ Write `{}` where the file name goes. The first of these streams, and the others 
 |-|-|
 | `-s`, `--suffix TEXT` | Ends the file name with this, for tools that go by an extension such as `.tif` |
 | `-m`, `--marker TEXT` | Uses this in place of `{}`. A marker can be part of a word, as in `NETCDF:{}:z` |
-| `-c`, `--creates PATH` | Names a file or folder that the command makes. It's removed before a rerun, unless it existed before the first attempt. Repeat it for several. Other files are left as they are |
+| `-c`, `--creates PATH` | Names a file or folder that the command makes. It's removed before a rerun, unless it existed before the first attempt or has to be set aside (below). Repeat it for several. Other files are left as they are |
 | `-q`, `--quiet` | Doesn't say why the command is rerun |
 
 The exit code is the accepted attempt's, or 128 plus the signal that killed it. The adapter's own
@@ -39,6 +39,11 @@ The command may run twice, so anything else that it does, such as an upload, may
 the first time with the wrong data. Name its outputs with `--creates`, or the rerun finds what the
 first attempt left. Without that, `ln {} out` fails in the rerun because `out` exists, and
 `cp -a {} out` makes `out` a named pipe, which the rerun hangs on.
+
+If a `--creates` path is or holds anything that was created before the first attempt, such as a file
+of yours that the command moved there, it isn't removed. The whole of it is renamed to `PATH.kept`,
+or to the first free one of `PATH.kept.2`, `PATH.kept.3` and so on. The adapter says so even with
+`--quiet`. If it can't be renamed, it's left where it is, and the exit code is 125.
 
 ## What's proved, and what's only tested
 These follow the rules in NOTES.md. Each says what's proved, and then where the proof stops. The
@@ -74,23 +79,30 @@ proofs allow a run to hang or end in an error, so that it gets to a result at al
    all that's about signals. The tests repeat each signal that NOTES.md lists in each stage, and
    leave read-only folders without root's right to ignore them. A panic isn't ruled out, and would
    leave the folder.
-7. **Only new outputs are removed.** Apart from its temporary folder, the adapter removes a path only
-   between the attempts, if `--creates` named it, nothing had that name before the command started,
-   and the folder that it's in is still the same one. Only tested: reading the paths from the command
-   line, that new outputs do get removed, and that no link is followed.
+7. **Only new outputs are removed.** Apart from its temporary folder, the adapter removes or sets
+   aside a path only between the attempts, if `--creates` named it, nothing had that name before the
+   command started, and the folder that it's in is still the same one. Only tested: reading the paths
+   from the command line, that new outputs do get removed, and that no link is followed.
 8. **A moved input isn't believed.** The first attempt is accepted only if, after it ended, the
    system showed the pipe itself at both of the names that the adapter gave it, with no third. Only
    tested: that the command is given one of those names, and that moving its folder is noticed even
    if a symbolic link takes the folder's place.
+9. **Nothing older is deleted.** An output is removed only after a search of it in which no creation
+   time was before the start, and is set aside only if one was. Setting aside uses only the kind of
+   rename that refuses a name that's taken. Only tested: that the search reaches every file, that the
+   start falls between your files and the command's, and the new name and its notice.
 
 The scripts in test/ run real commands for what's only tested. They need Python 3 and a C compiler.
-The proofs assume that the two small C files, which call inotify and fanotify, behave.
+The proofs assume that the three small C files, which call inotify, fanotify and statx, behave.
 
 ## What it can't see
 - A command that reads everything once, but silently answers differently for a pipe, is believed.
   That includes one that ignores a failed seek, or pads short reads as `dd conv=sync` does.
 - A copy of the pipe itself, as by `cp -a`, isn't seen. A command that reads its input and then
   keeps it that way has an empty named pipe.
+- A file of yours that's moved to a `--creates` path is removed if the file system records no
+  creation times, or if the move crossed file systems or an overlay's layers, which makes a new file.
+  A network disk whose clock is ahead makes recent files look new too.
 - If the program that feeds the adapter dies by itself, what it sent looks like the whole input.
 - Complaints are only recognized in English.
 - Two opens in the same microsecond, whose closes coincide too, can be counted as one. That takes

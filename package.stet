@@ -4,11 +4,13 @@ stet 55 sha384:26ddffcae810c9e652173bd82c143449b901fbec22662ef3d37be99e9c436ea6b
 limits src/main.stet
   may run anything
   may read anything  // It looks at the folder that each --creates is in.
-  may edit $TMPDIR, /tmp, each $--creates
+  may edit anything  // No narrower line covers PATH.kept, beside each --creates. See main's claims.
   only src/job may use exec.any_program
   only src/input may use Stdin
   only src/descriptors may use system.Path.any_links
 
-// A sandboxed library can't watch files, so these few system calls are made in this process.
+// A sandboxed library can't watch or examine files, so these few system calls are made in this
+// process.
 foreign src/inotify trusted
 foreign src/fanotify trusted
+foreign src/statx trusted

@@ -7,6 +7,7 @@ import io
 import system
 import tasks
 import unix
+import ./ages
 import ./command { Template }
 import ./complaints
 import ./evidence { Facts, Reason }
@@ -44,22 +45,26 @@ pub fn run(request: Request, scratch: Path) -> Accepted {
     trees.remove,
     trees.unlock_folders,
     interruption.check,
+    ages.dividing_time,
+    ages.has_older,
+    trees.set_aside,
   ]
 
   // The rerun is given the copy.
   claim before run_with_file(_, file) { Input.new(file) returned _ }
 
-  // An output is removed only between the attempts, if the user named it and nothing had its name
-  // before the command first started.
+  // An output is removed or set aside only between the attempts, if the user named it and nothing
+  // had its name before the command first started.
   claim before outputs.find_new { Job.start never called }
-  claim before NewOutput.remove(removed) {
+  claim before NewOutput.clear(removed) {
     try_pipe returned :rejected(_)
       and run_with_file never called
       and outputs.is_among(removed, request.outputs)
       and any outputs.find_new returned found { found.any(new => identical(new, removed)) }
   }
 
-  claim never uses trees.remove except [NewOutput.remove]
+  claim never uses trees.remove except [NewOutput.clear]
+  claim never uses trees.set_aside except [NewOutput.clear]
 
   // An accepted attempt's output and exit code are returned as they are.
   claim try_pipe.calls.size <= 1
@@ -77,6 +82,8 @@ pub fn run(request: Request, scratch: Path) -> Accepted {
   io.make_folders("{scratch}/file", durable: false)
   file: Path = "{scratch}/file/{request.file_name()}"
   var input = Input.new(file)
+
+  // This comes before the pipe is made, so that a pipe that's moved to an output counts as new.
   new_outputs = outputs.find_new(request.outputs)
   reason = match try_pipe(request, edit input, scratch) {
     :accepted(accepted) => return accepted
@@ -87,7 +94,7 @@ pub fn run(request: Request, scratch: Path) -> Accepted {
     Log.line("pipe-it-anyway: {reason.message}; rerunning with a file")
   }
 
-  for output in new_outputs { output.remove() }
+  for output in new_outputs { output.clear() }
   input.save_rest()
   input.close()
   Accepted { ending: run_with_file(request.command, file), held: none }

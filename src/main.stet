@@ -8,6 +8,7 @@ import system
 import tasks
 import unix
 import ./adapter
+import ./ages { UnknownAge }
 import ./command { Marker, Template }
 import ./fanotify { Fanotify }
 import ./held { HeldOutput }
@@ -16,6 +17,7 @@ import ./interruption { Interrupted }
 import ./job { Job }
 import ./outputs { MissingFolder, Output }
 import ./pipe
+import ./statx { Statx }
 import ./trees
 
 // Only the accepted attempt's output is passed on. The rerun writes its own.
@@ -26,13 +28,15 @@ claim before deliver(accepted) {
 claim never uses HeldOutput.release except [deliver]
 claim never uses Stdout except [HeldOutput.release, cli.read, cli.report]
 
-// Apart from the temporary folder, `trees.remove` is the only way to remove, rename or replace
-// anything. The other calls here read, watch, start the command, or are about files that the
+// Apart from the temporary folder, `trees` has the only ways to remove, rename or replace anything.
+// The other calls here read, watch, unlock folders, start the command, or are about files that the
 // adapter has just made.
 claim never uses files except [
   files.read,
   trees.remove,
+  trees.set_aside,
   trees.unlock_folders,
+  ages.has_older,
   io.with_temp_folder,
   io.make_folders,
   io.create_new,
@@ -46,9 +50,11 @@ claim never uses files except [
   exec.start,
   Inotify,
   Fanotify,
+  Statx,
 ]
 
 claim never uses trees.remove except [adapter.run, remove_scratch]
+claim never uses trees.set_aside except [adapter.run]
 claim before remove_scratch(folder) { adapter.run(_, folder) called }
 
 // Every process is started and stopped as a Job.
@@ -56,8 +62,8 @@ claim never uses exec.start except [Job.start]
 claim never uses exec.stop except [Job.stop]
 claim never uses Job.start except [adapter.run]
 
-// Being slow is never held against a command, so nothing needs to know the time.
-claim never uses Clock except [exec.start, exec.stop]
+// Being slow is never held against a command, so the time is only needed to tell the age of files.
+claim never uses Clock except [exec.start, exec.stop, ages.dividing_time]
 
 // As with env and timeout, this code means that the adapter failed, and not the command.
 const own_failure: u8 = 125
@@ -168,6 +174,8 @@ fn main() -> u8 {
         2,
         "pipe-it-anyway: --creates: there's no folder {missing.folder}. If the command makes it, name that folder.",
       )
+      UnknownAge(file) =>
+        io.report(own_failure, "pipe-it-anyway: {file.path}: can't tell its age: {file.cause}")
       io.Error(cause) => io.report(own_failure, "pipe-it-anyway: {cause}")
       glue.LibraryError(cause) =>
         io.report(own_failure, "pipe-it-anyway: can't watch the pipe: {cause}")

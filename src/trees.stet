@@ -1,5 +1,5 @@
 // Removes what a command has left, even if it made its folders read-only, as an unpacked archive's
-// often are.
+// often are. Or sets it aside, if it's not all the command's.
 
 import file_details
 import io
@@ -14,6 +14,23 @@ pub fn remove(path: Path) {
   io.remove_tree(path, durable: false) catch io.Error { reason: :denied, .. } {
     unlock_folders(path)
     io.remove_tree(path, durable: false)
+  }
+}
+
+// Renames `path` to the first free one of PATH.kept, PATH.kept.2 and so on, and says so.
+pub fn set_aside(path: Path) {
+  // Nothing is removed or overwritten.
+  claim never uses files except [io.rename_new]
+  claim before io.rename_new(moved, _, _) { identical(moved, path) }
+  claim if succeeds { io.rename_new returned _ and Log.line called }
+
+  var number = 0
+  loop {
+    number += 1
+    kept: Path = if number == 1 { "{path}.kept" } else { "{path}.kept.{number}" }
+    io.rename_new(path, kept, durable: false) catch io.Error { reason: :exists, .. } { continue }
+    Log.line("pipe-it-anyway: {path} has something older than the command; moved it to {kept}")
+    return
   }
 }
 
