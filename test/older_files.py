@@ -5,6 +5,7 @@ import itertools
 import os
 import random
 import subprocess
+import time
 import unittest
 
 from harness import SMALL, AdapterTest, obey_permissions, python, shell
@@ -132,6 +133,44 @@ class OlderFiles(AdapterTest):
             result = self.adapt(["-c", path, *first_attempt(f"mv mine {path}; {lock}")], SMALL)
             self.assertEqual((result[:2], self.attempts()), ((125, b""), ["pipe"]))
             self.assertEqual((self.folder / path).read_text(), "x\n")
+
+    def take_kept_folder(self):
+        """Moves what the adapter set aside in $TMPDIR to `out`, and returns its notice."""
+        [kept] = self.scratch.iterdir()
+        kept.rename(self.folder / "out")
+        self.assertEqual(kept.suffix, ".kept")
+        return notice(kept.with_suffix(""), kept)
+
+    def test_anything_old_that_is_moved_beside_the_input_or_over_it(self):
+        stages = [("pipe", 'cat "$1"; MOVE'), ("file", '[ -p "$1" ] || { cat "$1"; MOVE; }')]
+        for kind, (stage, script), ending in itertools.product(KINDS, stages, ["", ".prj"]):
+            with self.subTest(kind=kind, stage=stage, ending=ending):
+                self.clear()
+                self.sh(kind)
+                before = identity(self.folder / "mine")
+                time.sleep(0.03)  # In the same tick of the file clock, it wouldn't show as older.
+                move = f'[ ! -e mine -a ! -L mine ] || {{ rm -f "$1{ending}"; mv mine "$1{ending}"; }}'
+                result = self.adapt(shell(script.replace("MOVE", move)), SMALL)
+                self.assertEqual(result, (0, SMALL, self.take_kept_folder()))
+
+                # No pipe or copy is left with it.
+                mine = self.folder / f"out/{stage}/input{ending}"
+                self.assertEqual(list(self.folder.glob("out/*/*")), [mine])
+                self.assertEqual(identity(mine), before)
+
+    def test_an_interruption_keeps_what_was_moved_beside_the_input(self):
+        self.sh("echo x > mine; sleep 0.03")
+        adapter = self.start(shell('mv mine "$1.prj"; touch ready; sleep 300'))
+        self.wait_for_file("ready")
+        adapter.terminate()
+        adapter.wait()
+        self.assertEqual(self.finish(adapter)[2], self.take_kept_folder())
+        self.assertEqual((self.folder / "out/pipe/input.prj").read_text(), "x\n")
+
+    def test_a_link_beside_the_input_keeps_nothing(self):
+        self.sh("echo x > mine; sleep 0.03")
+        script = 'ln mine "$1.hard"; ln -s "$PWD/mine" "$1.soft"; cat "$1"'
+        self.assertEqual(self.adapt(shell(script), SMALL), (0, SMALL, b""))
 
 
 unittest.main()
