@@ -45,6 +45,9 @@ of yours that the command moved there, it isn't removed. The whole of it is rena
 or to the first free one of `PATH.kept.2`, `PATH.kept.3` and so on. The adapter says so even with
 `--quiet`. If it can't be renamed, it's left where it is, and the exit code is 125.
 
+The temporary folder is set aside in the same way, less the pipe and the copy, if the command moved
+a file of yours into it. A file that has a second hard link doesn't count there.
+
 ## What's proved, and what's only tested
 These follow the rules in NOTES.md. Each says what's proved, and then where the proof stops. The
 proofs allow a run to hang or end in an error, so that it gets to a result at all is only tested.
@@ -75,10 +78,10 @@ proofs allow a run to hang or end in an error, so that it gets to a result at al
 5. **One attempt at a time.** Before a rerun, or the removal of an output, the first attempt has been
    rejected, and has ended or been stopped. Only tested: that this ends all of its processes.
 6. **Nothing is left.** Whether the work succeeds or fails, a command that was started has ended or
-   been told to stop, and the temporary folder's removal is tried. Only tested: that these work, and
-   all that's about signals. The tests repeat each signal that NOTES.md lists in each stage, and
-   leave read-only folders without root's right to ignore them. A panic isn't ruled out, and would
-   leave the folder.
+   been told to stop, and the adapter tries to remove the temporary folder or set it aside. Only
+   tested: that these work, that a folder that's set aside has no pipe or copy, and all that's about
+   signals. The tests repeat each signal that NOTES.md lists in each stage, and leave read-only
+   folders without root's right to ignore them. A panic isn't ruled out, and would leave the folder.
 7. **Only new outputs are removed.** Apart from its temporary folder, the adapter removes or sets
    aside a path only between the attempts, if `--creates` named it, nothing had that name before the
    command started, and the folder that it's in is still the same one. Only tested: reading the paths
@@ -90,7 +93,8 @@ proofs allow a run to hang or end in an error, so that it gets to a result at al
 9. **Nothing older is deleted.** An output is removed only after a search of it in which no creation
    time was before the start, and is set aside only if one was. Setting aside uses only the kind of
    rename that refuses a name that's taken. Only tested: that the search reaches every file, that the
-   start falls between your files and the command's, and the new name and its notice.
+   start falls between your files and the command's, the new name and its notice, and that the
+   temporary folder gets the same care.
 
 The scripts in test/ run real commands for what's only tested. They need Python 3 and a C compiler.
 The proofs assume that the three small C files, which call inotify, fanotify and statx, behave.
@@ -103,6 +107,8 @@ The proofs assume that the three small C files, which call inotify, fanotify and
 - A file of yours that's moved to a `--creates` path is removed if the file system records no
   creation times, or if the move crossed file systems or an overlay's layers, which makes a new file.
   A network disk whose clock is ahead makes recent files look new too.
+- The same goes for a file that's moved into the temporary folder. That's also removed if it was made
+  in the same few milliseconds as the folder, or if the folder can't be searched or renamed.
 - If the program that feeds the adapter dies by itself, what it sent looks like the whole input.
 - Complaints are only recognized in English.
 - Two opens in the same microsecond, whose closes coincide too, can be counted as one. That takes

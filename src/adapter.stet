@@ -26,6 +26,13 @@ pub data Request { command: Template, suffix: Suffix, outputs: List<Output>, is_
 
 fn Request.file_name(self) -> Text { "input{@suffix}" }
 
+// The pipe's two names and the copy. None can lead out of `scratch`, whatever the command did
+// there.
+pub fn Request.own_files(self, scratch: Path) -> List<Path> {
+  names = ["own/pipe", "pipe/{@file_name()}", "file/{@file_name()}"]
+  names.filter_map(name => scratch.inside(name))
+}
+
 // The accepted attempt. The rerun holds no output, since it's accepted however it ends.
 pub data Accepted { ending: Ending, held: HeldOutput? }
 

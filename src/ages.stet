@@ -29,16 +29,22 @@ pub data UnknownAge { path: Text, cause: glue.LibraryError }
 
 // Whether the system has reported a file that was created before `time`.
 pub spec fn saw_older(time: FileTime) -> Bool {
-  any Statx.created returned answer { answer is some(created) and created < time }
+  any Statx.created returned answer { answer is some(then) and then < time }
 }
 
+// Returns none if the file system doesn't record it.
+pub fn creation_time(path: Path) -> FileTime? { created(system.raw_name_bytes(path.display())) }
+
+// Which files are looked at. `:only_names` leaves out those that have a second hard link.
+pub type Scope = everything | only_names
+
 // Whether what's at `path`, or anything inside it, was created before `time`. It follows no link.
-pub fn has_older(path: Path, time: FileTime) -> Bool {
+pub fn has_older(path: Path, time: FileTime, scope: Scope) -> Bool {
   claim if succeeds { result == saw_older(time) }
 
   top = file_details.metadata(path, follow: false) else return false
   name = system.raw_name_bytes(path.display())
-  if is_older(name, time) { return true }
+  if scope.covers(top) and is_older(name, time) { return true }
   if top.kind is not :folder { return false }
 
   // A new folder that the command has locked may still have something old in it.
@@ -47,12 +53,15 @@ pub fn has_older(path: Path, time: FileTime) -> Bool {
   folder = io.Folder.open_to_edit(path)
   file_trees.walk_in(folder, entry => {
     if entry.event is :failed(reason) { fail file_trees.error_at(entry, reason) }
-    if entry.event is not :found(kind) { return :enter }
+    if entry.event is not :found(_) { return :enter }
 
-    found = found or is_older(concat([name, "/", entry.relative_path]), time)
-    if found { return :stop }
+    file = file_trees.metadata_of(entry) else return :skip
+    if scope.covers(file) and is_older(concat([name, "/", entry.relative_path]), time) {
+      found = true
+      return :stop
+    }
 
-    if kind is :folder and file_trees.metadata_of(entry) is some(inner) and is_locked(inner) {
+    if file.kind is :folder and is_locked(file) {
       file_details.set_metadata(folder, system.decode_file_name(entry.relative_path), mode: 0o700)
     }
 
@@ -62,12 +71,16 @@ pub fn has_older(path: Path, time: FileTime) -> Bool {
   found
 }
 
-fn is_older(path: [u8], time: FileTime) -> Bool {
-  created = Statx.created(path) catch cause {
+fn Scope.covers(self, file: unix.Metadata) -> Bool {
+  self is :everything or file.kind is :folder or file.links == 1
+}
+
+fn is_older(path: [u8], time: FileTime) -> Bool { created(path) is some(then) and then < time }
+
+fn created(path: [u8]) -> FileTime? {
+  Statx.created(path) catch cause {
     fail UnknownAge { path: system.decode_file_name(path), cause }
   }
-
-  created is some(then) and then < time
 }
 
 fn is_locked(folder: unix.Metadata) -> Bool { (folder.mode & 0o500) != 0o500 }

@@ -54,8 +54,8 @@ claim never uses files except [
 ]
 
 claim never uses trees.remove except [adapter.run, remove_scratch]
-claim never uses trees.set_aside except [adapter.run]
-claim before remove_scratch(folder) { adapter.run(_, folder) called }
+claim never uses trees.set_aside except [adapter.run, remove_scratch]
+claim before remove_scratch(_, folder) { adapter.run(_, folder) called }
 
 // Every process is started and stopped as a Job.
 claim never uses exec.start except [Job.start]
@@ -115,24 +115,54 @@ fn run_until_signal(request: adapter.Request) -> adapter.Accepted {
 }
 
 fn run_and_clean_up(request: adapter.Request, scratch: Path) -> adapter.Accepted {
-  claim after adapter.run returned _ { trees.remove(scratch) called }
-  claim after adapter.run failed _ { trees.remove(scratch) called }
+  claim after adapter.run returned _ { was_cleared(scratch) }
+  claim after adapter.run failed _ { was_cleared(scratch) }
 
   accepted = adapter.run(request, scratch) catch e {
-    remove_scratch(scratch)
+    remove_scratch(request, scratch)
     fail e
   }
 
-  remove_scratch(scratch)
+  remove_scratch(request, scratch)
   accepted
+}
+
+spec fn was_cleared(scratch: Path) -> Bool {
+  trees.remove(scratch) called or trees.set_aside(scratch) called
 }
 
 // `with_temp_folder` alone would leave read-only folders. It tries again after a failure here, and
 // says what it had to leave.
-fn remove_scratch(scratch: Path) {
-  claim before trees.remove(folder) { identical(folder, scratch) }
+fn remove_scratch(request: adapter.Request, scratch: Path) {
+  claim before trees.remove(path) {
+    last holds_users_file(_, path) returned false
+      and (identical(path, scratch) or request.own_files(scratch).any(own => identical(own, path)))
+  }
 
-  tasks.uncanceled(forever, () => trees.remove(scratch)) catch _ {}
+  claim before trees.set_aside(path) {
+    identical(path, scratch) and holds_users_file(_, scratch) returned true
+  }
+
+  tasks.uncanceled(forever, () => {
+    if not holds_users_file(scratch, scratch) { return trees.remove(scratch) }
+
+    for path in request.own_files(scratch) {
+      if not holds_users_file(scratch, path) {
+        trees.remove(path) catch _ {}
+      }
+    }
+
+    trees.set_aside(scratch)
+  }) catch _ {}
+}
+
+// Whether the command has moved something that's older than `scratch` to `path`, or into it. What
+// can't be looked at isn't shown to be older, and mustn't keep the pipe or the copy from going.
+fn holds_users_file(scratch: Path, path: Path) -> Bool {
+  (ages.creation_time(scratch) is some(start)
+      and ages.has_older(path, start, :only_names)) catch _ {
+    false
+  }
 }
 
 // Held output is released after the cleanup, so a slow or closed reader can't leave files behind.

@@ -80,7 +80,7 @@ pub fn NewOutput.clear(self) {
   claim before trees.remove { not ages.saw_older(@start) }
 
   if io.stat(@output.folder) is some(folder) and folder.is_same_file(@folder_before) {
-    if ages.has_older(@output.path, @start) {
+    if ages.has_older(@output.path, @start, :everything) {
       trees.set_aside(@output.path)
     } else {
       trees.remove(@output.path)
@@ -95,7 +95,10 @@ spec fn NewOutput.was_found_at(self, path: Path) -> Bool {
 }
 
 spec fn NewOutput.was_searched(self, has_older: Bool) -> Bool {
-  any ages.has_older(path, time) returned answer {
-    identical(path, @output.path) and time == @start and answer == has_older
+  any ages.has_older(path, time, scope) returned answer {
+    identical(path, @output.path)
+      and time == @start
+      and scope is :everything
+      and answer == has_older
   }
 }

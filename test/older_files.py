@@ -139,7 +139,7 @@ class OlderFiles(AdapterTest):
         [kept] = self.scratch.iterdir()
         kept.rename(self.folder / "out")
         self.assertEqual(kept.suffix, ".kept")
-        return notice(kept.with_suffix(""), kept)
+        return notice(f'"{kept.with_suffix("")}"', f'"{kept}"')  # The ~ in its name gets it quoted.
 
     def test_anything_old_that_is_moved_beside_the_input_or_over_it(self):
         stages = [("pipe", 'cat "$1"; MOVE'), ("file", '[ -p "$1" ] || { cat "$1"; MOVE; }')]
