@@ -7,9 +7,10 @@
   isn't retried.
 - **Is the rerun always the accepted attempt?** Today it is, even if it fails or reads only a part,
   because there's nothing better left to try. So its output isn't held back.
-- **Should the adapter wait for what a command leaves running?** Today that's killed after a second,
-  so `tee >(slow)` loses output, with a warning and the command's exit code. Waiting would hang on a
-  command that starts a daemon.
+- **Should the rerun wait for a daemon that /proc hides?** Today it does, until it's interrupted,
+  since such a process, like `ssh-agent` or one under sudo, might still have the output. Telling for
+  sure would mean passing the rerun's output through pipes, so that it couldn't write straight to a
+  terminal or seek in an output file.
 - **Should a `$TMPDIR` that can't hold a named pipe, as on exFAT, mean going straight to a file?**
   Today the adapter exits with 125, before it reads any input.
 - **Is it enough that rules 1, 3 and 6 have the exceptions under "What it can't see" in README.md?**
@@ -28,16 +29,20 @@
 8. A first attempt that leaves its input moved or linked is never accepted.
 9. The adapter never deletes what the file system shows to be older than my command, and setting it
    aside overwrites nothing.
+10. A process that can still write to my command's output is never killed just for being slow.
 
 ## Other rules that a user would notice
 - The command's standard input is /dev/null, and it gets no descriptors above 2. So a `<(…)` among
   its arguments fails, where otherwise the rerun would silently find it used up.
 - The command can't read the terminal, nor write to it after `stty tostop`. If it tries, it's
   stopped and the adapter exits with 125. If it has made a process group of its own, as `timeout`
-  may, it just stays paused.
+  may, it just stays paused. So does a process that tries after the command has ended, and it's
+  waited for if it has either output stream.
 - Stopping a command means SIGTERM to its group, and SIGKILL to all that it started a second later.
-- Processes that a command leaves behind get a second to finish, and are then killed. If that was in
-  the accepted attempt, the adapter says so, and the exit code is still the command's.
+- A leftover's one more second starts when the command has ended and the last process has let go of
+  its streams. The warning that it was killed is only given for the accepted attempt.
+- The rerun writes straight to the adapter's own streams, but gets a pipe in place of /dev/null. A
+  process of its own that opens the same file or terminal to write counts as having the stream.
 - SIGINT, SIGTERM, SIGHUP, SIGQUIT, SIGXCPU, SIGUSR1 and SIGUSR2 end the adapter by that signal,
   after it has cleaned up. More of them don't cut that short, and nor does a time limit. Paths named
   by `--creates` are left as they are. A signal that was ignored when the adapter started, as under

@@ -48,6 +48,12 @@ or to the first free one of `PATH.kept.2`, `PATH.kept.3` and so on. The adapter 
 The temporary folder is set aside in the same way, less the pipe and the copy, if the command moved
 a file of yours into it. A file that has a second hard link doesn't count there.
 
+## Background work
+As in a shell pipeline, each attempt lasts while any process that the command started still has its
+standard output or standard error open. There's no time limit, so **a daemon that keeps either stream
+is waited for.** Evidence or an interruption still stops them all at once. What has let go of both
+streams then gets one more second, and is killed with a warning. The exit code is the command's own.
+
 ## What's proved, and what's only tested
 These follow the rules in NOTES.md. Each says what's proved, and then where the proof stops. The
 proofs allow a run to hang or end in an error, so that it gets to a result at all is only tested.
@@ -95,6 +101,11 @@ proofs allow a run to hang or end in an error, so that it gets to a result at al
    rename that refuses a name that's taken. Only tested: that the search reaches every file, that the
    start falls between your files and the command's, the new name and its notice, and that the
    temporary folder gets the same care.
+10. **Slow work isn't killed.** A command's processes are given no time limit, and are stopped only on
+    evidence, an interruption or an error. Leftovers are killed only after each stream that's a pipe
+    has been read to its end, and a look at /proc found the command ended and no process with one of
+    the other streams. Only tested: that such a look is right, the second of grace, and that a daemon
+    does get killed.
 
 The scripts in test/ run real commands for what's only tested. They need Python 3 and a C compiler.
 The proofs assume that the three small C files, which call inotify, fanotify and statx, behave.
@@ -115,5 +126,7 @@ The proofs assume that the three small C files, which call inotify, fanotify and
   two threads of one process, or else a system without fanotify, such as a default Docker container.
 - A command that opens the pipe to both read and write, and writes while it's full, is found through
   /proc. If it's hidden there, as under sudo, it hangs until you interrupt it.
+- In the rerun, who has the output is found through /proc too. A leftover whose descriptors are hidden
+  there is waited for, even if it's a daemon. If `hidepid` hides the whole process, it's killed.
 - After SIGKILL, or a fatal signal that NOTES.md doesn't list, such as SIGALRM, the temporary folder
   stays. The children still die, but a command that's streaming may first see its data end early.

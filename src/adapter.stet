@@ -46,8 +46,10 @@ pub fn run(request: Request, scratch: Path) -> Accepted {
 
   // A time limit needs `tasks`. So there's none on the rerun, or on the rest of the input.
   claim never uses tasks except [
+    tasks.all,
     supervise,
     Job.start,
+    Job.dismiss_leftovers,
     Job.stop,
     trees.remove,
     trees.unlock_folders,
@@ -212,20 +214,29 @@ spec fn was_collected_in(held: Held, which: exec.Stream) -> Bool {
   }
 }
 
-// Serves the pipe and collects the output until the command ends. Fails with a Reason if there's
+// Serves the pipe and collects the output until the job ends. Fails with a Reason if there's
 // evidence against the attempt before then.
 fn supervise(job: Job, edit pipe: Pipe, edit input: Input, held: HeldOutput) -> Ending {
   proved require pipe.is_in_step_with(input)
   claim if fails Reason(reason) { was_seen(reason) }
   claim if succeeds { Job.wait returned result and was_collected(held) }
 
+  // Nothing is killed for being left over while any process can still write to either stream.
+  claim before Job.dismiss_leftovers { was_collected(held) }
+
   (_, ending) = tasks.all(
     () => pipe.serve(edit input),
     () => {
-      (ended, _, _) = tasks.all(
+      (ended, _) = tasks.all(
         () => job.wait(),
-        () => held.output.collect(job.stream(:output), _ => {}),
-        () => collect_errors(job, held.errors),
+        () => {
+          _ = tasks.all(
+            () => held.output.collect(job.stream(:output), _ => {}),
+            () => collect_errors(job, held.errors),
+          )
+
+          job.dismiss_leftovers()
+        },
       )
 
       tasks.cancel_siblings()
@@ -252,11 +263,22 @@ fn run_with_file(command: Template, file: Path) -> Ending {
   claim Job.start.calls.size <= 1
   claim if succeeds { Job.wait returned result }
   claim after Job.start returned _ { Job.wait returned _ or Job.stop called }
-  claim before Job.stop { Job.wait failed _ }
+  claim before Job.stop { Job.wait failed _ or Job.discard failed _ }
+  claim before Job.dismiss_leftovers {
+    Job.discard(_, :output) returned _ and Job.discard(_, :error) returned _
+  }
 
   job = Job.start(command.program, command.arguments_for(io.real_path(file)), :inherit)
-  job.wait() catch e {
+  (ending, _) = tasks.all(
+    () => job.wait(),
+    () => {
+      _ = tasks.all(() => job.discard(:output), () => job.discard(:error))
+      job.dismiss_leftovers()
+    },
+  ) catch e {
     job.stop()
     fail e
   }
+
+  ending
 }

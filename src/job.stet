@@ -5,9 +5,14 @@ import io
 import net
 import tasks
 import unix
+import ./descriptors
 
-// How long the processes that a command leaves behind get to finish, before they're killed.
-const leftover_grace = 1s
+// How often a job's processes are looked at.
+const tick = 20ms
+
+// Once its work is over, what a command has left running gets a second to finish. One look can miss
+// a process that's forking or moving its descriptors, so it takes this many in a row.
+const ticks_of_grace = 50
 
 // How long a command gets between SIGTERM and SIGKILL.
 const stop_grace = 1s
@@ -24,13 +29,20 @@ pub table Failure | exit_code: u8 | message: LogLine {
   lost            | 125           | "the command wasn't seen to end"
 }
 
-// The command's standard input is /dev/null. `output` is for both of its other streams.
+// The command's standard input is /dev/null. `output` is for both of its other streams. The caller
+// has to read those that are pipes to their ends, and then call `dismiss_leftovers`.
 pub fn Job.start(program: Str, arguments: [Text], output: exec.Stdio) -> Job {
-  // Waiting for the job, or stopping it, then covers every process that the command starts.
-  claim before exec.start(_, options) { options.group is :tree(_) }
+  // Waiting for the job, or stopping it, then covers every process that the command starts, and
+  // none is killed after a set time.
+  claim before exec.start(_, options) { options.group == :tree(forever) }
   claim exec.start.calls.size <= 1
 
-  options = exec.Start { output, error: output, group: :tree(leftover_grace) }
+  options = exec.Start {
+    output: traceable(output, 1),
+    error: traceable(output, 2),
+    group: :tree(forever),
+  }
+
   if tasks.is_canceled() { fail io.Error { path: program, reason: :canceled } }
 
   // The command may already be running when a start is canceled, and would get no time to clean up.
@@ -42,11 +54,71 @@ pub fn Job.start(program: Str, arguments: [Text], output: exec.Stdio) -> Job {
   }
 }
 
+// A process that kept an inherited /dev/null would look like a daemon that opened its own. So a
+// pipe stands in for it, which `Job.discard` empties.
+fn traceable(wanted: exec.Stdio, number: Int) -> exec.Stdio {
+  if wanted is :inherit and descriptors.is_null(number) { :pipe } else { wanted }
+}
+
 // For a job that was started with `:pipe`.
 pub fn Job.stream(self, which: exec.Stream) -> net.ConnId {
   claim Exec.stream(_, which) returned some(result)
 
   Exec.stream(@child, which) else panic("the job's output goes to pipes")
+}
+
+// For a job that was started with `:inherit`. If the stream is a pipe, reads it to its end.
+pub fn Job.discard(self, which: exec.Stream) {
+  claim if succeeds {
+    Exec.stream(_, which) returned none
+      or any Net.read(stream, _, _) returned :closed { Exec.stream(_, which) returned some(stream) }
+  }
+
+  stream = Exec.stream(@child, which) else return
+  var chunk = List<u8>()
+  loop {
+    chunk.clear()
+    match Net.read(stream, edit chunk, 1 << 16) {
+      :ok(_) => {}
+      :closed => return
+      :timed_out | :canceled | :malformed => fail Failure.lost
+    }
+  }
+}
+
+// Waits until the command has ended and no process has a stream that it inherited, and kills what's
+// left a second later. It returns sooner if the job ends, or this task is canceled.
+pub fn Job.dismiss_leftovers(self) {
+  claim before Exec.signal {
+    last Job.is_at_work returned false and Job.is_at_work.calls.size > ticks_of_grace
+  }
+
+  var idle_ticks = 0
+  while idle_ticks <= ticks_of_grace {
+    invariant Job.is_at_work.calls.size >= idle_ticks
+
+    outcome = tasks.limit_waits(tick, () => Exec.wait_without_reaping(@child))
+    if outcome is :exited | :closed or tasks.is_canceled() { return }
+    idle_ticks = if @is_at_work() { 0 } else { idle_ticks + 1 }
+  }
+
+  _ = Exec.signal(@child, :kill, true)  // If this fails, `wait` goes on until they end.
+}
+
+fn Job.is_at_work(self) -> Bool {
+  claim if not result {
+    descriptors.may_be_running returned false and was_let_go(:output, 1) and was_let_go(:error, 2)
+  }
+
+  command = Exec.pid(@child)
+  descriptors.may_be_running(command)
+    or (Exec.stream(@child, :output) is none and descriptors.may_share(command, 1))
+    or (Exec.stream(@child, :error) is none and descriptors.may_share(command, 2))
+}
+
+// Whether the stream is a pipe, whose end the caller has seen, or no process was found to have it.
+spec fn was_let_go(which: exec.Stream, number: Int) -> Bool {
+  Exec.stream(_, which) returned some(_) or descriptors.may_share(_, number) returned false
 }
 
 // Waits until the command and all that it started have ended.

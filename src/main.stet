@@ -60,6 +60,7 @@ claim before remove_scratch(_, folder) { adapter.run(_, folder) called }
 // Every process is started and stopped as a Job.
 claim never uses exec.start except [Job.start]
 claim never uses exec.stop except [Job.stop]
+claim never uses Exec.signal except [Job.stop, Job.dismiss_leftovers]
 claim never uses Job.start except [adapter.run]
 
 // Being slow is never held against a command, so the time is only needed to tell the age of files.

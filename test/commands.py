@@ -48,7 +48,7 @@ class Commands(AdapterTest):
             self.assertEqual(self.adapt(arguments, b"")[:2], (2, b""))
 
     def test_leftover_processes_are_killed_and_reported(self):
-        result = self.adapt(shell('cat "$1"; setsid sleep 300 &'), SMALL)
+        result = self.adapt(shell('cat "$1"; setsid sleep 300 > /dev/null 2>&1 &'), SMALL)
         message = b"pipe-it-anyway: killed processes that the command left running\n"
         self.assertEqual(result, (0, SMALL, message))
 

@@ -138,6 +138,11 @@ class Leftovers(AdapterTest):
         with open(master), open(terminal), open(self.folder / "log", "wb") as log:
             self.assertEqual(self.adapt(shell(script), SMALL, stdout=terminal, stderr=log)[0], 0)
 
+    def test_a_closed_output_is_not_taken_for_nowhere(self):
+        script = f'{ATTEMPTS["file"]}; {DAEMONS[0]} cat "$1" 2> /dev/null'
+        result = self.adapt(["-q", *shell(script)], SMALL, preexec_fn=lambda: os.close(1))
+        self.assertEqual(result, (1, b"", KILLED))
+
     def test_much_output_to_nowhere(self):
         script = ATTEMPTS["file"] + "; head -c 10000000 /dev/zero | tee /dev/stderr"
         nowhere = {"stdout": subprocess.DEVNULL, "stderr": subprocess.DEVNULL}

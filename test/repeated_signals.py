@@ -60,7 +60,7 @@ class RepeatedSignals(AdapterTest):
         self.interrupt_when_ready(shell(script), ["pipe"])
 
     def test_while_leftover_processes_have_their_grace(self):
-        script = STUBBORN + 'cat "$1"; (sleep 0.1; touch ready; sleep 300) &'
+        script = STUBBORN + 'cat "$1"; (sleep 0.1; touch ready; sleep 300) > /dev/null 2>&1 &'
         self.interrupt_when_ready(shell(script), ["pipe"])
 
     def test_while_the_rest_of_the_input_is_awaited(self):
