@@ -1,6 +1,7 @@
 // What the real system can't be made to do on demand. The scripts in test/ have the other cases.
 import exec { Script }
 import glue
+import system { FsError }
 import unix { FileControl }
 import server/scenarios { CommandResult, run_command }
 import ./inotify { Inotify }
@@ -28,5 +29,35 @@ test "a file is used if the temporary folder refuses pipes, as exFAT does" with 
     expect run_command("--marker @ tool @", input: "data")
       == CommandResult { exit_code: 3, stderr: no_pipe_notice }
     expect Exec.calls.size == 1 and Exec.calls[0][1].ends_with("/file/input")
+  })
+}
+
+type PipeStep = making | linking | opening
+
+test "however the pipe is refused, the command runs once, with all of the input" with scenarios {
+  scenarios.run(main, autostart: false, () => {
+    reason: FsError = each(:denied, :unsupported, :invalid, :full, :other)
+    match each(PipeStep.all) {
+      :making => FileControl.make_pipe_in.answer_next(:failed(reason))
+      :linking => FileControl.link_in.answer_next(:failed(reason))
+      :opening => for _ in 0..2 { Exec.open_stream.answer_next(:failed(reason)) }
+    }
+
+    (flag, stderr) = each(("", no_pipe_notice), ("--quiet ", ""))
+    Exec.register("tool", Script { code: 3 })
+    expect run_command("{flag}--marker @ tool @", input: "data")
+      == CommandResult { exit_code: 3, stderr }
+    expect Exec.calls.size == 1 and Exec.calls[0][1].ends_with("/file/input")
+    expect Disk.write_at.calls.flat_map(call => call.args.data) == "data".bytes
+  })
+}
+
+test "a folder that can't hold the copy either is still a failure" with scenarios {
+  scenarios.run(main, autostart: false, () => {
+    FileControl.make_pipe_in.answer_next(:failed(:denied))
+    Disk.write_at.answer_next(:failed(:full))
+    Exec.register("tool", Script {})
+    expect run_command("--marker @ tool @", input: "data").exit_code == 125
+    expect Exec.calls.is_empty()
   })
 }
