@@ -11,8 +11,6 @@
   since such a process, like `ssh-agent` or one under sudo, might still have the output. Telling for
   sure would mean passing the rerun's output through pipes, so that it couldn't write straight to a
   terminal or seek in an output file.
-- **Should a `$TMPDIR` that can't hold a named pipe, as on exFAT, mean going straight to a file?**
-  Today the adapter exits with 125, before it reads any input.
 - **Is it enough that rules 1, 3 and 6 have the exceptions under "What it can't see" in README.md?**
   Surviving SIGKILL would take a second process that holds the pipe and removes the folder. Telling
   apart two threads' simultaneous opens would take privileges, or tracing the command.

@@ -20,11 +20,12 @@ Write `{}` where the file name goes. The first of these streams, and the others 
 | `-s`, `--suffix TEXT` | Ends the file name with this, for tools that go by an extension such as `.tif` |
 | `-m`, `--marker TEXT` | Uses this in place of `{}`. A marker can be part of a word, as in `NETCDF:{}:z` |
 | `-c`, `--creates PATH` | Names a file or folder that the command makes. It's removed before a rerun, unless it existed before the first attempt or has to be set aside (below). Repeat it for several. Other files are left as they are |
-| `-q`, `--quiet` | Doesn't say why the command is rerun |
+| `-q`, `--quiet` | Doesn't say why the command is rerun, or is run only with a file |
 
 The exit code is the accepted attempt's, or 128 plus the signal that killed it. The adapter's own
 are 2 for a wrong command line, 126 or 127 if the command can't be started, and 125 for any other
-failure. `$TMPDIR` needs room for the input and for the held output.
+failure. `$TMPDIR` needs room for the input and for the held output. If it can't hold a named
+pipe, as on exFAT, the command is run once, with a file.
 
 ## When it reruns
 There's no timeout. The command is rerun, once, if it:
@@ -77,10 +78,10 @@ proofs allow a run to hang or end in an error, so that it gets to a result at al
 4. **A rerun takes evidence.** The command is started at most twice. The first attempt is rejected
    only for the reason that's given: the counts above don't fit, a listed complaint was heard, the
    system reported a second open, a writer or lost events, a probe of the pipe or of /proc found a
-   writer, a look at the pipe's names found a change, or the pipe couldn't be watched. So no timeout
-   causes a rerun. Only tested: that the probes and that look mean what they're taken to, that a
-   complaint or a stall is noticed while the command runs, and that a slow command isn't given up
-   with an error. That test pauses for 22 s in each stage, or for `$PAUSE` seconds.
+   writer, a look at the pipe's names found a change, or the pipe couldn't be made or watched. So no
+   timeout causes a rerun. Only tested: that the probes and that look mean what they're taken to,
+   that a complaint or a stall is noticed while the command runs, and that a slow command isn't given
+   up with an error. That test pauses for 22 s in each stage, or for `$PAUSE` seconds.
 5. **One attempt at a time.** Before a rerun, or the removal of an output, the first attempt has been
    rejected, and has ended or been stopped. Only tested: that this ends all of its processes.
 6. **Nothing is left.** Whether the work succeeds or fails, a command that was started has ended or

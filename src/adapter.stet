@@ -150,6 +150,9 @@ fn try_pipe(request: Request, edit input: Input, scratch: Path) -> Attempt {
     input.is_complete and facts.input_size == input.size
   }
 
+  // A pipe that can't be made only ends the run if that was canceled.
+  claim after Pipe.create failed io.Error(cause) { succeeds or cause.reason is :canceled }
+
   // It's rejected only on evidence, and has ended or been stopped by then.
   claim if succeeds and result is :rejected(reason) {
     (evidence.judge returned :rerun(reason) and Job.wait returned _)
@@ -157,18 +160,19 @@ fn try_pipe(request: Request, edit input: Input, scratch: Path) -> Attempt {
       or (reason is :unwatched
         and OpenCounter.start failed glue.LibraryError(_)
         and Job.start never called)
+      or (reason is :no_pipe and Pipe.create failed io.Error(_) and Job.start never called)
   }
 
   io.make_folders("{scratch}/pipe", durable: false)
   io.make_folders("{scratch}/own", durable: false)
-  var pipe = Pipe.create(
-    "{scratch}/pipe",
-    request.file_name(),
-    "{scratch}/own",
-  ) catch glue.LibraryError(_) {
-    // A user's inotify instances can run out. Failing here would lose a stream that a file can
-    // save.
-    return :rejected(:unwatched)
+  var pipe = Pipe.create("{scratch}/pipe", request.file_name(), "{scratch}/own") catch e {
+    // A user's inotify instances can run out, and some disks have no pipes. Failing here would lose
+    // a stream that a file can save.
+    match e {
+      glue.LibraryError(_) => return :rejected(:unwatched)
+      io.Error(cause) if cause.reason is :canceled => fail cause
+      io.Error(_) => return :rejected(:no_pipe)
+    }
   }
 
   held = HeldOutput { output: Held.new(scratch), errors: Held.new(scratch) }

@@ -7,6 +7,7 @@ pub table Reason | message: LogLine {
   reopened       | "the command opened the pipe again"
   wants_to_write | "the command opened the pipe for writing"
   moved          | "the command moved or linked its input"
+  no_pipe        | "a named pipe can't be made in the temporary folder"
   unwatched      | "the system can't watch the pipe"
   lost_track     | "the system lost track of how the pipe was used"
 }
@@ -54,7 +55,7 @@ pub fn judge(facts: Facts) -> Verdict {
       :wants_to_write => facts.usage.opened_to_write
       :lost_track => facts.usage.has_gaps
       :moved => not facts.is_in_place
-      :complained | :unwatched => false
+      :complained | :no_pipe | :unwatched => false
     }
   }
 

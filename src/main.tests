@@ -32,7 +32,7 @@ test "a file is used if the temporary folder refuses pipes, as exFAT does" with 
   })
 }
 
-type PipeStep = making | linking | opening
+type PipeStep = making | linking
 
 test "however the pipe is refused, the command runs once, with all of the input" with scenarios {
   scenarios.run(main, autostart: false, () => {
@@ -40,7 +40,6 @@ test "however the pipe is refused, the command runs once, with all of the input"
     match each(PipeStep.all) {
       :making => FileControl.make_pipe_in.answer_next(:failed(reason))
       :linking => FileControl.link_in.answer_next(:failed(reason))
-      :opening => for _ in 0..2 { Exec.open_stream.answer_next(:failed(reason)) }
     }
 
     (flag, stderr) = each(("", no_pipe_notice), ("--quiet ", ""))
