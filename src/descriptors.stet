@@ -71,11 +71,12 @@ fn threads_of(pid: Int) -> List<Path> {
 // A process can outlive its first thread, and then only the others show its descriptors.
 fn live_thread_of(pid: Int) -> Path? { threads_of(pid).first_where(thread => is_live(thread)) }
 
+// False only if the thread is gone, or is seen to be ending.
 fn is_live(thread: Path) -> Bool {
-  line = io.read("{thread}/stat") catch _ { return false }
-  (_, some(after_name)) = line.cut_last(')') else return false
-  [state, _, _, _, _, _, flags, ..] = after_name.words().list() else return false
-  state != "Z" and flags.to_int() is some(bits) and (bits & exiting) == 0
+  line = io.read("{thread}/stat") catch e { return e.reason is not :missing }
+  (_, some(after_name)) = line.cut_last(')') else return true
+  [state, _, _, _, _, _, flags, ..] = after_name.words().list() else return true
+  not (state == "Z" or (flags.to_int() is some(bits) and (bits & exiting) != 0))
 }
 
 fn names_in(folder: Path) -> List<Text> {
