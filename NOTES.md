@@ -1,19 +1,10 @@
 # Notes
 
 ## Open questions about the spec
-- **Should a command that reads everything and then fails be rerun?** Today it isn't, unless it
-  complained about seeking or misused the pipe. Its failure is passed on, since nothing blames the
-  pipe. So a tool that words a failed seek as "corrupt file", after reading a small input whole,
-  isn't retried.
-- **Is the rerun always the accepted attempt?** Today it is, even if it fails or reads only a part,
-  because there's nothing better left to try. So its output isn't held back.
 - **Should the rerun wait for a daemon that /proc hides?** Today it does, until it's interrupted,
   since such a process, like `ssh-agent` or one under sudo, might still have the output. Telling for
   sure would mean passing the rerun's output through pipes, so that it couldn't write straight to a
   terminal or seek in an output file.
-- **Is it enough that rules 1, 3 and 6 have the exceptions under "What it can't see" in README.md?**
-  Surviving SIGKILL would take a second process that holds the pipe and removes the folder. Telling
-  apart two threads' simultaneous opens would take privileges, or tracing the command.
 
 ## Rules that must always hold
 1. The rerun gets every byte that I piped in, and my command never sees a part of my data end as if
@@ -29,7 +20,12 @@
    aside overwrites nothing.
 10. A process that can still write to my command's output is never killed just for being slow.
 
+The limits under "What it can't see" in README.md are exceptions to these.
+
 ## Other rules that a user would notice
+- Failing after reading everything isn't evidence, since `grep` and `diff` answer that way.
+- The rerun is always the accepted attempt, even if it fails or reads only a part. So its output
+  isn't held back.
 - The command's standard input is /dev/null, and it gets no descriptors above 2. So a `<(…)` among
   its arguments fails, where otherwise the rerun would silently find it used up.
 - The command can't read the terminal, nor write to it after `stty tostop`. If it tries, it's
