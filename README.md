@@ -102,11 +102,10 @@ proofs allow a run to hang or end in an error, so that it gets to a result at al
    rename that refuses a name that's taken. Only tested: that the search reaches every file, that the
    start falls between your files and the command's, the new name and its notice, and that the
    temporary folder gets the same care.
-10. **Slow work isn't killed.** A command's processes are given no time limit, and are stopped only on
-    evidence, an interruption or an error. Leftovers are killed only after each stream that's a pipe
-    has been read to its end, and a look at /proc found the command ended and no process with one of
-    the other streams. Only tested: that such a look is right, the second of grace, and that a daemon
-    does get killed.
+10. **Slow work isn't killed.** A command is started with no time limit on what it leaves running.
+    That's killed as a leftover only after each stream that the adapter reads has reached its end,
+    and a look at /proc found the command ended and no process with a stream that it inherited. Only
+    tested: that such a look is right, the second of grace, and that a daemon does get killed.
 
 The scripts in test/ run real commands for what's only tested. They need Python 3 and a C compiler.
 The proofs assume that the three small C files, which call inotify, fanotify and statx, behave.
@@ -127,7 +126,7 @@ The proofs assume that the three small C files, which call inotify, fanotify and
   two threads of one process, or else a system without fanotify, such as a default Docker container.
 - A command that opens the pipe to both read and write, and writes while it's full, is found through
   /proc. If it's hidden there, as under sudo, it hangs until you interrupt it.
-- In the rerun, who has the output is found through /proc too. A leftover whose descriptors are hidden
-  there is waited for, even if it's a daemon. If `hidepid` hides the whole process, it's killed.
+- In the rerun, who has the output is found through /proc too. A leftover whose descriptors are
+  hidden there is waited for, even if it's a daemon. If `hidepid` hides the whole process, it's killed.
 - After SIGKILL, or a fatal signal that NOTES.md doesn't list, such as SIGALRM, the temporary folder
   stays. The children still die, but a command that's streaming may first see its data end early.
