@@ -72,7 +72,7 @@ class AdapterTest(unittest.TestCase):
                 pass  # It has exited, or is another user's.
         return found
 
-    def start(self, arguments, **options):
+    def start(self, arguments, launcher=(), **options):
         defaults = {
             "stdin": subprocess.PIPE,
             "stdout": subprocess.PIPE,
@@ -82,7 +82,7 @@ class AdapterTest(unittest.TestCase):
             "cwd": self.folder,
             "env": {**os.environ, "TMPDIR": str(self.scratch), "LC_ALL": "C"},
         }
-        return subprocess.Popen([PROGRAM, *arguments], **{**defaults, **options})
+        return subprocess.Popen([*launcher, PROGRAM, *arguments], **{**defaults, **options})
 
     def finish(self, adapter, data=None):
         """Sends the last of the input, and returns the exit code, the output and the errors."""
