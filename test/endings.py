@@ -6,13 +6,13 @@ import signal
 import subprocess
 import unittest
 
-from harness import AdapterTest, shell
+from harness import PATIENCE, STOP_SIGNALS, AdapterTest, shell
 
 # A thread that sends a signal is held up before it can take it, so another thread may take it
-# first. That thread is held up for longer, at the first call that Stet's runtime makes to end.
+# first. If that one sends it again, it's held up for longer.
 TRACER = (
-    "strace --daemonize --follow-forks --output=/dev/null"
-    " --inject=kill,tkill,tgkill:delay_exit=20ms --inject=prlimit64:delay_enter=50ms"
+    "strace --daemonize --follow-forks --detach-on=execve --output=/dev/null"
+    " --inject=kill,tkill,tgkill:delay_enter=60ms:delay_exit=20ms"
 ).split()
 
 
@@ -28,7 +28,8 @@ class Endings(AdapterTest):
 
     def expect_ending_by(self, number, adapter):
         adapter.send_signal(number)
-        code = self.finish(adapter)[0]
+        code = adapter.wait(PATIENCE)
+        self.finish(adapter)
         self.wait_until(lambda: not self.processes())  # The tracer ends just after the adapter.
         self.assertEqual(code, -number)
 
@@ -36,6 +37,21 @@ class Endings(AdapterTest):
         adapter = self.start_traced("touch ready; sleep 300")
         self.wait_for_file("ready")
         self.expect_ending_by(signal.SIGXCPU, adapter)
+
+    def test_each_signal_in_each_attempt(self):
+        for script in ["touch ready; sleep 300", '[ -f "$1" ] || exit; touch ready; sleep 300']:
+            for number in STOP_SIGNALS:
+                with self.subTest(script=script, signal=number.name):
+                    adapter = self.start_traced(script)
+                    self.wait_for_file("ready")
+                    self.expect_ending_by(number, adapter)
+
+    def test_each_signal_while_the_held_output_is_released(self):
+        for number in STOP_SIGNALS:
+            with self.subTest(signal=number.name):
+                adapter = self.start_traced('cat "$1"; head -c 1000000 /dev/zero')
+                adapter.stdout.read(1)
+                self.expect_ending_by(number, adapter)
 
 
 unittest.main()
