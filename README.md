@@ -107,8 +107,9 @@ proofs allow a run to hang or end in an error, so that it gets to a result at al
     and a look at /proc found the command ended and no process with a stream that it inherited. Only
     tested: that such a look is right, the second of grace, and that a daemon does get killed.
 
-The scripts in test/ run real commands for what's only tested. They need Python 3 and a C compiler.
-The proofs assume that the three small C files, which call inotify, fanotify and statx, behave.
+The scripts in test/ run real commands for what's only tested. They need Python 3 and a C compiler,
+and most of endings.py is skipped without strace. The proofs assume that the four small C files, which
+call inotify, fanotify, statx and raise, behave.
 
 ## What it can't see
 - A command that reads everything once, but silently answers differently for a pipe, is believed.

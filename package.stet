@@ -9,8 +9,9 @@ limits src/main.stet
   only src/input may use Stdin
   only src/descriptors may use system.Path.any_links
 
-// A sandboxed library can't watch or examine files, so these few system calls are made in this
-// process.
+// A sandboxed library can't watch or examine files, or end the program, so these few system calls
+// are made in this process.
 foreign src/inotify trusted
 foreign src/fanotify trusted
 foreign src/statx trusted
+foreign src/raise trusted

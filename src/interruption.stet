@@ -5,6 +5,7 @@ import io
 import sockets { Signals }
 import tasks
 import unix { SignalKind }
+import ./raise { Raise }
 
 const stop_signals: List<SignalKind> = [:int, :term, :hup, :quit, :xcpu]
 
@@ -29,8 +30,8 @@ shared port Caught = Arrivals { set_queue, queue_level, note, first_signal }
 
 default Caught = Arrivals {}
 
-// Runs `work`, and cancels it at the first signal. Once it has ended, this fails with Interrupted,
-// and that signal ends the program when main returns.
+// Runs `work`, and cancels it at the first signal. Once it has ended, that signal ends the program.
+// Where it can't, this fails with Interrupted, and main exits with the signal's code.
 pub fn run<R: Owned, E>(work: fn() -> R fails E) -> R {
   // This drops the signals that come after the first. `caught` leaves out those that the adapter
   // was started to ignore, as under nohup or after a script's `&`.
@@ -67,10 +68,14 @@ fn take_signal(queue: Int, wait: Duration) {
   if Signals.received(queue, wait.ms()) is :ok(signal) { Caught.note(signal) }
 }
 
-// Stops catching signals, and fails if there was one. Some may have come after the work's last
-// wait, and `dropped` has any that came after the queue was closed.
+// Stops catching signals, and ends by one if there was one. Some may have come after the work's
+// last wait, and `dropped` has any that came after the queue was closed.
 fn release(queue: Int, level: Int) {
   take_signal(queue, 0s)
+
+  // This comes while signals are still caught, or a further one would race it to end the program.
+  if Caught.first_signal() is some(first) { Raise.end_by(first.number) }
+
   Caught.set_queue(none)
   _ = Signals.release(queue, false)
   dropped = Signals.release(level, false)

@@ -17,6 +17,7 @@ import ./interruption { Interrupted }
 import ./job { Job }
 import ./outputs { MissingFolder, Output }
 import ./pipe
+import ./raise { Raise }
 import ./statx { Statx }
 import ./trees
 
@@ -29,8 +30,8 @@ claim never uses HeldOutput.release except [deliver]
 claim never uses Stdout except [HeldOutput.release, cli.read, cli.report]
 
 // Apart from the temporary folder, `trees` has the only ways to remove, rename or replace anything.
-// The other calls here read, watch, unlock folders, start the command, or are about files that the
-// adapter has just made.
+// The other calls here read, watch, unlock folders, start the command, end the adapter, or are
+// about files that the adapter has just made.
 claim never uses files except [
   files.read,
   trees.remove,
@@ -51,6 +52,7 @@ claim never uses files except [
   Inotify,
   Fanotify,
   Statx,
+  Raise,
 ]
 
 claim never uses trees.remove except [adapter.run, remove_scratch]

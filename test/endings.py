@@ -4,6 +4,7 @@
 import shutil
 import signal
 import subprocess
+import time
 import unittest
 
 from harness import PATIENCE, STOP_SIGNALS, AdapterTest, shell
@@ -52,6 +53,18 @@ class Endings(AdapterTest):
                 adapter = self.start_traced('cat "$1"; head -c 1000000 /dev/zero')
                 adapter.stdout.read(1)
                 self.expect_ending_by(number, adapter)
+
+
+class Floods(AdapterTest):
+    def test_signals_that_go_on_until_the_very_end(self):
+        for _ in range(400):
+            adapter = self.start(shell("touch ready; exec sleep 300"), stdin=subprocess.DEVNULL)
+            self.wait_for_file("ready")
+            deadline = time.monotonic() + PATIENCE
+            while adapter.poll() is None and time.monotonic() < deadline:
+                adapter.send_signal(signal.SIGXCPU)
+            self.assertEqual(self.finish(adapter), (-signal.SIGXCPU, b"", b""))
+            (self.folder / "ready").unlink()
 
 
 unittest.main()
