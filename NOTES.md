@@ -24,6 +24,7 @@ The limits under "What it can't see" in README.md are exceptions to these.
 
 ## Other rules that a user would notice
 - Failing after reading everything isn't evidence, since `grep` and `diff` answer that way.
+- If there are several reasons for a rerun, the notice names one, and which can vary between runs.
 - The rerun is always the accepted attempt, even if it fails or reads only a part. So its output
   isn't held back.
 - The command's standard input is /dev/null, and it gets no descriptors above 2. So a `<(…)` among

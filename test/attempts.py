@@ -132,8 +132,14 @@ class Attempts(AdapterTest):
             self.expect_rerun(shell('cat <> "$1"'), data, data, WRITES)
 
     def test_a_command_that_opens_only_to_write(self):
-        script = 'head -c 1000000 /dev/zero >> "$1"; wc -c < "$1"'
+        script = 'head -c 1000000 /dev/zero >> "$1" && wc -c < "$1"'
         self.expect_rerun(shell(script), LARGE, b"%d\n" % (len(LARGE) + 1000000), WRITES)
+
+    def test_a_command_that_fails_to_write_and_then_opens_again(self):
+        # Both are evidence, and which one the notice would name depends on when the adapter looks.
+        command = ["--quiet", *shell('head -c 1000000 /dev/zero >> "$1"; wc -c < "$1"')]
+        self.assertEqual(self.adapt(command, LARGE), (0, b"%d\n" % (len(LARGE) + 1000000), b""))
+        self.assertEqual(self.attempts(), ["pipe", "file"])
 
     def test_a_command_that_updates_its_input_while_the_pipe_is_full(self):
         script = 'exec 3<> "$1"; sleep 0.3; printf x >&3; cat <&3'
