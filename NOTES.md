@@ -1,10 +1,9 @@
 # Notes
 
 ## Open questions about the spec
-- **Should the rerun wait for a daemon that /proc hides?** Today it does, until it's interrupted,
-  since such a process, like `ssh-agent` or one under sudo, might still have the output. Telling for
-  sure would mean passing the rerun's output through pipes, so that it couldn't write straight to a
-  terminal or seek in an output file.
+- **Is mapping the pipe into memory a seek?** Today it isn't, since it sets no position and reads
+  nothing. A tool that only maps its input is rerun for not reading it, and one that falls back to
+  reading streams. Watching `mmap` too would slow the start of every program that a command runs.
 
 ## Rules that must always hold
 1. The rerun gets every byte that I piped in, and my command never sees a part of my data end as if
@@ -19,12 +18,20 @@
 9. The adapter never deletes what the file system shows to be older than my command, and setting it
    aside overwrites nothing.
 10. A process that can still write to my command's output is never killed just for being slow.
+11. Unless I give `--ignore-seeks`, a first attempt that tried to seek in the pipe is never accepted,
+    however quickly it ended.
+12. Asking for the position, or seeking in something that's seen not to be the pipe, never causes a
+    rerun.
 
 The limits under "What it can't see" in README.md are exceptions to these.
 
 ## Other rules that a user would notice
 - Failing after reading everything isn't evidence, since `grep` and `diff` answer that way.
 - If there are several reasons for a rerun, the notice names one, and which can vary between runs.
+- A seek counts even if it's invalid, or its thread is killed in the middle of it. One through a
+  descriptor that isn't open is aimed at nothing, so it doesn't.
+- When there was no first attempt, the notice ends "running with a file", and not "rerunning".
+- With `--file`, a `--creates` path isn't looked at, so its folder needn't exist.
 - The rerun is always the accepted attempt, even if it fails or reads only a part. So its output
   isn't held back.
 - The command's standard input is /dev/null, and it gets no descriptors above 2. So a `<(…)` among
@@ -37,7 +44,8 @@ The limits under "What it can't see" in README.md are exceptions to these.
 - A leftover's one more second starts when the command has ended and the last process has let go of
   its streams. The warning that it was killed is only given for the accepted attempt.
 - The rerun writes straight to the adapter's own streams, but gets a pipe in place of /dev/null. A
-  process of its own that opens the same file or terminal to write counts as having the stream.
+  process of its own that opens the same file or terminal to write counts as having the stream. So
+  does one that /proc hides, so the rerun waits for such a daemon until it's interrupted.
 - SIGINT, SIGTERM, SIGHUP, SIGQUIT, SIGXCPU, SIGUSR1 and SIGUSR2 end the adapter by that signal,
   after it has cleaned up. More of them don't cut that short, and nor does a time limit. Paths named
   by `--creates` are left as they are. A signal that was ignored when the adapter started, as under
