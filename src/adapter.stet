@@ -100,7 +100,7 @@ pub fn run(request: Request, scratch: Path) -> Accepted {
   }
 
   if not request.is_quiet {
-    Log.line("pipe-it-anyway: {reason.message}; rerunning with a file")
+    Log.line("pipe-it-anyway: {reason.message}; {evidence.next_step(reason)}")
   }
 
   for output in new_outputs { output.clear() }

@@ -12,6 +12,12 @@ pub table Reason | message: LogLine {
   lost_track     | "the system lost track of how the pipe was used"
 }
 
+// What the user is told is happening. For some reasons there was no first attempt.
+pub table next_step(reason: Reason) -> LogLine {
+  :no_pipe or :unwatched => "running with a file"
+  else                   => "rerunning with a file"
+}
+
 // What the command has done with the pipe so far.
 pub data Usage { opens: Int = 0, opened_to_write: Bool = false, has_gaps: Bool = false }
 

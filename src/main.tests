@@ -12,7 +12,7 @@ test "a file is used if the pipe can't be watched" with scenarios {
     Exec.register("tool", Script { code: 3 })
     expect run_command("--marker @ tool @", input: "data") == CommandResult {
       exit_code: 3,
-      stderr: "pipe-it-anyway: the system can't watch the pipe; rerunning with a file\n",
+      stderr: "pipe-it-anyway: the system can't watch the pipe; running with a file\n",
     }
 
     expect Exec.calls.size == 1 and Exec.calls[0][1].ends_with("/file/input")
@@ -20,7 +20,7 @@ test "a file is used if the pipe can't be watched" with scenarios {
 }
 
 const no_pipe_notice =
-  "pipe-it-anyway: a named pipe can't be made in the temporary folder; rerunning with a file\n"
+  "pipe-it-anyway: a named pipe can't be made in the temporary folder; running with a file\n"
 
 test "a file is used if the temporary folder refuses pipes, as exFAT does" with scenarios {
   scenarios.run(main, autostart: false, () => {
