@@ -20,6 +20,7 @@ Write `{}` where the file name goes. The first of these streams, and the others 
 | `-s`, `--suffix TEXT` | Ends the file name with this, for tools that go by an extension such as `.tif` |
 | `-m`, `--marker TEXT` | Uses this in place of `{}`. A marker can be part of a word, as in `NETCDF:{}:z` |
 | `-c`, `--creates PATH` | Names a file or folder that the command makes. It's removed before a rerun, unless it existed before the first attempt or has to be set aside (below). Repeat it for several. Other files are left as they are |
+| `-f`, `--file` | Skips the pipe. The whole input is collected, and the command is run once, with a file. There's no notice, and `--creates` removes nothing |
 | `-q`, `--quiet` | Doesn't say why the command is rerun, or is run only with a file |
 
 The exit code is the accepted attempt's, or 128 plus the signal that killed it. The adapter's own

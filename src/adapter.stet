@@ -22,7 +22,16 @@ import ./trees
 
 pub type Suffix = Text where not it.contains("/"), "can't have a slash"
 
-pub data Request { command: Template, suffix: Suffix, outputs: List<Output>, is_quiet: Bool }
+// How the command is first given the input.
+pub type Approach = pipe | file
+
+pub data Request {
+  command: Template,
+  approach: Approach,
+  suffix: Suffix,
+  outputs: List<Output>,
+  is_quiet: Bool,
+}
 
 fn Request.file_name(self) -> Text { "input{@suffix}" }
 
@@ -42,7 +51,17 @@ type Attempt = accepted(Accepted) | rejected(Reason)
 // there, so that the rerun can't find what the first one saved beside its input, such as an index.
 pub fn run(request: Request, scratch: Path) -> Accepted {
   claim Job.start.calls.size <= 2
-  claim before run_with_file { try_pipe returned :rejected(_) and Input.close returned _ }
+  claim before run_with_file {
+    (request.approach is :file or try_pipe returned :rejected(_)) and Input.close returned _
+  }
+
+  // With `--file` the command runs once, with no notice, and no output is touched.
+  claim if request.approach is :file {
+    try_pipe never called
+      and Job.start.calls.size <= 1
+      and Log.line never called
+      and NewOutput.clear never called
+  }
 
   // A time limit needs `tasks`. So there's none on the rerun, or on the rest of the input.
   claim never uses tasks except [
@@ -92,18 +111,21 @@ pub fn run(request: Request, scratch: Path) -> Accepted {
   file: Path = "{scratch}/file/{request.file_name()}"
   var input = Input.new(file)
 
-  // This comes before the pipe is made, so that a pipe that's moved to an output counts as new.
-  new_outputs = outputs.find_new(request.outputs)
-  reason = match try_pipe(request, edit input, scratch) {
-    :accepted(accepted) => return accepted
-    :rejected(why) => why
+  if request.approach is not :file {
+    // This comes before the pipe is made, so that a pipe that's moved to an output counts as new.
+    new_outputs = outputs.find_new(request.outputs)
+    reason = match try_pipe(request, edit input, scratch) {
+      :accepted(accepted) => return accepted
+      :rejected(why) => why
+    }
+
+    if not request.is_quiet {
+      Log.line("pipe-it-anyway: {reason.message}; {evidence.next_step(reason)}")
+    }
+
+    for output in new_outputs { output.clear() }
   }
 
-  if not request.is_quiet {
-    Log.line("pipe-it-anyway: {reason.message}; {evidence.next_step(reason)}")
-  }
-
-  for output in new_outputs { output.clear() }
   input.save_rest()
   input.close()
   Accepted { ending: run_with_file(request.command, file), held: none }

@@ -77,6 +77,7 @@ data Options {
   marker: Marker = "\{}",       // the text that stands for the file name
   suffix: adapter.Suffix = "",  // how the file name ends, such as .tif
   creates: List<cli.File>,      // an output to remove before a rerun, if the first attempt made it
+  file: Bool,                   // skip the pipe, and run the command once with a file
   quiet: Bool,                  // don't say why the command is rerun
   program: Text,
   arguments: cli.Rest,
@@ -86,6 +87,7 @@ Options is cli.Cli {
   marker as "-m --marker TEXT",
   suffix as "-s --suffix TEXT",
   creates as "-c --creates PATH",
+  file as "-f --file",
   quiet as "-q --quiet",
   program as "COMMAND",
   arguments as "ARGUMENT"
@@ -106,6 +108,7 @@ fn read_request() -> adapter.Request {
 
   adapter.Request {
     command,
+    approach: if options.file { :file } else { :pipe },
     suffix: options.suffix,
     outputs: options.creates.map(file => Output.named(file.setting())),
     is_quiet: options.quiet,

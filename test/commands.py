@@ -1,6 +1,7 @@
 #!/usr/bin/env python3
 """The command line, and how the command is started and how it ends."""
 
+import itertools
 import os
 import unittest
 
@@ -24,6 +25,18 @@ class Commands(AdapterTest):
         relative = {**os.environ, "TMPDIR": "scratch"}
         result = self.adapt(shell('cd /; cat "$1"'), SMALL, env=relative)
         self.assertEqual(result, (0, SMALL, b""))
+
+    def test_a_file_can_be_asked_for(self):
+        for flag, data in itertools.product(["-f", "--file"], [b"", SMALL, LARGE]):
+            result = self.adapt([flag, "-s", ".xyz", *shell('cat "$1"; basename "$1"; exit 3')], data)
+            self.assertEqual((result, self.attempts()), ((3, data + b"input.xyz\n", b""), ["file"]))
+
+    def test_a_file_that_was_asked_for_waits_for_all_input_and_removes_nothing(self):
+        adapter = self.start(["-f", "-c", "out", "-c", "new/out", *shell('cat out "$1"')])
+        adapter.stdin.write(LARGE)
+        (self.folder / "out").write_bytes(b"mine")
+        self.assertFalse((self.folder / "attempts").exists())
+        self.assertEqual(self.finish(adapter, b"end"), (0, b"mine" + LARGE + b"end", b""))
 
     def test_arguments_are_passed_unchanged(self):
         words = [b"", b"--help", b"a b", b"\xff$HOME"]
