@@ -5,13 +5,14 @@ limits src/main.stet
   may run anything
   may read anything  // It looks at the folder that each --creates is in.
   may edit anything  // No narrower line covers PATH.kept, beside each --creates. See main's claims.
-  only src/job may use exec.any_program
+  only src/job, src/launcher, src/watch may use exec.any_program
   only src/input may use Stdin
   only src/descriptors may use system.Path.any_links
 
-// A sandboxed library can't watch or examine files, or end the program, so these few system calls
-// are made in this process.
+// A sandboxed library can't watch or examine files, trace processes or end the program, so these
+// few system calls are made in this process.
 foreign src/inotify trusted
 foreign src/fanotify trusted
 foreign src/statx trusted
 foreign src/raise trusted
+foreign src/ptrace trusted

@@ -8,6 +8,7 @@ import system
 import tasks
 import unix
 import ./ages
+import ./channel { Broken }
 import ./command { Template }
 import ./complaints
 import ./evidence { Facts, Reason }
@@ -19,11 +20,12 @@ import ./opens { OpenCounter }
 import ./outputs { NewOutput, Output }
 import ./pipe { Pipe, was_misused }
 import ./trees
+import ./watch { Watch }
 
 pub type Suffix = Text where not it.contains("/"), "can't have a slash"
 
 // How the command is first given the input.
-pub type Approach = pipe | file
+pub type Approach = watched_pipe | pipe | file
 
 pub data Request {
   command: Template,
@@ -70,6 +72,8 @@ pub fn run(request: Request, scratch: Path) -> Accepted {
     Job.start,
     Job.dismiss_leftovers,
     Job.stop,
+    watch.start_tracer,
+    watch.end_tracer,
     trees.remove,
     trees.unlock_folders,
     interruption.check,
@@ -198,17 +202,18 @@ fn try_pipe(request: Request, edit input: Input, scratch: Path) -> Attempt {
   }
 
   held = HeldOutput { output: Held.new(scratch), errors: Held.new(scratch) }
-  arguments = request.command.arguments_for(pipe.real_name)
-  job = Job.start(request.command.program, arguments, :pipe)
-  ending = supervise(job, edit pipe, edit input, held) catch e {
+  (job, watcher) = start_on(pipe, request) catch Broken(_) { return :rejected(:untraced) }
+  ending = supervise(job, watcher, edit pipe, edit input, held) catch e {
     // The pipe is still open, so the command can't take the data so far for the whole.
     job.stop()
+    if take watcher is some(tracing) { tracing.end() }
     match e {
       Reason(reason) => return :rejected(reason)
       else => fail e
     }
   }
 
+  if take watcher is some(tracing) { tracing.end() }
   is_in_place = pipe.is_in_place() catch io.Error { reason: :denied, .. } {
     trees.unlock_folders(scratch)
     pipe.is_in_place()
@@ -221,6 +226,16 @@ fn try_pipe(request: Request, edit input: Input, scratch: Path) -> Attempt {
     :accept => :accepted(Accepted { ending, held })
     :rerun(reason) => :rejected(reason)
   }
+}
+
+fn start_on(pipe: Pipe, request: Request) -> (Job, Watch?) {
+  arguments = request.command.arguments_for(pipe.real_name)
+  if request.approach is :pipe {
+    return (Job.start(request.command.program, arguments, :pipe), none)
+  }
+
+  (job, watcher) = watch.start(request.command.program, arguments)
+  (job, watcher)
 }
 
 // Whether the running command was seen to do what `reason` says. Time passing is no part of it.
@@ -242,7 +257,13 @@ spec fn was_collected_in(held: Held, which: exec.Stream) -> Bool {
 
 // Serves the pipe and collects the output until the job ends. Fails with a Reason if there's
 // evidence against the attempt before then.
-fn supervise(job: Job, edit pipe: Pipe, edit input: Input, held: HeldOutput) -> Ending {
+fn supervise(
+  job: Job,
+  watcher: Watch?,
+  edit pipe: Pipe,
+  edit input: Input,
+  held: HeldOutput,
+) -> Ending {
   proved require pipe.is_in_step_with(input)
   claim if fails Reason(reason) { was_seen(reason) }
   claim if succeeds { Job.wait returned result and was_collected(held) }
@@ -253,8 +274,9 @@ fn supervise(job: Job, edit pipe: Pipe, edit input: Input, held: HeldOutput) -> 
   (_, ending) = tasks.all(
     () => pipe.serve(edit input),
     () => {
-      (ended, _) = tasks.all(
+      (ended, _, _) = tasks.all(
         () => job.wait(),
+        () => if watcher is some(tracing) { tracing.check_start() },
         () => {
           _ = tasks.all(
             () => held.output.collect(job.stream(:output), _ => {}),

@@ -9,13 +9,14 @@ pub table Reason | message: LogLine {
   moved          | "the command moved or linked its input"
   no_pipe        | "a named pipe can't be made in the temporary folder"
   unwatched      | "the system can't watch the pipe"
+  untraced       | "the system can't watch for seeks"
   lost_track     | "the system lost track of how the pipe was used"
 }
 
 // What the user is told is happening. For some reasons there was no first attempt.
 pub table next_step(reason: Reason) -> LogLine {
-  :no_pipe or :unwatched => "running with a file"
-  else                   => "rerunning with a file"
+  :no_pipe or :unwatched or :untraced => "running with a file"
+  else                                => "rerunning with a file"
 }
 
 // What the command has done with the pipe so far.
@@ -61,7 +62,7 @@ pub fn judge(facts: Facts) -> Verdict {
       :wants_to_write => facts.usage.opened_to_write
       :lost_track => facts.usage.has_gaps
       :moved => not facts.is_in_place
-      :complained | :no_pipe | :unwatched => false
+      :complained | :no_pipe | :unwatched | :untraced => false
     }
   }
 

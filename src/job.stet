@@ -3,6 +3,7 @@
 import exec
 import io
 import net
+import system
 import tasks
 import unix
 import ./descriptors
@@ -31,7 +32,12 @@ pub table Failure | exit_code: u8 | message: LogLine {
 
 // The command's standard input is /dev/null. `output` is for both of its other streams. The caller
 // has to read those that are pipes to their ends, and then call `dismiss_leftovers`.
-pub fn Job.start(program: Str, arguments: [Text], output: exec.Stdio) -> Job {
+pub fn Job.start(
+  program: Str,
+  arguments: [Text],
+  output: exec.Stdio,
+  extra_fds: [net.ConnId] = [],
+) -> Job {
   // Waiting for the job, or stopping it, then covers every process that the command starts, and
   // none is killed after a set time.
   claim before exec.start(_, options) { options.group == :tree(forever) }
@@ -40,6 +46,7 @@ pub fn Job.start(program: Str, arguments: [Text], output: exec.Stdio) -> Job {
   options = exec.Start {
     output: traceable(output, 1),
     error: traceable(output, 2),
+    extra_fds,
     group: :tree(forever),
   }
 
@@ -48,11 +55,20 @@ pub fn Job.start(program: Str, arguments: [Text], output: exec.Stdio) -> Job {
   // The command may already be running when a start is canceled, and would get no time to clean up.
   match tasks.uncanceled(forever, () => exec.start(exec.any_program(program, arguments), options)) {
     :started(child) => Job { child }
-    :failed(:missing) => fail Failure.not_found
-    :failed(:denied) | :not_runnable => fail Failure.not_runnable
-    :failed(reason) => fail io.Error { path: program, reason }
+    :not_runnable => fail Failure.not_runnable
+    :failed(reason) => fail_to_start(program, reason)
   }
 }
+
+pub fn fail_to_start(program: Str, reason: system.FsError) -> never {
+  match reason {
+    :missing => fail Failure.not_found
+    :denied => fail Failure.not_runnable
+    else => fail io.Error { path: program, reason }
+  }
+}
+
+pub fn Job.pid(self) -> Int { Exec.pid(@child) }
 
 // A process that kept an inherited /dev/null would look like a daemon that opened its own. So a
 // pipe stands in for it, which `Job.discard` empties.

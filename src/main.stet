@@ -15,11 +15,15 @@ import ./held { HeldOutput }
 import ./inotify { Inotify }
 import ./interruption { Interrupted }
 import ./job { Job }
+import ./launcher
 import ./outputs { MissingFolder, Output }
 import ./pipe
+import ./ptrace { Ptrace }
 import ./raise { Raise }
 import ./statx { Statx }
+import ./tracer
 import ./trees
+import ./watch
 
 // Only the accepted attempt's output is passed on. The rerun writes its own.
 claim before deliver(accepted) {
@@ -49,20 +53,22 @@ claim never uses files except [
   file_details.make_hard_link,
   pipe.try_to_open,
   exec.start,
+  exec.replace,
   Inotify,
   Fanotify,
   Statx,
   Raise,
+  Ptrace,
 ]
 
 claim never uses trees.remove except [adapter.run, remove_scratch]
 claim never uses trees.set_aside except [adapter.run, remove_scratch]
 claim before remove_scratch(_, folder) { adapter.run(_, folder) called }
 
-// Every process is started and stopped as a Job.
-claim never uses exec.start except [Job.start]
-claim never uses exec.stop except [Job.stop]
-claim never uses Exec.signal except [Job.stop, Job.dismiss_leftovers]
+// Every process but the tracer is started and stopped as a Job.
+claim never uses exec.start except [Job.start, watch.start_tracer]
+claim never uses exec.stop except [Job.stop, watch.end_tracer]
+claim never uses Exec.signal except [Job.stop, Job.dismiss_leftovers, watch.end_tracer]
 claim never uses Job.start except [adapter.run]
 
 // Being slow is never held against a command, so the time is only needed to tell the age of files.
@@ -77,6 +83,7 @@ data Options {
   marker: Marker = "\{}",       // the text that stands for the file name
   suffix: adapter.Suffix = "",  // how the file name ends, such as .tif
   creates: List<cli.File>,      // an output to remove before a rerun, if the first attempt made it
+  ignore_seeks: Bool,           // don't watch for seeks in the pipe
   file: Bool,                   // skip the pipe, and run the command once with a file
   quiet: Bool,                  // don't say why the command is rerun
   program: Text,
@@ -87,6 +94,7 @@ Options is cli.Cli {
   marker as "-m --marker TEXT",
   suffix as "-s --suffix TEXT",
   creates as "-c --creates PATH",
+  ignore_seeks as "--ignore-seeks",
   file as "-f --file",
   quiet as "-q --quiet",
   program as "COMMAND",
@@ -108,7 +116,13 @@ fn read_request() -> adapter.Request {
 
   adapter.Request {
     command,
-    approach: if options.file { :file } else { :pipe },
+    approach: if options.file {
+      :file
+    } else if options.ignore_seeks {
+      :pipe
+    } else {
+      :watched_pipe
+    },
     suffix: options.suffix,
     outputs: options.creates.map(file => Output.named(file.setting())),
     is_quiet: options.quiet,
@@ -195,10 +209,29 @@ fn deliver(accepted: adapter.Accepted) -> u8 {
   accepted.ending.code
 }
 
+// Returns false unless the adapter started this process. Nothing reads a helper's exit code, since
+// its failure shows on its channel.
+fn run_as_helper() -> Bool {
+  words = Env.args()
+  [flag, number, ..] = words else return false
+  pid = number.to_int() else return false
+  if flag == launcher.flag and words.size > 2 {
+    launcher.run(pid, words[2], words[3..].map(word => "{word}")) catch _ {}
+  } else if flag == tracer.flag {
+    tracer.run(pid) catch _ {}
+  } else {
+    return false
+  }
+
+  true
+}
+
 fn main() -> u8 {
   claim after run_until_signal returned _ { deliver called }
   claim every deliver returned code { result == code }
   claim if result == 0 { deliver returned 0 or read_request failed _ }
+
+  if run_as_helper() { return own_failure }
 
   request = read_request() catch e { return cli.report(e) }
   deliver(run_until_signal(request)) catch e {

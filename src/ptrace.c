@@ -1,0 +1,86 @@
+// The system calls behind ptrace.stet. Every decision is made in Stet.
+// cc: -D_GNU_SOURCE
+#include "stet.h"
+#include <errno.h>
+#include <linux/filter.h>
+#include <linux/seccomp.h>
+#include <signal.h>
+#include <string.h>
+#include <sys/prctl.h>
+#include <sys/ptrace.h>
+#include <sys/syscall.h>
+#include <sys/wait.h>
+#include <unistd.h>
+
+static StetOutcome ptrace_submit(int64_t ancestor, InstructionList filter, StetOutcome ok(void)) {
+  struct sock_fprog program = {filter.size, stet_allocate(filter.size * sizeof *program.filter)};
+  for (int at = 0; at < program.len; at++) {
+    Instruction step = filter.data[at];
+    program.filter[at] = (struct sock_filter){step.code, step.if_true, step.if_false, step.operand};
+  }
+
+  // Stet's runtime has made this process untraceable. If these don't undo that, `attach` fails.
+  prctl(PR_SET_DUMPABLE, 1L, 0L, 0L, 0L);
+  prctl(PR_SET_PTRACER, ancestor, 0L, 0L, 0L);
+
+  // Without SPEC_ALLOW, some kernels would turn off speculation, and slow the whole command.
+  if (prctl(PR_SET_NO_NEW_PRIVS, 1L, 0L, 0L, 0L) < 0 ||
+      syscall(SYS_seccomp, SECCOMP_SET_MODE_FILTER, SECCOMP_FILTER_FLAG_SPEC_ALLOW, &program) < 0) {
+    return stet_fail("seccomp: %s", strerror(errno));
+  }
+
+  return ok();
+}
+
+static long describe(pid_t thread, struct __ptrace_syscall_info *info) {
+  return ptrace(PTRACE_GET_SYSCALL_INFO, thread, sizeof *info, info);
+}
+
+static StetOutcome ptrace_attach(int64_t process, StetOutcome ok(void)) {
+  // Otherwise each stop would also wake the runtime's signal thread.
+  sigaction(SIGCHLD, &(struct sigaction){.sa_handler = SIG_DFL, .sa_flags = SA_NOCLDSTOP}, NULL);
+
+  long options = PTRACE_O_TRACESECCOMP | PTRACE_O_EXITKILL | PTRACE_O_TRACEFORK |
+                 PTRACE_O_TRACEVFORK | PTRACE_O_TRACECLONE;
+
+  // The process is stopped once, to see that its stops can be described, which needs Linux 5.3.
+  pid_t pid = process;
+  struct __ptrace_syscall_info info;
+  if (ptrace(PTRACE_SEIZE, pid, 0L, options) < 0 || ptrace(PTRACE_INTERRUPT, pid, 0L, 0L) < 0 ||
+      waitpid(pid, NULL, __WALL) < 0 || describe(pid, &info) < 0 ||
+      ptrace(PTRACE_CONT, pid, 0L, 0L) < 0) {
+    return stet_fail("ptrace: %s", strerror(errno));
+  }
+
+  return ok();
+}
+
+static StetOutcome ptrace_next_stop(StetOutcome ok(StopOrNone result)) {
+  for (;;) {
+    int status;
+    pid_t thread = waitpid(-1, &status, __WALL);
+    if (thread < 0 && errno == ECHILD) return ok((StopOrNone){0});
+    if (thread < 0 && errno != EINTR) return stet_fail("waitpid: %s", strerror(errno));
+    if (thread < 0 || !WIFSTOPPED(status)) continue;
+
+    int event = status >> 16;
+    long signal = WSTOPSIG(status);
+    if (event == PTRACE_EVENT_STOP && signal != SIGTRAP) {
+      ptrace(PTRACE_LISTEN, thread, 0L, 0L);  // It has been paused, and stays so until SIGCONT.
+    } else if (event != PTRACE_EVENT_SECCOMP) {
+      ptrace(PTRACE_CONT, thread, 0L, event ? 0L : signal);
+    } else {
+      struct __ptrace_syscall_info info;
+      if (describe(thread, &info) < 0) {
+        if (errno == ESRCH) continue;  // It has just been killed.
+        return stet_fail("ptrace: %s", strerror(errno));
+      }
+
+      Call call = {.abi = info.arch, .number = info.seccomp.nr};
+      memcpy(&call.arguments, info.seccomp.args, sizeof info.seccomp.args);
+      return ok((StopOrNone){.is_some = true, .value = {.thread = thread, .call = call}});
+    }
+  }
+}
+
+static void ptrace_resume(int64_t thread) { ptrace(PTRACE_CONT, (pid_t)thread, 0L, 0L); }
