@@ -72,6 +72,7 @@ pub fn run(request: Request, scratch: Path) -> Accepted {
     Job.start,
     Job.dismiss_leftovers,
     Job.stop,
+    Watch.stop,
     watch.start_tracer,
     watch.end_tracer,
     trees.remove,
@@ -205,8 +206,7 @@ fn try_pipe(request: Request, edit input: Input, scratch: Path) -> Attempt {
   (job, watcher) = start_on(pipe, request) catch Broken(_) { return :rejected(:untraced) }
   ending = supervise(job, watcher, edit pipe, edit input, held) catch e {
     // The pipe is still open, so the command can't take the data so far for the whole.
-    job.stop()
-    if take watcher is some(tracing) { tracing.end() }
+    if take watcher is some(tracing) { tracing.stop(job) } else { job.stop() }
     match e {
       Reason(reason) => return :rejected(reason)
       else => fail e
@@ -234,7 +234,7 @@ fn start_on(pipe: Pipe, request: Request) -> (Job, Watch?) {
     return (Job.start(request.command.program, arguments, :pipe), none)
   }
 
-  (job, watcher) = watch.start(request.command.program, arguments)
+  (job, watcher) = watch.start(request.command.program, arguments, pipe.real_name)
   (job, watcher)
 }
 
@@ -276,7 +276,7 @@ fn supervise(
     () => {
       (ended, _, _) = tasks.all(
         () => job.wait(),
-        () => if watcher is some(tracing) { tracing.check_start() },
+        () => if watcher is some(tracing) { tracing.follow() },
         () => {
           _ = tasks.all(
             () => held.output.collect(job.stream(:output), _ => {}),

@@ -6,14 +6,16 @@ import io
 import net
 import sockets { Sockets }
 import system { FsError }
+import ./seeks { Finding }
 
 pub const own_program = "/proc/self/exe"
 
-pub type Message = ready | go | cannot_start(FsError)
+pub type Message = ready | go | cannot_start(FsError) | found(Finding)
 
 // Each is sent as its position here.
-const messages: List<Message> =
-  [Message.ready, Message.go] + FsError.all.map(why => Message.cannot_start(why))
+const messages: List<Message> = [Message.ready, Message.go]
+  + FsError.all.map(why => Message.cannot_start(why))
+  + Finding.all.map(finding => Message.found(finding))
 
 // The other end has gone, or couldn't be connected.
 pub data Broken {}

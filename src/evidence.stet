@@ -4,6 +4,7 @@
 pub table Reason | message: LogLine {
   quit_early     | "the command quit without reading all of the input"
   complained     | "the command complained about seeking"
+  seeked         | "the command tried to seek in the pipe"
   reopened       | "the command opened the pipe again"
   wants_to_write | "the command opened the pipe for writing"
   moved          | "the command moved or linked its input"
@@ -62,7 +63,7 @@ pub fn judge(facts: Facts) -> Verdict {
       :wants_to_write => facts.usage.opened_to_write
       :lost_track => facts.usage.has_gaps
       :moved => not facts.is_in_place
-      :complained | :no_pipe | :unwatched | :untraced => false
+      :complained | :seeked | :no_pipe | :unwatched | :untraced => false
     }
   }
 

@@ -33,11 +33,14 @@ default Caught = Arrivals {}
 // Runs `work`, and cancels it at the first signal. Once it has ended, that signal ends the program.
 // Where it can't, this fails with Interrupted, and main exits with the signal's code.
 pub fn run<R: Owned, E>(work: fn() -> R fails E) -> R {
+  // This reads /proc, so it comes first. A signal that came between the next two calls would be put
+  // off until the work had ended.
+  queued = not_ignored(user_signals)
+
   // This drops the signals that come after the first. `caught` leaves out those that the adapter
   // was started to ignore, as under nohup or after a script's `&`.
   :held(level, caught) = Signals.catch(stop_signals, true, 0) else return work()
-  queue = Signals.open_queue(caught + not_ignored(user_signals))
-    else panic("main's task can queue signals")
+  queue = Signals.open_queue(caught + queued) else panic("main's task can queue signals")
   Caught.set_queue(queue)
   outcome = tasks.cancel_when(work, () => take_signal(queue, forever)) catch e {
     release(queue, level)

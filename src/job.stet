@@ -164,7 +164,7 @@ pub fn Job.wait(self) -> Ending {
 }
 
 // Ends the command and all that it started, even in a canceled task.
-pub fn Job.stop(take self) {
+pub fn Job.stop(self) {
   claim exec.stop called
   claim if succeeds { exec.stop never returned :timed_out }
 

@@ -213,12 +213,12 @@ fn deliver(accepted: adapter.Accepted) -> u8 {
 // its failure shows on its channel.
 fn run_as_helper() -> Bool {
   words = Env.args()
-  [flag, number, ..] = words else return false
+  [flag, number, name, ..] = words else return false
   pid = number.to_int() else return false
-  if flag == launcher.flag and words.size > 2 {
-    launcher.run(pid, words[2], words[3..].map(word => "{word}")) catch _ {}
+  if flag == launcher.flag {
+    launcher.run(pid, name, words[3..].map(word => "{word}")) catch _ {}
   } else if flag == tracer.flag {
-    tracer.run(pid) catch _ {}
+    tracer.run(pid, name) catch _ {}
   } else {
     return false
   }

@@ -81,7 +81,7 @@ pub spec fn was_misused(reason: Reason) -> Bool {
       or Pipe.is_open_only_to_write returned true
       or Pipe.can_never_end returned true
       or descriptors.has_writer returned true
-    :quit_early | :complained | :moved | :no_pipe | :unwatched | :untraced => false
+    :quit_early | :complained | :seeked | :moved | :no_pipe | :unwatched | :untraced => false
   }
 }
 

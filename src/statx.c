@@ -6,6 +6,7 @@
 #include <limits.h>
 #include <string.h>
 #include <sys/stat.h>
+#include <sys/sysmacros.h>
 #include <time.h>
 #include <unistd.h>
 
@@ -39,6 +40,22 @@ static StetOutcome statx_created(Bytes path, StetOutcome ok(SystemFileTimeOrNone
   return ok((SystemFileTimeOrNone){
       .is_some = found.stx_mask & STATX_BTIME,
       .value = {found.stx_btime.tv_sec, found.stx_btime.tv_nsec},
+  });
+}
+
+static StetOutcome statx_identify(Bytes path, StetOutcome ok(FileIdOrNone result)) {
+  char *name = stet_allocate(path.size + 1);
+  memcpy(name, path.data, path.size);
+  if (strlen(name) != path.size) return stet_fail("a path has a zero byte");
+
+  struct statx found;
+  if (statx(AT_FDCWD, name, AT_STATX_DONT_SYNC, STATX_INO, &found) < 0) {
+    return errno == ENOENT ? ok((FileIdOrNone){0}) : stet_fail("statx: %s", strerror(errno));
+  }
+
+  return ok((FileIdOrNone){
+      .is_some = true,
+      .value = {makedev(found.stx_dev_major, found.stx_dev_minor), found.stx_ino},
   });
 }
 

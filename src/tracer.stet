@@ -5,19 +5,41 @@
 // command's own file would then fail with EINTR, and one in the pipe would go unseen.
 
 import io
+import system
 import unix
 import ./channel { Broken, Channel }
-import ./ptrace { Ptrace }
+import ./ptrace { Ptrace, Stop }
+import ./seeks { Finding }
+import ./statx { FileId, Statx }
 
 pub const flag = "--pipe-it-anyway-tracer"
 
-pub fn run(launcher: Int) {
+// Sends one finding: the first that counts against the attempt, or else :no_seek once it has ended.
+pub fn run(launcher: Int, pipe_name: Str) {
   to_adapter = Channel.inherited()
 
   // In a /proc from another namespace, a thread's number would name the wrong one.
   if io.real_path("/proc/self") != "/proc/{Process.pid()}" { fail Broken {} }
 
+  pipe = Statx.identify(system.raw_name_bytes(pipe_name)) else fail Broken {}
   Ptrace.attach(launcher)
   to_adapter.send(:ready)
+  (suspect, finding) = first_suspect(pipe) else return to_adapter.send(:found(:no_seek))
+  to_adapter.send(:found(finding))
+
+  // The thread is held until the adapter has signaled the command, and then closed the channel. So
+  // it doesn't act on the failed seek, and can still clean up.
+  _ = to_adapter.receive()
+  Ptrace.resume(suspect.thread)
   while Ptrace.next_stop() is some(stop) { Ptrace.resume(stop.thread) }
+}
+
+// Lets the command run until a thread may be seeking in the pipe, and leaves that one stopped.
+fn first_suspect(pipe: FileId) -> (Stop, Finding)? {
+  loop {
+    stop = try Ptrace.next_stop()
+    finding = seeks.examine(stop, pipe)
+    if finding is not :no_seek { return (stop, finding) }
+    Ptrace.resume(stop.thread)
+  }
 }

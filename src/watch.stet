@@ -4,8 +4,10 @@
 import exec
 import io
 import net
+import tasks
 import unix
 import ./channel { Broken, Channel, own_program }
+import ./evidence { Reason }
 import ./job { Job }
 import ./launcher
 import ./tracer
@@ -13,7 +15,7 @@ import ./tracer
 pub type Watch { program: Text, to_launcher: Channel, tracer: exec.Child, to_tracer: Channel }
 
 // Like `Job.start` with `:pipe`. If it fails with Broken, the command hasn't run.
-pub fn start(program: Str, arguments: [Text]) -> (Job, Watch) {
+pub fn start(program: Str, arguments: [Text], pipe_name: Str) -> (Job, Watch) {
   (to_launcher, other_end) = Channel.open()
   words: List<Text> = [launcher.flag, "{Process.pid()}", program]
   launched = Job.start(own_program, words + arguments, :pipe, [other_end.into_id()]) catch e {
@@ -21,7 +23,7 @@ pub fn start(program: Str, arguments: [Text]) -> (Job, Watch) {
     fail Broken {}
   }
 
-  watch = Watch.new(program, launched.pid(), to_launcher) catch e {
+  watch = Watch.new(program, launched.pid(), pipe_name, to_launcher) catch e {
     launched.stop()
     fail e
   }
@@ -30,10 +32,10 @@ pub fn start(program: Str, arguments: [Text]) -> (Job, Watch) {
   (launched, watch)
 }
 
-fn Watch.new(program: Str, launcher_id: Int, take to_launcher: Channel) -> Watch {
+fn Watch.new(program: Str, launcher_id: Int, pipe_name: Str, take to_launcher: Channel) -> Watch {
   to_launcher.wait_for(:ready)
   (to_tracer, other_end) = Channel.open()
-  child = start_tracer(launcher_id, other_end)
+  child = start_tracer(launcher_id, pipe_name, other_end)
   to_tracer.wait_for(:ready) catch e {
     end_tracer(child)
     fail e
@@ -43,9 +45,9 @@ fn Watch.new(program: Str, launcher_id: Int, take to_launcher: Channel) -> Watch
 }
 
 // It has a group of its own, since it has to outlast a Ctrl-C.
-pub fn start_tracer(launcher_id: Int, take channel_end: net.Conn) -> exec.Child {
+pub fn start_tracer(launcher_id: Int, pipe_name: Str, take channel_end: net.Conn) -> exec.Child {
   options = exec.Start { extra_fds: [channel_end.into_id()], group: :new_group }
-  command = exec.any_program(own_program, [tracer.flag, "{launcher_id}"])
+  command = exec.any_program(own_program, [tracer.flag, "{launcher_id}", pipe_name])
   match take exec.start(command, options) {
     :started(child) => child
     :failed(:canceled) => fail io.Error { path: own_program, reason: :canceled }
@@ -55,10 +57,24 @@ pub fn start_tracer(launcher_id: Int, take channel_end: net.Conn) -> exec.Child 
 
 pub fn end_tracer(child: exec.Child) { _ = exec.stop(child, :kill, 0s) }
 
-// Fails as `Job.start` would have, if the launcher couldn't turn into the command.
-pub fn Watch.check_start(self) {
-  // A command that starts closes the channel.
+// Waits until all of the command's threads have ended. Fails with a Reason as soon as one may be
+// seeking in the pipe, or as `Job.start` would have if the command couldn't be started.
+pub fn Watch.follow(self) {
+  // A command that starts closes the launcher's channel.
   if @to_launcher.receive() is some(:cannot_start(reason)) { job.fail_to_start(@program, reason) }
+
+  match @to_tracer.receive() {
+    some(:found(:no_seek)) => {}
+    some(:found(:in_pipe)) => fail Reason.seeked
+    else => fail Reason.lost_track
+  }
+}
+
+// Like `Job.stop`. The closures start from last to first, so the job is signaled before the tracer
+// lets go of a thread that it's holding.
+pub fn Watch.stop(take self, watched: Job) {
+  _ = tasks.uncanceled(forever, () => tasks.all(() => @to_tracer.close(), () => watched.stop()))
+  end_tracer(@tracer)
 }
 
 // Call this once the job has ended.

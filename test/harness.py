@@ -47,6 +47,14 @@ def obey_permissions():
             assert ctypes.CDLL(None).prctl(drop_from_bounding_set, capability, 0, 0, 0) == 0
 
 
+def without_the_right_to_trace():
+    """Root could otherwise see the descriptors of every process."""
+    restore_signals()
+    drop_from_bounding_set, sys_ptrace = 24, 19
+    if os.geteuid() == 0:
+        assert ctypes.CDLL(None).prctl(drop_from_bounding_set, sys_ptrace, 0, 0, 0) == 0
+
+
 class AdapterTest(unittest.TestCase):
     def setUp(self):
         self.folder = Path(tempfile.mkdtemp(dir=os.getcwd()))

@@ -2,14 +2,13 @@
 """What a command leaves running is waited for while it has either output stream, and is otherwise
 killed. That holds in each attempt, wherever the adapter's own streams go."""
 
-import ctypes
 import itertools
 import os
 import subprocess
 import unittest
 from concurrent.futures import ThreadPoolExecutor
 
-from harness import PATIENCE, PROGRAM, SMALL, AdapterTest, restore_signals, shell
+from harness import PATIENCE, PROGRAM, SMALL, AdapterTest, shell, without_the_right_to_trace
 
 KILLED = b"pipe-it-anyway: killed processes that the command left running\n"
 
@@ -59,14 +58,6 @@ DAEMONS = [
     # It has a child that has ended, and that nobody has waited for.
     "(true & exec sleep 300) > /dev/null 2>&1 &",
 ]
-
-
-def without_the_right_to_trace():
-    """Root could otherwise see the descriptors of every process."""
-    restore_signals()
-    drop_from_bounding_set, sys_ptrace = 24, 19
-    if os.geteuid() == 0:
-        assert ctypes.CDLL(None).prctl(drop_from_bounding_set, sys_ptrace, 0, 0, 0) == 0
 
 
 class Leftovers(AdapterTest):

@@ -1,0 +1,164 @@
+#!/usr/bin/env python3
+"""A seek in the pipe causes a rerun, however it's made. Nothing like it does."""
+
+import subprocess
+import unittest
+from concurrent.futures import ThreadPoolExecutor
+from pathlib import Path
+
+from harness import LARGE, PROGRAM, SMALL, AdapterTest, python, shell, without_the_right_to_trace
+
+SEEKED = b"pipe-it-anyway: the command tried to seek in the pipe; rerunning with a file\n"
+LOST = b"pipe-it-anyway: the system lost track of how the pipe was used; rerunning with a file\n"
+
+POINTS = b"10\n20\n30\n"
+GRID = r'open F, "<", shift; $n = $m = 0; $n++ while <F>; seek F, 0, 0; $m++ while <F>; print "$n points, $m gridded\n";'
+STRICT = r'@a = <STDIN>; seek STDIN, 0, 0; @b = <STDIN>; @a == @b or die "unexpected end of file\n"; print @b;'
+
+# The requests that seeker.c can make.
+SEEKS = "rewind end back far data wide_descriptor pread pread_nothing preadv preadv2 sendfile splice copy".split()
+OTHERS = "tell preadv2_on sendfile_on splice_on copy_on closed negative".split()
+SEEKS_32 = ["32_" + name for name in "lseek llseek pread preadv preadv2 sendfile sendfile64 splice copy".split()]
+OTHERS_32 = ["32_tell", "32_lltell", "32_preadv2_on"]
+
+# This has read all of its input through `fd`, so a seek is the only evidence against it.
+READER = """
+import ctypes, signal, threading
+libc, fd, own = ctypes.CDLL(None), os.open(path, os.O_RDONLY), os.open(sys.executable, os.O_RDONLY)
+while os.read(fd, 1 << 16): pass
+def rewind(descriptor): return libc.lseek(descriptor, ctypes.c_long(0), 0)
+def in_thread(work): thread = threading.Thread(target=work); thread.start(); thread.join()
+"""
+
+
+class Seeks(AdapterTest):
+    def setUp(self):
+        super().setUp()
+        (self.folder / "grid.pl").write_text(GRID)
+        (self.folder / "strict.pl").write_text(STRICT)
+        (self.folder / "legend").write_text("land\nsea\n")
+        (self.folder / "data").write_bytes(SMALL)
+
+    def expect(self, command, errors, output=b"", data=SMALL, code=0, **options):
+        self.assertEqual(self.adapt(command, data, **options), (code, output, errors))
+        self.assertEqual(self.attempts(), ["pipe", "file"] if errors else ["pipe"])
+
+    def build_seeker(self):
+        source = Path(__file__).with_name("seeker.c")
+        subprocess.run(["cc", "-O2", "-static", "-o", self.folder / "seeker", source], check=True)
+
+    def run_seeker(self, *words, **options):
+        return subprocess.run(["./seeker", *words], cwd=self.folder, capture_output=True, **options).stdout
+
+    def check_requests(self, seeks, others):
+        for name in seeks:
+            with self.subTest(name=name):
+                self.expect(shell(f'./seeker {name} "$1"'), SEEKED, self.run_seeker(name, "data"))
+                self.expect(shell(f'./seeker {name} "$1" legend'), b"", self.run_seeker(name, "data", "legend"))
+        for name in others:
+            with self.subTest(name=name):
+                self.expect(shell(f'./seeker {name} "$1"'), b"", self.run_seeker(name, "/dev/stdin", input=SMALL))
+
+    def test_each_request_in_the_pipe_and_in_another_file(self):
+        self.build_seeker()
+        self.check_requests(SEEKS, OTHERS)
+
+    def test_each_request_of_a_32_bit_program(self):
+        self.build_seeker()
+        if self.run_seeker("32_lseek", "data") != b"1\n":
+            self.skipTest("this system has no 32-bit x86 calls")
+        self.check_requests(SEEKS_32, OTHERS_32)
+
+    def test_a_gridder_that_rewinds_without_checking(self):
+        self.expect(shell('perl grid.pl "$1"'), SEEKED, b"3 points, 3 gridded\n", POINTS)
+        self.assertEqual(self.adapt(["-q", "perl", "grid.pl", "{}"], POINTS), (0, b"3 points, 3 gridded\n", b""))
+
+    def test_background_work_that_has_inherited_the_pipe(self):
+        self.expect(shell('exec 5< "$1"; (sleep 1.5; perl strict.pl <&5) & exit 4'), SEEKED, POINTS, POINTS, code=4)
+
+    def test_an_output_is_removed_before_the_rerun(self):
+        script = "os.mkdir('out')\ntry: os.write(1, os.pread(fd, 3, 3))\nexcept OSError: pass\nos._exit(0)"
+        self.expect(["-c", "out", *python(READER + script)], SEEKED, b"20\n", POINTS)
+
+    def test_tools_that_ask_for_the_position_still_stream(self):
+        self.expect(shell('sort -r "$1"'), b"", b"30\n20\n10\n", POINTS)
+        self.expect(shell('cut -c 1 "$1"'), b"", b"1\n2\n3\n", POINTS)
+
+    def test_a_tool_that_would_have_coped(self):
+        self.expect(shell('tac "$1"'), SEEKED, b"30\n20\n10\n", POINTS)
+
+    def test_seeks_in_another_file_or_pipe(self):
+        script = 'exec 5< "$1"; perl grid.pl legend; cat legend | perl grid.pl /dev/stdin; cat <&5'
+        self.expect(shell(script), b"", b"2 points, 2 gridded\n2 points, 0 gridded\n" + POINTS, POINTS)
+        script = 'mkfifo "$1.2"; cat "$1" > "$1.2" & perl grid.pl "$1.2"'
+        self.expect(shell(script), b"", b"3 points, 0 gridded\n", POINTS)
+
+    def test_ignored_seeks_leave_the_other_evidence(self):
+        self.expect(["--ignore-seeks", *shell('perl grid.pl "$1"')], b"", b"3 points, 0 gridded\n", POINTS)
+        script = r'open F, "<", shift; @a = <F>; seek F, 0, 0 or die "$!\n"; print scalar <F>'
+        notice = b"pipe-it-anyway: the command complained about seeking; rerunning with a file\n"
+        self.assertEqual(self.adapt(["--ignore-seeks", "perl", "-e", script, "{}"], POINTS), (0, b"10\n", notice))
+
+    def test_any_thread_process_or_descriptor(self):
+        for script in [
+            "rewind(os.dup(fd))",
+            "os.dup2(fd, own); os.close(fd); rewind(own)",
+            "in_thread(lambda: rewind(fd))",
+            "in_thread(lambda: (libc.unshare(0x400), rewind(os.dup(fd))))",  # It has its own descriptors.
+            "threading.Timer(0.2, lambda: (rewind(fd), os._exit(0))).start(); libc.pthread_exit(0)",
+            "os.fork() or (os.setsid(), os.fork() or (os.closerange(0, 3), rewind(fd)))",
+            "os.dup2(fd, 0); in_thread(lambda: os.execvp('perl', ['perl', '-e', 'seek STDIN, 0, 0']))",
+            "os.dup2(fd, 0); os.system('env -i perl -e \"seek STDIN, 0, 0\"')",
+            "os.rename(path, path + '2'); rewind(fd); os.rename(path + '2', path)",
+        ]:
+            with self.subTest(script=script):
+                self.expect(python(READER + script), SEEKED)
+
+    def test_a_number_that_was_once_the_pipes(self):
+        self.expect(python(READER + "os.dup2(own, fd); print(rewind(fd))"), b"", b"0\n")
+
+    def test_the_command_is_stopped_at_the_seek_and_may_clean_up(self):
+        script = """
+signal.signal(signal.SIGTERM, lambda *_: (rewind(own), os.mkdir('cleaned'), os._exit(1)))
+if rewind(fd) < 0: os.mkdir('went_on')
+"""
+        self.expect(python(READER + script), SEEKED)
+        self.assertEqual([(self.folder / name).exists() for name in ["cleaned", "went_on"]], [True, False])
+
+    def test_the_command_is_stopped_before_the_input_ends(self):
+        adapter = self.start(shell('perl -e "seek STDIN, 0, 0 or sleep 300" < "$1"; cat "$1"'))
+        self.assertEqual(adapter.stderr.readline(), SEEKED)
+        self.assertEqual(self.finish(adapter, LARGE), (0, LARGE, b""))
+
+    def test_signals_neither_disturb_nor_hide_a_seek(self):
+        storm = READER + "signal.signal(signal.SIGALRM, lambda *_: 0); signal.setitimer(0, 0.0005, 0.0005)\n"
+        calm = "\nsignal.setitimer(0, 0)"
+        self.expect(python(storm + "print({rewind(own) for _ in range(20_000)})" + calm), b"", b"{0}\n")
+        self.expect(python(storm + "rewind(fd)" + calm), SEEKED)
+
+    def test_many_commands_that_seek_as_their_last_act(self):
+        self.build_seeker()
+        with ThreadPoolExecutor(8) as pool:
+            results = pool.map(lambda _: self.finish(self.start(["./seeker", "rewind", "{}"]), SMALL), range(100))
+        self.assertEqual(set(results), {(0, b"0\n", SEEKED)})
+
+    def test_a_hidden_process_is_rerun_only_if_it_seeks(self):
+        hidden = READER + "libc.prctl(4, 0, 0, 0, 0)\n"
+        for script, errors in [("rewind(fd)", LOST), ("rewind(own)", LOST), ("os.lseek(own, 0, 1)", b"")]:
+            self.expect(python(hidden + script), errors, preexec_fn=without_the_right_to_trace)
+
+    def test_a_tracer_that_is_killed(self):
+        script = """
+            cat "$1"; [ -f "$1" ] && exit
+            kill -9 $(awk '/TracerPid/ && $2 { print $2 }' /proc/$$/status); sleep 300
+        """
+        self.expect(shell(script), LOST, SMALL)
+
+    def test_one_adapter_inside_another(self):
+        for script in ['cat "$1" | "$2" -q -m @ perl grid.pl @', 'echo | "$2" -q -m @ perl grid.pl "$1" @']:
+            for options in [{}, {"preexec_fn": without_the_right_to_trace}]:
+                result = self.adapt(["-q", *shell(script), PROGRAM], POINTS, **options)
+                self.assertEqual(result, (0, b"3 points, 3 gridded\n", b""))
+
+
+unittest.main()
