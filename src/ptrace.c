@@ -5,6 +5,7 @@
 #include <linux/filter.h>
 #include <linux/seccomp.h>
 #include <signal.h>
+#include <stdio.h>
 #include <string.h>
 #include <sys/prctl.h>
 #include <sys/ptrace.h>
@@ -41,7 +42,7 @@ static StetOutcome ptrace_attach(int64_t process, StetOutcome ok(void)) {
   sigaction(SIGCHLD, &(struct sigaction){.sa_handler = SIG_DFL, .sa_flags = SA_NOCLDSTOP}, NULL);
 
   long options = PTRACE_O_TRACESECCOMP | PTRACE_O_EXITKILL | PTRACE_O_TRACEFORK |
-                 PTRACE_O_TRACEVFORK | PTRACE_O_TRACECLONE;
+                 PTRACE_O_TRACEVFORK | PTRACE_O_TRACECLONE | PTRACE_O_TRACEEXIT;
 
   // The process is stopped once, to see that its stops can be described, which needs Linux 5.3.
   pid_t pid = process;
@@ -53,6 +54,20 @@ static StetOutcome ptrace_attach(int64_t process, StetOutcome ok(void)) {
   }
 
   return ok();
+}
+
+// For a thread that's ending. Returns false if it wasn't in a call, or is hidden.
+static bool read_last_call(pid_t thread, Call *call) {
+  char path[32];
+  snprintf(path, sizeof path, "/proc/%d/syscall", thread);
+  FILE *file = fopen(path, "re");
+  if (!file) return false;
+
+  uint64_t *word = call->arguments.data;
+  int count = fscanf(file, "%u %lx %lx %lx %lx %lx %lx", &call->number, word, word + 1, word + 2,
+                     word + 3, word + 4, word + 5);
+  fclose(file);
+  return count == 7;
 }
 
 static StetOutcome ptrace_next_stop(StetOutcome ok(StopOrNone result)) {
@@ -67,17 +82,24 @@ static StetOutcome ptrace_next_stop(StetOutcome ok(StopOrNone result)) {
     long signal = WSTOPSIG(status);
     if (event == PTRACE_EVENT_STOP && signal != SIGTRAP) {
       ptrace(PTRACE_LISTEN, thread, 0L, 0L);  // It has been paused, and stays so until SIGCONT.
-    } else if (event != PTRACE_EVENT_SECCOMP) {
+    } else if (event != PTRACE_EVENT_SECCOMP && event != PTRACE_EVENT_EXIT) {
       ptrace(PTRACE_CONT, thread, 0L, event ? 0L : signal);
     } else {
       struct __ptrace_syscall_info info;
       if (describe(thread, &info) < 0) {
-        if (errno == ESRCH) continue;  // It has just been killed.
+        if (errno == ESRCH) continue;  // It has just been killed, and will stop again as it ends.
         return stet_fail("ptrace: %s", strerror(errno));
       }
 
-      Call call = {.abi = info.arch, .number = info.seccomp.nr};
-      memcpy(&call.arguments, info.seccomp.args, sizeof info.seccomp.args);
+      Call call = {.abi = info.arch};
+      if (info.op == PTRACE_SYSCALL_INFO_SECCOMP) {
+        call.number = info.seccomp.nr;
+        memcpy(&call.arguments, info.seccomp.args, sizeof info.seccomp.args);
+      } else if (!read_last_call(thread, &call)) {
+        ptrace_resume(thread);
+        continue;
+      }
+
       return ok((StopOrNone){.is_some = true, .value = {.thread = thread, .call = call}});
     }
   }

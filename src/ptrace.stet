@@ -5,7 +5,8 @@ import glue
 import ./calls { Call }
 import ./filter { Instruction }
 
-// A thread that waits to be resumed, and the call that it's about to make.
+// A thread that waits to be resumed, and the call that it's about to make. Each thread also stops
+// as it ends, with the call that it was in, since being killed wipes out an earlier stop.
 pub data Stop { thread: Int, call: Call }
 
 pub port Ptrace {

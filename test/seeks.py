@@ -1,7 +1,10 @@
 #!/usr/bin/env python3
 """A seek in the pipe causes a rerun, however it's made. Nothing like it does."""
 
+import os
+import signal
 import subprocess
+import time
 import unittest
 from concurrent.futures import ThreadPoolExecutor
 from pathlib import Path
@@ -141,6 +144,38 @@ if rewind(fd) < 0: os.mkdir('went_on')
         with ThreadPoolExecutor(8) as pool:
             results = pool.map(lambda _: self.finish(self.start(["./seeker", "rewind", "{}"]), SMALL), range(100))
         self.assertEqual(set(results), {(0, b"0\n", SEEKED)})
+
+    def test_a_thread_that_is_killed_before_its_seek_is_looked_at(self):
+        script = """
+def state(thread): return open(f'/proc/{thread}/stat').read().rsplit(')', 1)[1].split()[0]
+def pause_and_seek():
+    os.kill(tracer, signal.SIGSTOP)
+    while state(tracer) != 'T': pass
+    rewind(TARGET)
+if tracer := int(open('/proc/self/status').read().split('TracerPid:')[1].split()[0]):
+    seeker = threading.Thread(target=pause_and_seek)
+    seeker.start()
+    while state(tracer) != 'T' or state(seeker.native_id) != 't': pass
+    os.write(os.open('tracer', os.O_WRONLY | os.O_CREAT), b'%d' % tracer)
+    os._exit(0)
+"""
+        note = self.folder / "tracer"
+        for target, errors in [("fd", SEEKED), ("own", b"")]:
+            with open(self.folder / "data") as data:
+                adapter = self.start(python(READER + script.replace("TARGET", target)), stdin=data)
+            self.wait_until(lambda: note.exists() and note.read_text())
+            time.sleep(0.2)
+            os.kill(int(note.read_text()), signal.SIGCONT)
+            self.assertEqual(self.finish(adapter), (0, b"", errors))
+            note.unlink()
+
+    def test_threads_that_are_seeking_in_their_own_files_when_the_command_ends(self):
+        script = """
+for _ in range(4): threading.Thread(target=lambda: any(rewind(own) for _ in iter(int, 1))).start()
+time.sleep(0.02); os._exit(0)
+"""
+        for _ in range(20):
+            self.expect(python(READER + script), b"")
 
     def test_a_hidden_process_is_rerun_only_if_it_seeks(self):
         hidden = READER + "libc.prctl(4, 0, 0, 0, 0)\n"
