@@ -1,7 +1,8 @@
 const minus_one: u64 = 0xffff_ffff_ffff_ffff
 
-fn aim(abi: Abi, number: u32, arguments: [u64; 6]) -> Aim {
-  Call { abi: abi.code, number, arguments }.aim()
+fn aim(abi: Abi, number: u32, arguments: [u64; 6]) -> Target {
+  :at(target) = Call { abi: abi.code, number, arguments }.aim() else panic("it's not a batch")
+  target
 }
 
 test "lseek is a seek unless it moves zero bytes from the current position" {
@@ -30,7 +31,13 @@ expect aim(:x86_64, 40, [1, 5, 99, 9, 0, 0]) == :descriptor(5)
 expect aim(:x86_64, 275, [5, 0, 1, 99, 9, 0]) == :nothing
 expect aim(:x86_64, 275, [5, 99, 1, 0, 9, 0]) == :descriptor(5)
 
+// A child that won't be traced, and a ring that /proc has no name for.
+expect aim(:x86_64, 56, [0x120_0011, 0, 0, 0, 0, 0]) == :nothing
+expect aim(:x86_64, 56, [0x80_0700, 0, 0, 0, 0, 0]) == :unknown
+expect aim(:x86_64, 426, [0, 0, 1, 0x11, 0, 0]) == :nothing
+expect aim(:x86_64, 426, [0, 1, 1, 0x11, 0, 0]) == :unknown
+
 // A plain read, and calls of x32 and of 32-bit Arm.
 expect aim(:x86_64, 0, [5, 99, 9, 0, 0, 0]) == :nothing
 expect aim(:x86_64, 0x4000_0008, [5, 0, 0, 0, 0, 0]) == :unknown
-expect Call { abi: 0x4000_0028, number: 19, arguments: [0; 6] }.aim() == :unknown
+expect Call { abi: 0x4000_0028, number: 19, arguments: [0; 6] }.aim() == :at(:unknown)

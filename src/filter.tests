@@ -37,7 +37,7 @@ test "each call that may be a seek is stopped for just the arguments that make i
         }
 
         call = Call { abi: abi.code, number, arguments }
-        expect stops(call) == (call.aim() is not :nothing)
+        expect stops(call) == (call.aim() is not :at(:nothing))
       }
     }
   }
@@ -48,7 +48,7 @@ test "no other call of a known ABI is stopped, and every call of another is" {
     for number in 0..1000 {
       for start in [0, calls.first_foreign_number] {
         call = Call { abi, number: start + u32(number), arguments: [2; 6] }
-        expect stops(call) == (call.aim() is not :nothing)
+        expect stops(call) == (call.aim() is not :at(:nothing))
       }
     }
   }

@@ -105,4 +105,10 @@ static StetOutcome ptrace_next_stop(StetOutcome ok(StopOrNone result)) {
   }
 }
 
+static U64OrNone ptrace_peek(int64_t thread, uint64_t address) {
+  errno = 0;
+  uint64_t word = ptrace(PTRACE_PEEKDATA, (pid_t)thread, address, 0L);
+  return (U64OrNone){.is_some = errno == 0, .value = word};
+}
+
 static void ptrace_resume(int64_t thread) { ptrace(PTRACE_CONT, (pid_t)thread, 0L, 0L); }

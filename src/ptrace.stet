@@ -21,5 +21,8 @@ pub port Ptrace {
   // they've all ended.
   next_stop() -> Stop? fails glue.LibraryError
 
+  // Returns the 8 bytes at `address` in a stopped thread's memory, or none if they can't be read.
+  peek(thread: Int, address: u64) -> u64?
+
   resume(thread: Int)
 }

@@ -1,16 +1,59 @@
 // Tells whether a traced thread, which is stopped at a call, is trying to seek in the pipe.
 
-import ./ptrace { Stop }
+import io
+import ./calls { Target }
+import ./ptrace { Ptrace, Stop }
+import ./rings
 import ./statx { FileId, Statx }
 
 pub type Finding = no_seek | in_pipe | unknown
 
 pub fn examine(stop: Stop, pipe: FileId) -> Finding {
-  match stop.call.aim() {
-    :nothing => :no_seek
-    :descriptor(number) => look_at(stop.thread, number, pipe)
-    :unknown => :unknown
+  for target in targets_of(stop) {
+    finding: Finding = match target {
+      :nothing => :no_seek
+      :descriptor(number) => look_at(stop.thread, number, pipe)
+      :unknown => :unknown
+    }
+
+    if finding is not :no_seek { return finding }
   }
+
+  :no_seek
+}
+
+fn targets_of(stop: Stop) -> List<Target> {
+  match stop.call.aim() {
+    :at(target) => [target]
+    :batch(count, address) => targets_in_batch(stop.thread, count, address) else [:unknown]
+    :new_ring(address) => [if is_plain_ring(stop.thread, address) { :nothing } else { :unknown }]
+    :ring(number) => {
+      description = io.read("/proc/{stop.thread}/fdinfo/{number}") catch _ { return [:unknown] }
+      rings.targets_in(description.utf8_lossy())
+    }
+  }
+}
+
+// `address` has `count` pointers to a struct iocb. Returns none if they can't be read.
+fn targets_in_batch(thread: Int, count: u64, address: u64) -> List<Target>? {
+  var targets = List<Target>()
+  for at in 0..count {
+    request = try Ptrace.peek(thread, address +% 8 *% at)
+
+    // This word starts with the operation, where 0 is PREAD and 7 PREADV. It ends with the
+    // descriptor.
+    word = try Ptrace.peek(thread, request +% 16)
+    if u16.wrap(word) is 0 | 7 { targets.push(:descriptor(u32(word >> 32))) }
+  }
+
+  targets
+}
+
+// Whether a ring with the struct io_uring_params at `address` will show all of its requests. With
+// SQPOLL the kernel takes them unasked, and the flags from SQ_REWIND on are too new to trust.
+fn is_plain_ring(thread: Int, address: u64) -> Bool {
+  flags = u32.wrap(Ptrace.peek(thread, address +% 8) else return false)
+  (flags & 2) == 0 and flags < (1 << 20)
 }
 
 // It goes by the thread and not its process, since a thread can have descriptors of its own.

@@ -46,8 +46,8 @@ class Seeks(AdapterTest):
         self.assertEqual(self.adapt(command, data, **options), (code, output, errors))
         self.assertEqual(self.attempts(), ["pipe", "file"] if errors else ["pipe"])
 
-    def build_seeker(self):
-        source = Path(__file__).with_name("seeker.c")
+    def build_seeker(self, name="seeker.c"):
+        source = Path(__file__).with_name(name)
         subprocess.run(["cc", "-O2", "-static", "-o", self.folder / "seeker", source], check=True)
 
     def run_seeker(self, *words, **options):
@@ -71,6 +71,28 @@ class Seeks(AdapterTest):
         if self.run_seeker("32_lseek", "data") != b"1\n":
             self.skipTest("this system has no 32-bit x86 calls")
         self.check_requests(SEEKS_32, OTHERS_32)
+
+    def test_each_request_in_a_batch(self):
+        self.build_seeker("queuer.c")
+        if not self.run_seeker("aio_read", "data"):
+            self.skipTest("this system has no AIO")
+        self.check_requests(["aio_read", "aio_readv"], ["aio_sync"])
+
+    def test_each_request_in_a_ring(self):
+        self.build_seeker("queuer.c")
+        if not self.run_seeker("uring_read", "data"):
+            self.skipTest("this system has no io_uring")
+        self.check_requests(["uring_read", "uring_readv"], ["uring_read_on", "uring_splice_on"])
+        for name in ["uring_registered", "uring_polled", "uring_splice"]:
+            self.expect(shell(f'./seeker {name} "$1"'), LOST, b"2\n")
+
+    def test_a_child_that_escapes_the_tracer(self):
+        script = """
+clone, untraced = {'x86_64': 56, 'aarch64': 220}[os.uname().machine], 0x800000
+if libc.syscall(clone, untraced | signal.SIGCHLD, 0, 0, 0, 0): os.wait()
+else: print(rewind(fd))
+"""
+        self.expect(python(READER + script), LOST, b"0\n")
 
     def test_a_gridder_that_rewinds_without_checking(self):
         self.expect(shell('perl grid.pl "$1"'), SEEKED, b"3 points, 3 gridded\n", POINTS)
