@@ -146,8 +146,8 @@ fn try_pipe(request: Request, edit input: Input, scratch: Path) -> Attempt {
   // However this ends, a command that was started has ended or been told to stop.
   claim after Job.start returned _ { Job.wait returned _ or Job.stop called }
 
-  // It's stopped only if serving it failed, and so never just for taking its time.
-  claim before Job.stop { supervise failed _ }
+  // It's stopped only if launching or serving it failed, and so never just for taking its time.
+  claim before Job.stop { supervise failed _ or Watch.new failed _ }
 
   // The command is believed only if the pipe reported one open, and as many bytes as the whole
   // input.
@@ -156,6 +156,13 @@ fn try_pipe(request: Request, edit input: Input, scratch: Path) -> Attempt {
       and evidence.judge returned :accept
       and any Pipe.finish returned report { report.0.opens == 1 and report.1 == input.size }
   }
+
+  // Unless seeks are ignored, it's believed only if it was watched to its end, and made none.
+  claim if succeeds and result is :accepted(_) and request.approach is not :pipe {
+    watch.start returned _ and Watch.follow returned _
+  }
+
+  claim if request.approach is :pipe { watch.start never called }
 
   // It's never believed if it left the pipe moved or linked, which is asked once it has ended.
   claim if succeeds and result is :accepted(_) { last Pipe.is_in_place returned true }
@@ -188,6 +195,7 @@ fn try_pipe(request: Request, edit input: Input, scratch: Path) -> Attempt {
         and OpenCounter.start failed glue.LibraryError(_)
         and Job.start never called)
       or (reason is :no_pipe and Pipe.create failed io.Error(_) and Job.start never called)
+      or (reason is :untraced and watch.start failed Broken(_) and supervise never called)
   }
 
   io.make_folders("{scratch}/pipe", durable: false)
@@ -241,6 +249,7 @@ fn start_on(pipe: Pipe, request: Request) -> (Job, Watch?) {
 // Whether the running command was seen to do what `reason` says. Time passing is no part of it.
 spec fn was_seen(reason: Reason) -> Bool {
   was_misused(reason)
+    or Watch.follow failed Reason(reason)
     or (reason is :complained and complaints.Listener.hears_complaint returned true)
 }
 
@@ -267,6 +276,7 @@ fn supervise(
   proved require pipe.is_in_step_with(input)
   claim if fails Reason(reason) { was_seen(reason) }
   claim if succeeds { Job.wait returned result and was_collected(held) }
+  claim if succeeds and watcher is not none { Watch.follow returned _ }
 
   // Nothing is killed for being left over while any process can still write to either stream.
   claim before Job.dismiss_leftovers { was_collected(held) }
@@ -309,6 +319,7 @@ fn collect_errors(job: Job, errors: Held) {
 
 fn run_with_file(command: Template, file: Path) -> Ending {
   claim Job.start.calls.size <= 1
+  claim never uses watch.start
   claim if succeeds { Job.wait returned result }
   claim after Job.start returned _ { Job.wait returned _ or Job.stop called }
   claim before Job.stop { Job.wait failed _ or Job.discard failed _ }

@@ -113,6 +113,15 @@ pub type Target = nothing | descriptor(u32) | unknown
 pub type Aim = at(Target) | batch(count: u64, address: u64) | new_ring(address: u64) | ring(u32)
 
 pub fn Call.aim(self) -> Aim {
+  // On x86-64, lseek is a seek unless it only asks for the position. pread and preadv always are.
+  spec in_first = Aim.at(:descriptor(u32.wrap(@arguments[0])))
+  spec only_asks = @arguments[1] == 0 and u32.wrap(@arguments[2]) == 1
+  claim if @abi == 0xc000_003e and @number == 8 {
+    result == if only_asks { :at(:nothing) } else { in_first }
+  }
+
+  claim if @abi == 0xc000_003e and @number is 17 | 295 { result == in_first }
+
   abi = Abi.all.first_where(known => known.code == @abi) else return :at(:unknown)
   if @number >= first_foreign_number { return :at(:unknown) }
 

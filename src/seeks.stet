@@ -9,6 +9,17 @@ import ./statx { FileId, Statx }
 pub type Finding = no_seek | in_pipe | unknown
 
 pub fn examine(stop: Stop, pipe: FileId) -> Finding {
+  claim if stop.call.aim() is :at(target) {
+    match target {
+      :nothing => result is :no_seek
+      :descriptor(number) => look_at(stop.thread, number, pipe) returned result
+      :unknown => result is :unknown
+    }
+  }
+
+  // However a request was made, nothing but the pipe is taken for it.
+  claim (result is :in_pipe) == (look_at(_, _, pipe) returned :in_pipe)
+
   for target in targets_of(stop) {
     finding: Finding = match target {
       :nothing => :no_seek
@@ -58,6 +69,12 @@ fn is_plain_ring(thread: Int, address: u64) -> Bool {
 
 // It goes by the thread and not its process, since a thread can have descriptors of its own.
 fn look_at(thread: Int, descriptor: u32, pipe: FileId) -> Finding {
+  claim match result {
+    :in_pipe => Statx.identify.calls[0].result == some(pipe)
+    :no_seek => Statx.identify.calls[0].result != some(pipe) and Statx.identify never failed
+    :unknown => Statx.identify failed _ or last Statx.identify returned none
+  }
+
   file = Statx.identify("/proc/{thread}/fd/{descriptor}") catch _ { return :unknown }
   if file is some(found) {
     return if found == pipe { :in_pipe } else { :no_seek }

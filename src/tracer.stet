@@ -16,6 +16,20 @@ pub const flag = "--pipe-it-anyway-tracer"
 
 // Sends one finding: the first that counts against the attempt, or else :no_seek once it has ended.
 pub fn run(launcher: Int, pipe_name: Str) {
+  claim before Channel.send(_, message) {
+    if message is :found(finding) {
+      any first_suspect returned outcome {
+        if outcome is some(suspect) {
+          finding == suspect.1 and finding is not :no_seek
+        } else {
+          finding is :no_seek
+        }
+      }
+    }
+  }
+
+  claim before Channel.send { Ptrace.attach returned _ }
+
   to_adapter = Channel.inherited()
 
   // In a /proc from another namespace, a thread's number would name the wrong one.
@@ -36,6 +50,20 @@ pub fn run(launcher: Int, pipe_name: Str) {
 
 // Lets the command run until a thread may be seeking in the pipe, and leaves that one stopped.
 fn first_suspect(pipe: FileId) -> (Stop, Finding)? {
+  // No thread goes on until its call has been examined, and found not to be a seek in the pipe.
+  claim before Ptrace.resume(thread) {
+    last seeks.examine(stop, file) returned :no_seek and stop.thread == thread and file == pipe
+  }
+
+  claim if succeeds and result is none {
+    last Ptrace.next_stop returned none
+      and after Ptrace.next_stop returned some(stop) { seeks.examine(stop, pipe) returned :no_seek }
+  }
+
+  claim if succeeds and result is some((stop, finding)) {
+    finding is not :no_seek and seeks.examine(stop, pipe) returned finding
+  }
+
   loop {
     stop = try Ptrace.next_stop()
     finding = seeks.examine(stop, pipe)

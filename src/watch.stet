@@ -6,7 +6,7 @@ import io
 import net
 import tasks
 import unix
-import ./channel { Broken, Channel, own_program }
+import ./channel { Broken, Channel, Message, own_program }
 import ./evidence { Reason }
 import ./job { Job }
 import ./launcher
@@ -16,6 +16,9 @@ pub type Watch { program: Text, to_launcher: Channel, tracer: exec.Child, to_tra
 
 // Like `Job.start` with `:pipe`. If it fails with Broken, the command hasn't run.
 pub fn start(program: Str, arguments: [Text], pipe_name: Str) -> (Job, Watch) {
+  claim before Channel.send { Watch.new returned _ }
+  claim if fails { Channel.send never called }
+
   (to_launcher, other_end) = Channel.open()
   words: List<Text> = [launcher.flag, "{Process.pid()}", program]
   launched = Job.start(own_program, words + arguments, :pipe, [other_end.into_id()]) catch e {
@@ -32,7 +35,12 @@ pub fn start(program: Str, arguments: [Text], pipe_name: Str) -> (Job, Watch) {
   (launched, watch)
 }
 
-fn Watch.new(program: Str, launcher_id: Int, pipe_name: Str, take to_launcher: Channel) -> Watch {
+pub fn Watch.new(
+  program: Str,
+  launcher_id: Int,
+  pipe_name: Str,
+  take to_launcher: Channel,
+) -> Watch {
   to_launcher.wait_for(:ready)
   (to_tracer, other_end) = Channel.open()
   child = start_tracer(launcher_id, pipe_name, other_end)
@@ -60,6 +68,15 @@ pub fn end_tracer(child: exec.Child) { _ = exec.stop(child, :kill, 0s) }
 // Waits until all of the command's threads have ended. Fails with a Reason as soon as one may be
 // seeking in the pipe, or as `Job.start` would have if the command couldn't be started.
 pub fn Watch.follow(self) {
+  claim if succeeds { @was_told(:found(:no_seek)) }
+  claim if fails Reason(reason) {
+    any Channel.receive(from) returned message {
+      identical(from, @to_tracer)
+        and message != some(:found(:no_seek))
+        and reason == if message == some(:found(:in_pipe)) { :seeked } else { :lost_track }
+    }
+  }
+
   // A command that starts closes the launcher's channel.
   if @to_launcher.receive() is some(:cannot_start(reason)) { job.fail_to_start(@program, reason) }
 
@@ -67,6 +84,12 @@ pub fn Watch.follow(self) {
     some(:found(:no_seek)) => {}
     some(:found(:in_pipe)) => fail Reason.seeked
     else => fail Reason.lost_track
+  }
+}
+
+spec fn Watch.was_told(self, message: Message) -> Bool {
+  any Channel.receive(from) returned heard {
+    identical(from, @to_tracer) and heard == some(message)
   }
 }
 
