@@ -6,6 +6,7 @@ limits src/main.stet
   may read anything  // It looks at the folder that each --creates is in.
   may edit anything  // No narrower line covers PATH.kept, beside each --creates. See main's claims.
   only src/job, src/launcher, src/watch may use exec.any_program
+  only src/launcher may use exec.replace
   only src/input may use Stdin
   only src/descriptors may use system.Path.any_links
 

@@ -69,10 +69,11 @@ fn is_plain_ring(thread: Int, address: u64) -> Bool {
 
 // It goes by the thread and not its process, since a thread can have descriptors of its own.
 fn look_at(thread: Int, descriptor: u32, pipe: FileId) -> Finding {
-  claim match result {
-    :in_pipe => Statx.identify.calls[0].result == some(pipe)
-    :no_seek => Statx.identify.calls[0].result != some(pipe) and Statx.identify never failed
-    :unknown => Statx.identify failed _ or last Statx.identify returned none
+  // The first look is at the descriptor. If it finds a file, that alone decides.
+  claim match Statx.identify.calls[0].result {
+    some(some(seen)) => result == if seen == pipe { :in_pipe } else { :no_seek }
+    some(none) => result == if Statx.identify returned some(_) { :no_seek } else { :unknown }
+    none => result is :unknown
   }
 
   file = Statx.identify("/proc/{thread}/fd/{descriptor}") catch _ { return :unknown }

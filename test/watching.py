@@ -7,6 +7,7 @@ import itertools
 import os
 import platform
 import resource
+import shutil
 import signal
 import struct
 import subprocess
@@ -46,7 +47,8 @@ class Watching(AdapterTest):
     def test_the_command_starts_as_it_would_unwatched(self):
         def be_unusual():
             restore_signals()
-            signal.signal(signal.SIGHUP, signal.SIG_IGN)
+            for number in [signal.SIGHUP, signal.SIGPIPE, signal.SIGCHLD]:
+                signal.signal(number, signal.SIG_IGN)
             resource.setrlimit(resource.RLIMIT_NOFILE, (500, 900))
             os.umask(0o027)
 
@@ -100,6 +102,30 @@ print(open(path).read(), os.waitstatus_to_exitcode(os.waitpid(child, 0)[1]))
     def test_one_adapter_inside_another(self):
         command = shell('cat "$1" | "$2" -m @ tac @') + [PROGRAM]
         self.assertEqual(self.adapt(command, b"1\n2\n")[:2], (0, b"2\n1\n"))
+
+    def test_a_name_that_is_not_text(self):
+        result = self.adapt(["-q", "-s", b" \xff", *shell('perl -e "<STDIN>; seek STDIN, 0, 0" < "$1"')], b"")
+        self.assertEqual((result, self.attempts()), ((0, b"", b""), ["pipe", "file"]))
+        result = self.adapt(["-s", b" \xff", *shell('cat "$1"')], SMALL)
+        self.assertEqual((result, self.attempts()), ((0, SMALL, b""), ["pipe"]))
+
+    def test_an_interrupted_command_may_seek_as_it_cleans_up(self):
+        script = """trap 'perl -e "seek(STDIN, 0, 0) and mkdir q(cleaned)" < attempts; exit' TERM
+            sleep 300 & touch ready; wait"""
+        adapter = self.start(shell(script), stdin=subprocess.DEVNULL, start_new_session=True)
+        self.wait_for_file("ready")
+        os.killpg(adapter.pid, signal.SIGINT)
+        self.assertEqual(self.finish(adapter), (-signal.SIGINT, b"", b""))
+        self.assertTrue((self.folder / "cleaned").exists())
+
+    def test_nothing_outlives_a_killed_adapter(self):
+        adapter = self.start(shell("setsid sleep 300 & touch ready; sleep 300"))
+        self.wait_for_file("ready")
+        adapter.kill()
+        self.finish(adapter)
+        self.wait_until(lambda: not self.processes())
+        for folder in self.scratch.iterdir():  # Nothing can remove files after SIGKILL.
+            shutil.rmtree(folder)
 
     def test_a_signal_at_any_moment_of_the_start_leaves_nothing(self):
         for step in range(60):
