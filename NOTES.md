@@ -30,6 +30,11 @@ The limits under "What it can't see" in README.md are exceptions to these.
 - If there are several reasons for a rerun, the notice names one, and which can vary between runs.
 - A seek counts even if it's invalid, or its thread is killed in the middle of it. One through a
   descriptor that isn't open is aimed at nothing, so it doesn't.
+- The system has lost track if a read at an offset goes through io_uring and names a registered file
+  or is a splice, if a ring is polled by the kernel or /proc doesn't list its requests, if a process
+  asks not to be traced, as LeakSanitizer's does, or if it calls the system as x32 or 32-bit Arm, or
+  uses 32-bit AIO. So it has after a hidden process's seek in any file, and an inner adapter is
+  hidden from all but root.
 - When there was no first attempt, the notice ends "running with a file", and not "rerunning".
 - With `--file`, a `--creates` path isn't looked at, so its folder needn't exist.
 - The rerun is always the accepted attempt, even if it fails or reads only a part. So its output

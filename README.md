@@ -21,16 +21,18 @@ Write `{}` where the file name goes. The first of these streams, and the others 
 | `-m`, `--marker TEXT` | Uses this in place of `{}`. A marker can be part of a word, as in `NETCDF:{}:z` |
 | `-c`, `--creates PATH` | Names a file or folder that the command makes. It's removed before a rerun, unless it existed before the first attempt or has to be set aside (below). Repeat it for several. Other files are left as they are |
 | `-f`, `--file` | Skips the pipe. The whole input is collected, and the command is run once, with a file. There's no notice, and `--creates` removes nothing |
+| `--ignore-seeks` | Doesn't watch for seeks, which saves all of the costs below. The other evidence still counts. `--file` wins over it |
 | `-q`, `--quiet` | Doesn't say why the command is rerun, or is run only with a file |
 
 The exit code is the accepted attempt's, or 128 plus the signal that killed it. The adapter's own
 are 2 for a wrong command line, 126 or 127 if the command can't be started, and 125 for any other
 failure. `$TMPDIR` needs room for the input and for the held output. If it can't hold a named
-pipe, as on exFAT, the command is run once, with a file.
+pipe, as on exFAT, the command is run once, with a file. The notice then ends "running with a file".
 
 ## When it reruns
 There's no timeout. The command is rerun, once, if it:
 - ends without having read every byte, whatever its exit code,
+- tries to seek in the pipe, even if it keeps quiet about it,
 - complains about seeking on standard error, as in "Illegal seek",
 - opens the pipe a second time, where it would stall or get the middle of the data,
 - opens the pipe for writing, or
@@ -49,6 +51,30 @@ or to the first free one of `PATH.kept.2`, `PATH.kept.3` and so on. The adapter 
 
 The temporary folder is set aside in the same way, less the pipe and the copy, if the command moved
 a file of yours into it. A file that has a second hard link doesn't count there.
+
+## Watching for seeks
+A seek is any request to set the position in the pipe, or to read it at an offset, by any process or
+thread that the command started. The command is stopped right there, even if it would have coped, as
+`tac` would. Asking for the position isn't a seek, and seeks in other files don't count. If the
+adapter can't tell what a seek was aimed at, as in a process that /proc hides, it reruns the command
+and says that the system lost track.
+
+The first attempt is watched with ptrace and seccomp, which takes Linux 5.3. If the system refuses,
+as it does inside another adapter's first attempt or under `strace -f`, the command is run once,
+with a file. The rerun is never watched. Watching has these costs:
+- **The first attempt can't gain privileges, as with `sudo`, and can't be debugged.**
+- A signal that the command ignores, such as SIGCHLD, can cut short a long write or an `epoll_wait`,
+  as it does under a debugger. That only matters to a tool that doesn't check for it.
+- Each seek in the command's own files takes about 23 microseconds more, and each process that it
+  starts about 0.4 ms. Reading, writing and asking for the position are about as fast as ever.
+
+| Measured on a virtual machine with 4 cores | `--ignore-seeks` | Watched |
+|-|-:|-:|
+| `cat` of three lines | 0.056 s | 0.060 s |
+| `wc -l` of 2 GB | 2.5 s | 2.6 s |
+| `sort` of 3 million lines | 1.7 s | 1.7 s |
+| A shell loop that runs 2,000 programs | 2.3 s | 3.0 s |
+| 100,000 seeks in the command's own file, each with a small read | 0.11 s | 2.5 s |
 
 ## Background work
 As in a shell pipeline, each attempt lasts while any process that the command started still has its
@@ -79,12 +105,14 @@ proofs allow a run to hang or end in an error, so that it gets to a result at al
 4. **A rerun takes evidence.** The command is started at most twice. The first attempt is rejected
    only for the reason that's given: the counts above don't fit, a listed complaint was heard, the
    system reported a second open, a writer or lost events, a probe of the pipe or of /proc found a
-   writer, a look at the pipe's names found a change, or the pipe couldn't be made or watched. So no
-   timeout causes a rerun. Only tested: that the probes and that look mean what they're taken to,
-   that a complaint or a stall is noticed while the command runs, and that a slow command isn't given
-   up with an error. That test pauses for 22 s in each stage, or for `$PAUSE` seconds.
+   writer, a look at the pipe's names found a change, the tracer reported a seek or lost track, or
+   the pipe couldn't be made or watched. So no timeout causes a rerun. Only tested: that the probes
+   and that look mean what they're taken to, that a complaint or a stall is noticed while the command
+   runs, and that a slow command isn't given up with an error. That test pauses for 22 s in each
+   stage, or for `$PAUSE` seconds.
 5. **One attempt at a time.** Before a rerun, or the removal of an output, the first attempt has been
-   rejected, and has ended or been stopped. Only tested: that this ends all of its processes.
+   rejected, and has ended or been stopped. Only tested: that this ends all of its processes. With
+   `--file` there's no first attempt, and no output is removed.
 6. **Nothing is left.** Whether the work succeeds or fails, a command that was started has ended or
    been told to stop, and the adapter tries to remove the temporary folder or set it aside. Only
    tested: that these work, that a folder that's set aside has no pipe or copy, and all that's about
@@ -107,14 +135,30 @@ proofs allow a run to hang or end in an error, so that it gets to a result at al
     That's killed as a leftover only after each stream that the adapter reads has reached its end,
     and a look at /proc found the command ended and no process with a stream that it inherited. Only
     tested: that such a look is right, the second of grace, and that a daemon does get killed.
+11. **A seek isn't believed.** Without `--ignore-seeks`, the first attempt is accepted only if its
+    tracer reported no seek. The tracer reports that only once the system has no more threads for it,
+    and every call that it was shown has been cleared. A seek through a descriptor is cleared only if
+    a look at that worked and didn't find the pipe. On x86-64, such seeks include every `pread` and
+    `preadv`, and every `lseek` but the one that asks for the position. Only tested: the other calls,
+    AIO and io_uring, that the tracer is shown every seek, that the right descriptor is looked at,
+    reading the option, and that the report arrives as it was sent. Nothing has been run on Arm.
+12. **Nothing else is taken for a seek.** The tracer takes a call for a seek in the pipe only if a
+    look found the pipe. It clears a seek through a descriptor that was found to be another file, and
+    on x86-64 an `lseek` that asks for the position. Only tested: the same as for 11, and that a
+    watched command gets the same results from its other seeks.
 
-The scripts in test/ run real commands for what's only tested. They need Python 3 and a C compiler,
-and most of endings.py is skipped without strace. The proofs assume that the four small C files, which
-call inotify, fanotify, statx and raise, behave.
+The scripts in test/ run real commands for what's only tested. They need Python 3, Perl and a C
+compiler that can link statically, and most of endings.py is skipped without strace. The proofs
+assume that the five C files, which call inotify, fanotify, statx, raise and ptrace, behave.
 
 ## What it can't see
 - A command that reads everything once, but silently answers differently for a pipe, is believed.
-  That includes one that ignores a failed seek, or pads short reads as `dd conv=sync` does.
+  That includes one that only asks for the pipe's size, kind or position, ignores a failed `mmap`,
+  or pads short reads as `dd conv=sync` does. **Use `--file` for such a tool.**
+- A seek is missed if it's made by a process that the command didn't start, such as a server that
+  it passed the pipe to, or by one that escaped the tracer through `clone3`. So is one whose
+  descriptor or ring another thread changes in that instant, or one by a process that /proc hides
+  and that's killed in that instant.
 - A copy of the pipe itself, as by `cp -a`, isn't seen. A command that reads its input and then
   keeps it that way has an empty named pipe.
 - A file of yours that's moved to a `--creates` path is removed if the file system records no
