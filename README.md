@@ -174,5 +174,7 @@ assume that the five C files, which call inotify, fanotify, statx, raise and ptr
   /proc. If it's hidden there, as under sudo, it hangs until you interrupt it.
 - In the rerun, who has the output is found through /proc too. A leftover whose descriptors are
   hidden there is waited for, even if it's a daemon. If `hidepid` hides the whole process, it's killed.
+- A signal is missed if it comes in the few microseconds after the cleanup when the adapter stops
+  catching signals. The adapter then passes on the command's whole result as usual.
 - After SIGKILL, or a fatal signal that NOTES.md doesn't list, such as SIGALRM, the temporary folder
   stays. The children still die, but a command that's streaming may first see its data end early.

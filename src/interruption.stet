@@ -33,21 +33,24 @@ default Caught = Arrivals {}
 // Runs `work`, and cancels it at the first signal. Once it has ended, that signal ends the program.
 // Where it can't, this fails with Interrupted, and main exits with the signal's code.
 pub fn run<R: Owned, E>(work: fn() -> R fails E) -> R {
-  // This reads /proc, so it comes first. A signal that came between the next two calls would be put
-  // off until the work had ended.
-  queued = not_ignored(user_signals)
+  // This is only for `heeded`, which leaves out the signals that the adapter was started to ignore,
+  // as under nohup or after a script's `&`. It mustn't mute, or one that came now would be lost.
+  :held(level, heeded) = Signals.catch(stop_signals, false, 5s.ms()) else return work()
+  if Signals.release(level, false) is some(signal) { Caught.note(signal) }
 
-  // This drops the signals that come after the first. `caught` leaves out those that the adapter
-  // was started to ignore, as under nohup or after a script's `&`.
-  :held(level, caught) = Signals.catch(stop_signals, true, 0) else return work()
-  queue = Signals.open_queue(caught + queued) else panic("main's task can queue signals")
+  // Until the queue is open, a signal has its usual effect, and there's nothing to clean up.
+  queued = heeded + not_ignored(user_signals)
+  queue = Signals.open_queue(queued) else panic("main's task can queue signals")
   Caught.set_queue(queue)
-  outcome = tasks.cancel_when(work, () => take_signal(queue, forever)) catch e {
-    release(queue, level)
+  outcome = {
+    check()
+    tasks.cancel_when(work, () => take_signal(queue, forever))
+  } catch e {
+    release(queue)
     fail e
   }
 
-  release(queue, level)
+  release(queue)
   outcome
 }
 
@@ -72,8 +75,8 @@ fn take_signal(queue: Int, wait: Duration) {
 }
 
 // Stops catching signals, and ends by one if there was one. Some may have come after the work's
-// last wait, and `dropped` has any that came after the queue was closed.
-fn release(queue: Int, level: Int) {
+// last wait.
+fn release(queue: Int) {
   take_signal(queue, 0s)
 
   // This comes while signals are still caught, or a further one would race it to end the program.
@@ -81,8 +84,7 @@ fn release(queue: Int, level: Int) {
 
   Caught.set_queue(none)
   _ = Signals.release(queue, false)
-  dropped = Signals.release(level, false)
-  if (Caught.first_signal() else dropped) is some(signal) {
+  if Caught.first_signal() is some(signal) {
     Signals.exit_with_signal(signal)
     fail Interrupted {}
   }
