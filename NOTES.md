@@ -1,9 +1,10 @@
 # Notes
 
 ## Open questions about the spec
-- **Is mapping the pipe into memory a seek?** Today it isn't, since it sets no position and reads
-  nothing. A tool that only maps its input is rerun for not reading it, and one that falls back to
-  reading streams. Watching `mmap` too would slow the start of every program that a command runs.
+- **What if a command needs a file, and the input is larger than `--max-copy`?** The ticket doesn't
+  say. A rerun would break rule 1 or 13, and believing the first attempt would break 3, 8 or 11. So
+  today the adapter says why, passes on no output, and exits with 125. That also goes for `--file`,
+  and for a system that can't make or watch the pipe, even if the command would have streamed.
 
 ## Rules that must always hold
 1. The rerun gets every byte that I piped in, and my command never sees a part of my data end as if
@@ -22,6 +23,8 @@
     however quickly it ended.
 12. Asking for the position, or seeking in something that's seen not to be the pipe, never causes a
     rerun.
+13. With `--max-copy`, the copy of my input never grows beyond the size that I gave.
+14. A command that streams gives me the same result whatever the cap.
 
 The limits under "What it can't see" in README.md are exceptions to these.
 
@@ -30,6 +33,7 @@ The limits under "What it can't see" in README.md are exceptions to these.
 - If there are several reasons for a rerun, the notice names one, and which can vary between runs.
 - A seek counts even if it's invalid, or its thread is killed in the middle of it. One through a
   descriptor that isn't open is aimed at nothing, so it doesn't.
+- Mapping the pipe into memory isn't a seek.
 - The system has lost track if a read at an offset goes through io_uring and names a registered file
   or is a splice, if a ring is polled by the kernel or /proc doesn't list its requests, if a process
   asks not to be traced, as LeakSanitizer's does, or if it calls the system as x32 or 32-bit Arm, or
@@ -56,7 +60,12 @@ The limits under "What it can't see" in README.md are exceptions to these.
   by `--creates` are left as they are. A signal that was ignored when the adapter started, as under
   nohup, stays ignored.
 - Held errors are released before held output, so the two aren't interleaved.
-- The adapter always reads its input to the end, even if the command needs only the start.
+- The adapter reads its input to the end, even if the command needs only the start. But once a file
+  is needed and the input has passed `--max-copy`, it fails without reading the rest.
+- The copy is emptied as soon as the input passes `--max-copy`, since no rerun could use it.
+- A rejected attempt's `--creates` paths are removed or set aside even if `--max-copy` then rules out
+  the rerun. The notice doesn't wait for the rest of the input, so it still says "rerunning" if the
+  input passes the cap only later. The error that follows is given even with `--quiet`.
 - A command that never opens the pipe is rerun, even if the input is empty.
 - If the system can't watch the pipe, as when the user's inotify instances have run out, the command
   is run only with a file. If it drops events, the command is rerun.
