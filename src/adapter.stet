@@ -8,6 +8,7 @@ import system
 import tasks
 import unix
 import ./ages
+import ./cap { Cap }
 import ./channel { Broken }
 import ./command { Template }
 import ./complaints
@@ -32,6 +33,7 @@ pub data Request {
   approach: Approach,
   suffix: Suffix,
   outputs: List<Output>,
+  cap: Cap?,
   is_quiet: Bool,
 }
 
@@ -84,7 +86,7 @@ pub fn run(request: Request, scratch: Path) -> Accepted {
   ]
 
   // The rerun is given the copy.
-  claim before run_with_file(_, file) { Input.new(file) returned _ }
+  claim before run_with_file(_, file) { Input.new(file, _) returned _ }
 
   // An output is removed or set aside only between the attempts, if the user named it and nothing
   // had its name before the command first started.
@@ -114,7 +116,7 @@ pub fn run(request: Request, scratch: Path) -> Accepted {
 
   io.make_folders("{scratch}/file", durable: false)
   file: Path = "{scratch}/file/{request.file_name()}"
-  var input = Input.new(file)
+  var input = Input.new(file, request.cap)
 
   if request.approach is not :file {
     // This comes before the pipe is made, so that a pipe that's moved to an output counts as new.
@@ -125,7 +127,8 @@ pub fn run(request: Request, scratch: Path) -> Accepted {
     }
 
     if not request.is_quiet {
-      Log.line("pipe-it-anyway: {reason.message}; {evidence.next_step(reason)}")
+      next_step: LogLine = if input.fits() { "; {evidence.next_step(reason)}" } else { "" }
+      Log.line("pipe-it-anyway: {reason.message}{next_step}")
     }
 
     for output in new_outputs { output.clear() }
@@ -181,7 +184,7 @@ fn try_pipe(request: Request, edit input: Input, scratch: Path) -> Attempt {
   }
 
   claim every evidence.judge(facts) returned _ {
-    input.is_complete and facts.input_size == input.size
+    facts.input_size == input.size and (input.is_complete or input.size > facts.bytes_read)
   }
 
   // A pipe that can't be made only ends the run if that was canceled.
@@ -229,7 +232,7 @@ fn try_pipe(request: Request, edit input: Input, scratch: Path) -> Attempt {
 
   // The command may have read all that had arrived, so only the rest can show that it was all.
   (usage, bytes_read) = pipe.finish()
-  input.save_rest()
+  input.read_beyond(bytes_read)
   match evidence.judge(Facts { usage, bytes_read, input_size: input.size, is_in_place }) {
     :accept => :accepted(Accepted { ending, held })
     :rerun(reason) => :rejected(reason)

@@ -34,9 +34,10 @@ pub fn Usage.misuse(self) -> Reason? {
   none
 }
 
-// What's known once the command has ended and the input is complete. `bytes_read` counts what the
-// command took out of the pipe, which can be less than was put in. `is_in_place` is whether the
-// pipe still has the name that the command was given, and has gained no other.
+// What's known once the command has ended, and the input is complete or is already more than it
+// read. `bytes_read` counts what the command took out of the pipe, which can be less than was put
+// in. `is_in_place` is whether the pipe still has the name that the command was given, and has
+// gained no other.
 pub data Facts { usage: Usage, bytes_read: Int, input_size: Size, is_in_place: Bool }
 
 pub type Verdict = accept | rerun(Reason)

@@ -1,33 +1,47 @@
 // Standard input, and the copy of it on disk. This is the only module that reads standard input, so
-// no byte can be taken from it without being saved.
+// no byte can be taken from it without being counted, and saved if the input fits under the cap.
 
 import io
 import system
+import ./cap { Cap }
 import ./interruption
 
 pub type Input {
   copy_file: io.File,
+  pub readonly cap: Cap?,
   pub readonly size: Size = 0,
   pub readonly is_complete: Bool = false,
   pub readonly so_far: ProofOnly<List<u8>> = proof_only([]),
 }
   claim @size == @so_far.size
 
-pub fn Input.new(copy_path: Path) -> Input { Input { copy_file: io.create_new(copy_path, none) } }
+pub fn Input.new(copy_path: Path, cap: Cap?) -> Input {
+  Input { copy_file: io.create_new(copy_path, none), cap }
+}
+
+// Whether all that has been read is in the copy. Once this is false, it stays false.
+pub fn Input.fits(self) -> Bool { @has_room_for(0) }
+
+fn Input.has_room_for(self, count: Size) -> Bool {
+  @cap is not some(cap) or @size + count <= cap.bytes
+}
 
 // After `:interrupted`, which is a cancel or a time limit, nothing has been read.
 pub type Next = chunk(List<u8>) | ended | interrupted
 
-// Returns the next chunk, once it's in the copy.
+// Returns the next chunk, once it's in the copy if there's room for it.
 pub fn Input.next(edit self) -> Next {
-  // Whatever is taken from standard input is added to the copy, or the call fails.
+  // Whatever is taken from standard input is returned, and added to the copy unless that would
+  // pass the cap, or the call fails.
   claim Stdin.read.calls.size <= 1
   claim every Stdin.read returned answer {
     if succeeds and answer is :ok(bytes) { result == :chunk(bytes) }
   }
 
   claim if succeeds and result is :chunk(bytes) {
-    io.File.write_at(at: old @size, data: bytes) returned _ and @size == old @size + bytes.size
+    @size == old @size + bytes.size
+      and ((@cap is some(cap) and @size > cap.bytes)
+        or io.File.write_at(at: old @size, data: bytes) returned _)
   }
 
   claim if succeeds {
@@ -47,7 +61,14 @@ pub fn Input.next(edit self) -> Next {
   if @is_complete { return :ended }
   match Stdin.read(1 << 16) {
     :ok(bytes) => {
-      @copy_file.write_at(@size, bytes)
+      if @has_room_for(bytes.size) {
+        @copy_file.write_at(@size, bytes)
+      } else if @fits() {
+        // A part is no use to a rerun, and the held output may need its room. If it can't be
+        // emptied, it's still within the cap, and mustn't cost a command that streams its result.
+        @copy_file.resize(0) catch _ {}
+      }
+
       @size += bytes.size
       @so_far = proof_only(@so_far + bytes)
       :chunk(bytes)
@@ -65,17 +86,29 @@ pub fn Input.next(edit self) -> Next {
 
 fn read_error(reason: system.FsError) -> io.Error { io.Error { path: "standard input", reason } }
 
-pub fn Input.save_rest(edit self) {
-  claim if succeeds { @is_complete }
+// Reads to the end, or until the input is larger than both the cap and `count`. What's left then
+// may be endless, and can neither be saved nor make the input's size `count`.
+pub fn Input.read_beyond(edit self, count: Int) {
+  claim if succeeds { @is_complete or (not @fits() and @size > count) }
 
-  while not @is_complete {
+  while not @is_complete and (@fits() or @size <= count) {
     if @next() is :interrupted { fail read_error(:canceled) }
   }
 }
 
+// A file is needed, and the input is larger than the cap.
+pub data OverCap {}
+
+pub fn Input.save_rest(edit self) {
+  claim if succeeds { @is_complete and @fits() }
+
+  @read_beyond(0)
+  if not @fits() { fail OverCap {} }
+}
+
 // Some disks only report a failed write here.
 pub fn Input.close(take self) {
-  proved require @is_complete
+  proved require @is_complete and @fits()
   claim if succeeds { io.File.close returned _ }
 
   (take @copy_file).close()

@@ -9,10 +9,12 @@ import tasks
 import unix
 import ./adapter
 import ./ages { UnknownAge }
+import ./cap { Cap }
 import ./command { Marker, Template }
 import ./fanotify { Fanotify }
 import ./held { HeldOutput }
 import ./inotify { Inotify }
+import ./input { OverCap }
 import ./interruption { Interrupted }
 import ./job { Job }
 import ./launcher
@@ -47,6 +49,7 @@ claim never uses files except [
   io.create_new,
   io.File.write_at,
   io.File.add,
+  io.File.resize,
   io.File.close,
   file_changes.create_unnamed,
   file_details.make_pipe,
@@ -83,6 +86,7 @@ data Options {
   marker: Marker = "\{}",       // the text that stands for the file name
   suffix: adapter.Suffix = "",  // how the file name ends, such as .tif
   creates: List<cli.File>,      // an output to remove before a rerun, if the first attempt made it
+  max_copy: Cap?,               // the most input to keep for a rerun, in bytes or K, M, G or T
   ignore_seeks: Bool,           // don't watch for seeks in the pipe
   file: Bool,                   // skip the pipe, and run the command once with a file
   quiet: Bool,                  // don't say why the command is rerun
@@ -94,6 +98,7 @@ Options is cli.Cli {
   marker as "-m --marker TEXT",
   suffix as "-s --suffix TEXT",
   creates as "-c --creates PATH",
+  max_copy as "--max-copy SIZE",
   ignore_seeks as "--ignore-seeks",
   file as "-f --file",
   quiet as "-q --quiet",
@@ -125,6 +130,7 @@ fn read_request() -> adapter.Request {
     },
     suffix: options.suffix,
     outputs: options.creates.map(file => Output.named(file.setting())),
+    cap: options.max_copy,
     is_quiet: options.quiet,
   }
 }
@@ -242,6 +248,10 @@ fn main() -> u8 {
       MissingFolder(missing) => io.report(
         2,
         "pipe-it-anyway: --creates: there's no folder {missing.folder}. If the command makes it, name that folder.",
+      )
+      OverCap(_) => io.report(
+        own_failure,
+        "pipe-it-anyway: can't run the command with a file, since the input is larger than --max-copy",
       )
       UnknownAge(file) =>
         io.report(own_failure, "pipe-it-anyway: {file.path}: can't tell its age: {file.cause}")

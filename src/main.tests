@@ -60,3 +60,27 @@ test "a folder that can't hold the copy either is still a failure" with scenario
     expect Exec.calls.is_empty()
   })
 }
+
+test "with no pipe, an input that's over the cap isn't given to the command" with scenarios {
+  scenarios.run(main, autostart: false, () => {
+    FileControl.make_pipe_in.answer_next(:failed(:denied))
+    Exec.register("tool", Script {})
+    expect run_command("--quiet --max-copy 3 --marker @ tool @", input: "data") == CommandResult {
+      exit_code: 125,
+      stderr: "pipe-it-anyway: can't run the command with a file, since the input is larger than --max-copy\n",
+    }
+
+    expect Exec.calls.is_empty()
+    expect Disk.write_at.calls.sum(call => call.args.data.size) <= 3
+  })
+}
+
+test "a copy that can't be emptied isn't an error of its own" with scenarios {
+  scenarios.run(main, autostart: false, () => {
+    Disk.resize.answer_next(:failed(:unsupported))
+    Exec.register("tool", Script {})
+    result = run_command("--file --max-copy 3 --marker @ tool @", input: "data")
+    expect result.exit_code == 125 and result.stderr.contains("larger than --max-copy")
+    expect Disk.resize.calls.size == 1 and Exec.calls.is_empty()
+  })
+}
