@@ -14,7 +14,7 @@ import ./command { Template }
 import ./complaints
 import ./evidence { Facts, Reason }
 import ./held { Held, HeldOutput }
-import ./input { Input }
+import ./input { Input, OverCap }
 import ./interruption
 import ./job { Ending, Job }
 import ./opens { OpenCounter }
@@ -87,6 +87,27 @@ pub fn run(request: Request, scratch: Path) -> Accepted {
 
   // The rerun is given the copy.
   claim before run_with_file(_, file) { Input.new(file, _) returned _ }
+
+  // There's one copy, with the user's cap. Only the command's held output is written besides.
+  claim Input.new.calls.size <= 1
+  claim every Input.new returned made { made.cap == request.cap }
+  claim never uses io.File.resize except [Input.next]
+  claim never uses io.File.write_at except [Input.next, Held.collect]
+  claim never uses io.File.add except [Held.collect]
+
+  // The command is never given a file that the cap has cut short.
+  claim before run_with_file {
+    any Input.close(closed) returned _ {
+      closed.is_complete and if closed.cap is some(cap) { closed.size <= cap.bytes }
+    }
+  }
+
+  // The cap only ends a run that needed a file, and so never one that streamed.
+  claim if fails OverCap(_) {
+    request.cap is not none
+      and (request.approach is :file or try_pipe returned :rejected(_))
+      and run_with_file never called
+  }
 
   // An output is removed or set aside only between the attempts, if the user named it and nothing
   // had its name before the command first started.

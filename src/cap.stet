@@ -13,10 +13,28 @@ pub Cap is FromText {
   misfit = "must be a whole number that may end in K, M, G or T, and be below 2^63 bytes"
 
   fn read(text: Str) -> Cap? {
+    // It's accepted if and only if it's a size below 2^63, and then it means just that size.
+    claim (result is not none) == (size_written(text) is some(size) and size < 1 << 63)
+    claim if result is some(cap) { size_written(text) == cap.bytes }
+
     unit = unit_of(try text.bytes.last())
     digits = if unit is none { text.bytes } else { text.bytes[..text.size - 1] }
     count = try digits.parse_digits(10)
     Cap { bytes: try count.checked_mul(unit else 1) }
+  }
+}
+
+spec fn size_written(text: [u8]) -> Int? {
+  if text.parse_digits(10) is some(count) { return count }
+
+  letter = try text.last()
+  count = try text[..text.size - 1].parse_digits(10)
+  match letter {
+    'K' | 'k' => count * 1024
+    'M' | 'm' => count * 1024 * 1024
+    'G' | 'g' => count * 1024 * 1024 * 1024
+    'T' | 't' => count * 1024 * 1024 * 1024 * 1024
+    else => none
   }
 }
 

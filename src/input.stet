@@ -14,6 +14,7 @@ pub type Input {
   pub readonly so_far: ProofOnly<List<u8>> = proof_only([]),
 }
   claim @size == @so_far.size
+  claim every method { @cap == old @cap }
 
 pub fn Input.new(copy_path: Path, cap: Cap?) -> Input {
   Input { copy_file: io.create_new(copy_path, none), cap }
@@ -49,6 +50,18 @@ pub fn Input.next(edit self) -> Next {
   }
 
   claim if succeeds and result is not :chunk(_) { @size == old @size }
+
+  // The copy never reaches beyond the cap, and loses nothing while the input is within it.
+  claim before io.File.write_at(_, at, data) {
+    if (old @cap) is some(cap) { at + data.size <= cap.bytes }
+  }
+
+  claim before io.File.resize(_, size) {
+    size == 0
+      and any Stdin.read returned answer {
+        answer is :ok(bytes) and (old @cap) is some(cap) and old @size + bytes.size > cap.bytes
+      }
+  }
 
   // Only the real end counts as the end, and not an error or an interruption.
   claim if @is_complete { old @is_complete or Stdin.read returned :closed }
@@ -92,6 +105,8 @@ pub fn Input.read_beyond(edit self, count: Int) {
   claim if succeeds { @is_complete or (not @fits() and @size > count) }
 
   while not @is_complete and (@fits() or @size <= count) {
+    invariant @cap == old @cap
+
     if @next() is :interrupted { fail read_error(:canceled) }
   }
 }
@@ -101,6 +116,7 @@ pub data OverCap {}
 
 pub fn Input.save_rest(edit self) {
   claim if succeeds { @is_complete and @fits() }
+  claim if fails OverCap(_) { @cap is some(cap) and @size > cap.bytes }
 
   @read_beyond(0)
   if not @fits() { fail OverCap {} }
