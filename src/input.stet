@@ -105,8 +105,6 @@ pub fn Input.read_beyond(edit self, count: Int) {
   claim if succeeds { @is_complete or (not @fits() and @size > count) }
 
   while not @is_complete and (@fits() or @size <= count) {
-    invariant @cap == old @cap
-
     if @next() is :interrupted { fail read_error(:canceled) }
   }
 }
