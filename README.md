@@ -20,14 +20,16 @@ Write `{}` where the file name goes. The first of these streams, and the others 
 | `-s`, `--suffix TEXT` | Ends the file name with this, for tools that go by an extension such as `.tif` |
 | `-m`, `--marker TEXT` | Uses this in place of `{}`. A marker can be part of a word, as in `NETCDF:{}:z` |
 | `-c`, `--creates PATH` | Names a file or folder that the command makes. It's removed before a rerun, unless it existed before the first attempt or has to be set aside (below). Repeat it for several. Other files are left as they are |
+| `--max-copy SIZE` | Caps the copy on disk, as described below. Without it there's no cap |
 | `-f`, `--file` | Skips the pipe. The whole input is collected, and the command is run once, with a file. There's no notice, and `--creates` removes nothing |
 | `--ignore-seeks` | Doesn't watch for seeks, which saves all of the costs below. The other evidence still counts. `--file` wins over it |
 | `-q`, `--quiet` | Doesn't say why the command is rerun, or is run only with a file |
 
 The exit code is the accepted attempt's, or 128 plus the signal that killed it. The adapter's own
 are 2 for a wrong command line, 126 or 127 if the command can't be started, and 125 for any other
-failure. `$TMPDIR` needs room for the input and for the held output. If it can't hold a named
-pipe, as on exFAT, the command is run once, with a file. The notice then ends "running with a file".
+failure. `$TMPDIR` needs room for the input, or as much as `--max-copy` allows, and for the held
+output. If it can't hold a named pipe, as on exFAT, the command is run once, with a file. The notice
+then ends "running with a file".
 
 ## When it reruns
 There's no timeout. The command is rerun, once, if it:
@@ -51,6 +53,23 @@ or to the first free one of `PATH.kept.2`, `PATH.kept.3` and so on. The adapter 
 
 The temporary folder is set aside in the same way, less the pipe and the copy, if the command moved
 a file of yours into it. A file that has a second hard link doesn't count there.
+
+## Capping the copy
+    seq 1000000 | out/pipe-it-anyway --max-copy 1M grep -c 999 {}
+
+SIZE is a whole number of bytes, and may be 0. It may end in `K`, `M`, `G` or `T`, in either case,
+which are powers of 1024. Anything else, such as `1.5G`, `2GB` or a size of 2^63 bytes or more, is a
+wrong command line. The held output doesn't count toward SIZE, so choose less than the disk has free.
+
+An input of SIZE bytes or fewer is handled as usual. For a larger one the copy is emptied, and
+nothing more is kept anywhere. A command that streams still gets all of it, with no notice. On the
+machine below, 40 GB went through `wc -c` in 31 s with a cap of 2G.
+
+**A larger input can't be given to the command as a file, and can't be read again.** So if the
+command would be rerun, or run only with a file, as with `--file`, the adapter says that the input is
+larger than `--max-copy` and exits with 125. The first attempt's output is dropped, its `--creates`
+paths are cleared as for a rerun, and the rest of the input isn't read. If your tool only tries a
+seek and copes without it, `--ignore-seeks` lets it stream.
 
 ## Watching for seeks
 A seek is any request to set the position in the pipe, or to read it at an offset, by any process or
@@ -86,12 +105,12 @@ streams then gets one more second, and is killed with a warning. The exit code i
 These follow the rules in NOTES.md. Each says what's proved, and then where the proof stops. The
 proofs allow a run to hang or end in an error, so that it gets to a result at all is only tested.
 
-1. **Every byte.** Each chunk that's read from standard input is written to the end of the copy, or
-   the read fails. The end of the input counts only if a check for signals then passes. The rerun
-   starts only after that end, once the copy is closed. The pipe is sent the input in order, and the
-   adapter signals its end only when all of it has been sent. Only tested: that the check finds a
-   signal, putting the file's name in the command, and stopping the command before the pipe is
-   dropped after a failure.
+1. **Every byte.** Each chunk that's read from standard input is written to the end of the copy,
+   unless the read fails or the input has passed the cap. The end of the input counts only if a check
+   for signals then passes. The rerun starts only after that end, if the input is within the cap, and
+   once the copy is closed. The pipe is sent the input in order, and the adapter signals its end only
+   when all of it has been sent. Only tested: that the check finds a signal, putting the file's name
+   in the command, and stopping the command before the pipe is dropped after a failure.
 2. **Only the accepted attempt.** The adapter writes no output during the first attempt. If that's
    accepted, both of its streams have been saved to their ends, and they and its exit status are
    what's kept. If it's rejected, they're dropped, and the rerun's status is kept. Once the cleanup
@@ -146,6 +165,14 @@ proofs allow a run to hang or end in an error, so that it gets to a result at al
     look found the pipe. It clears a seek through a descriptor that was found to be another file, and
     on x86-64 an `lseek` that asks for the position. Only tested: the same as for 11, and that a
     watched command gets the same results from its other seeks.
+13. **The copy stays within the cap.** There's one copy, and its cap never changes. No write to it
+    ends beyond the cap, and it's only resized to empty it, once the input has passed the cap. SIZE is
+    accepted if and only if it has the form above and is below 2^63, and then means that many bytes.
+    Only tested: that the option's value becomes the cap, that the copy does get emptied, and that
+    the rest isn't kept in memory or among the held output.
+14. **The cap doesn't affect streaming.** What 1 says of the pipe, and all of 2 to 4, hold whatever
+    the cap. The cap ends a run only if the input is larger, and the first attempt was rejected or
+    `--file` was given. Only tested: that real commands give the same result under each cap.
 
 The scripts in test/ run real commands for what's only tested. They need Python 3, Perl and a C
 compiler that can link statically, and most of endings.py is skipped without strace. The proofs
