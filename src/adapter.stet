@@ -104,7 +104,7 @@ pub fn run(request: Request, scratch: Path) -> Accepted {
 
   // The cap only ends a run that needed a file, and so never one that streamed.
   claim if fails OverCap(_) {
-    request.cap is not none
+    Input.save_rest failed OverCap(_)
       and (request.approach is :file or try_pipe returned :rejected(_))
       and run_with_file never called
   }
