@@ -102,77 +102,74 @@ is waited for.** Evidence or an interruption still stops them all at once. What 
 streams then gets one more second, and is killed with a warning. The exit code is the command's own.
 
 ## What's proved, and what's only tested
-These follow the rules in NOTES.md. Each says what's proved, and then where the proof stops. The
-proofs allow a run to hang or end in an error, so that it gets to a result at all is only tested.
+The numbers are those of the rules in NOTES.md. Each item says what's proved, and then what's only
+tested. Three gaps apply to them all:
+- The proofs are about what the adapter decides from what the system reports. That it watches the
+  right things, and that the reports match what the command did, is only tested. See "What it can't
+  see" below, and the bugs in REVIEWS.md.
+- That a run gets to a result is only tested. The proofs allow a hang, an error or a panic.
+- That the options reach the proved code as you typed them is only tested.
 
-1. **Every byte.** Each chunk that's read from standard input is written to the end of the copy,
-   unless the read fails or the input has passed the cap. The end of the input counts only if a check
-   for signals then passes. The rerun starts only after that end, if the input is within the cap, and
-   once the copy is closed. The pipe is sent the input in order, and the adapter signals its end only
-   when all of it has been sent. Only tested: that the check finds a signal, putting the file's name
-   in the command, and stopping the command before the pipe is dropped after a failure.
-2. **Only the accepted attempt.** The adapter writes no output during the first attempt. If that's
-   accepted, both of its streams have been saved to their ends, and they and its exit status are
-   what's kept. If it's rejected, they're dropped, and the rerun's status is kept. Once the cleanup
-   has passed without a signal or an error, what was kept is passed on, and its status is the exit
-   code unless the output can't be written. Only tested: connecting the command's streams, and
-   copying the held files to the right streams.
-3. **A part isn't believed.** The first attempt is accepted only if the pipe reported one open, and
-   as many bytes read as the whole input has. Those are the bytes that the pipe took, less those
-   still in it after the command ended, and the opens are counted from the system's events. Only
-   tested: that the right files are watched, and that the events match what the command did.
+1. **Every byte.** While the input is within the cap, all that's read is added to the copy, unless a
+   read or a write fails. The rerun starts only once the input has ended and the copy is closed. The
+   pipe gets the input in order, and the adapter marks its end only when all of it has been sent. The
+   input's end counts only if no signal is found then, since Ctrl-C ends the feeder too. Only tested:
+   that a failed write ends the run, that the command is given the file's name, and that after a
+   failure it's stopped before the pipe closes.
+2. **Only the accepted attempt.** No output is passed on during the first attempt. If it's accepted,
+   the whole of its output and errors and its exit code are kept. If it's rejected, they're dropped,
+   and the rerun's exit code is kept. You get what was kept, unless a signal or an error comes first
+   or the output can't be written. Only tested: that each stream goes to the right place.
+3. **A part isn't believed.** The first attempt is accepted only if the adapter counted one open of
+   the pipe, and as many bytes taken from it as the whole input has. The count of opens can be too
+   low, as it is in bug 1 of REVIEWS.md.
 4. **A rerun takes evidence.** The command is started at most twice. The first attempt is rejected
-   only for the reason that's given: the counts above don't fit, a listed complaint was heard, the
-   system reported a second open, a writer or lost events, a probe of the pipe or of /proc found a
-   writer, a look at the pipe's names found a change, the tracer reported a seek or lost track, or
-   the pipe couldn't be made or watched. So no timeout causes a rerun. Only tested: that the probes
-   and that look mean what they're taken to, that a complaint or a stall is noticed while the command
-   runs, and that a slow command isn't given up with an error. That test pauses for 22 s in each
-   stage, or for `$PAUSE` seconds.
+   only if the adapter found one of the things under "When it reruns", lost track, or couldn't make
+   or watch the pipe, and that's the reason it gives. So no timeout causes a rerun. Only tested: that
+   a complaint or a stall is noticed while the command runs, and that a slow command isn't given up
+   with an error. That test pauses for 22 s in each stage, or for `$PAUSE` seconds.
 5. **One attempt at a time.** Before a rerun, or the removal of an output, the first attempt has been
-   rejected, and has ended or been stopped. Only tested: that this ends all of its processes. With
-   `--file` there's no first attempt, and no output is removed.
-6. **Nothing is left.** Whether the work succeeds or fails, a command that was started has ended or
-   been told to stop, and the adapter tries to remove the temporary folder or set it aside. Only
-   tested: that these work, that a folder that's set aside has no pipe or copy, and all that's about
-   signals. The tests repeat each signal that NOTES.md lists in each stage, and leave read-only
-   folders without root's right to ignore them. A panic isn't ruled out, and would leave the folder.
+   rejected, and has ended or been stopped. With `--file` there's no first attempt, and no output is
+   removed. Only tested: that stopping a command ends all of its processes.
+6. **Nothing is left.** Whether the run succeeds or fails, the command has ended or been told to
+   stop, and the adapter tries to remove the temporary folder or set it aside. A panic would leave
+   the folder. Only tested: that the cleanup works, even on read-only folders, that a folder that's
+   set aside has no pipe or copy, and the cleanup after a signal.
 7. **Only new outputs are removed.** Apart from its temporary folder, the adapter removes or sets
-   aside a path only between the attempts, if `--creates` named it, nothing had that name before the
-   command started, and the folder that it's in is still the same one. Only tested: reading the paths
-   from the command line, that new outputs do get removed, and that no link is followed.
-8. **A moved input isn't believed.** The first attempt is accepted only if, after it ended, the
-   system showed the pipe itself at both of the names that the adapter gave it, with no third. Only
-   tested: that the command is given one of those names, and that moving its folder is noticed even
-   if a symbolic link takes the folder's place.
-9. **Nothing older is deleted.** An output is removed only after a search of it in which no creation
-   time was before the start, and is set aside only if one was. Setting aside uses only the kind of
-   rename that refuses a name that's taken. Only tested: that the search reaches every file, that the
-   start falls between your files and the command's, the new name and its notice, and that the
-   temporary folder gets the same care.
-10. **Slow work isn't killed.** A command is started with no time limit on what it leaves running.
-    That's killed as a leftover only after each stream that the adapter reads has reached its end,
-    and a look at /proc found the command ended and no process with a stream that it inherited. Only
-    tested: that such a look is right, the second of grace, and that a daemon does get killed.
-11. **A seek isn't believed.** Without `--ignore-seeks`, the first attempt is accepted only if its
-    tracer reported no seek. The tracer reports that only once the system has no more threads for it,
-    and every call that it was shown has been cleared. A seek through a descriptor is cleared only if
-    a look at that worked and didn't find the pipe. On x86-64, such seeks include every `pread` and
-    `preadv`, and every `lseek` but the one that asks for the position. Only tested: the other calls,
-    AIO and io_uring, that the tracer is shown every seek, that the right descriptor is looked at,
-    reading the option, and that the report arrives as it was sent. Nothing has been run on Arm.
-12. **Nothing else is taken for a seek.** The tracer takes a call for a seek in the pipe only if a
-    look found the pipe. It clears a seek through a descriptor that was found to be another file, and
-    on x86-64 an `lseek` that asks for the position. Only tested: the same as for 11, and that a
-    watched command gets the same results from its other seeks.
-13. **The copy stays within the cap.** There's one copy, and its cap never changes. No write to it
-    ends beyond the cap, and it's only resized to empty it, once the input has passed the cap. SIZE is
-    accepted if and only if it has the form above and is below 2^63, and then means that many bytes.
-    Only tested: that the option's value becomes the cap, that the copy does get emptied, and that
-    the rest isn't kept in memory or among the held output.
-14. **The cap doesn't affect streaming.** What 1 says of the pipe, and all of 2 to 4, hold whatever
-    the cap. The cap ends a run only if the input is larger, and the first attempt was rejected or
-    `--file` was given. Only tested: that real commands give the same result under each cap.
+   aside a path only after rejecting the first attempt, and before any rerun. `--creates` must have
+   named it, the name must have been free before the command started, and its folder must still be
+   the same one. Only tested: that new outputs do get removed, and that no link is followed.
+8. **A moved input isn't believed.** The first attempt is accepted only if, once it has ended, the
+   pipe is found where the adapter put it, with no new hard link. A move or a link that was undone by
+   then doesn't count. Only tested: that moving the pipe's folder is noticed even if a symbolic link
+   takes its place.
+9. **Nothing older is deleted.** An output is removed only if a search of it found nothing that was
+   created before the command started, and is set aside only if it found something. Setting aside
+   overwrites nothing. Only tested: that the search reaches every file, that the starting time falls
+   between your files and the command's, the new name and its notice, and that the temporary folder
+   gets the same care.
+10. **Slow work isn't killed.** There's no time limit on what a command leaves running. It's killed
+    as a leftover only once the command is seen to have ended, and no process is seen to have its
+    output or error stream. Only tested: the one more second, and that a daemon does get killed.
+11. **A seek isn't believed.** Without `--ignore-seeks`, the first attempt is accepted only if it was
+    watched until its last thread ended, and each seek that was seen was found not to be in the pipe.
+    On x86-64, every `pread` and `preadv` counts as a seek, and so does every `lseek` but the one
+    that asks for the position. Only tested: the other ways to seek, including AIO and io_uring, and
+    that the process that does the watching gets its finding to the adapter unchanged. Nothing has
+    been run on Arm.
+12. **Nothing else is taken for a seek.** A call is taken for a seek in the pipe only if it was found
+    to be aimed at the pipe. A seek that's found to be in another file is let through, and on x86-64
+    so is an `lseek` that asks for the position. Only tested: the same as for 11, and that watching
+    doesn't change the results of the command's other seeks.
+13. **The copy stays within the cap.** There's one copy, and it never grows beyond the cap. It's
+    emptied only once the input has passed the cap. SIZE is accepted if and only if it has the form
+    above and is below 2^63, and then means that many bytes. Only tested: that the copy does get
+    emptied, and that the rest isn't kept in memory or among the held output.
+14. **The cap doesn't affect an accepted first attempt.** What 1 says of the pipe, and all of 2 to 4,
+    hold whatever the cap. You get the cap's error only if the input is larger and a file is needed:
+    the first attempt was rejected, the pipe couldn't be made or watched, or you gave `--file`. **A
+    tool that can stream may still be rejected,** and so fail over the cap, as `bzip2` does and `tar`
+    does on some runs. Only tested: that real commands give the same result under each cap.
 
 The scripts in test/ run real commands for what's only tested. They need Python 3, Perl and a C
 compiler that can link statically, and most of endings.py is skipped without strace. The proofs
