@@ -60,3 +60,57 @@ These follow README.md or NOTES.md, or could be meant, but each could hurt a use
    command that added 100,000 lines to a log and then seeked left 200,000 there.
 7. **A feeder that fails looks like a whole input.** `(seq 3; exit 1) | pipe-it-anyway wc -l {}` exits
    with 0, as in any pipeline.
+
+## 2027-01-06, of commit fde542c
+The code hasn't changed since the review above, so I looked where that one didn't.
+
+### What I tried
+- First attempts that are costly to stop: with 12 GB on disk or in memory, 1,500 processes that
+  ignore SIGTERM, or 200,000 files under `--creates`.
+- What the command inherits (variables, limits, ignored and blocked signals, a relative `$PATH`),
+  `kill 0`, and Java, gcc, gdb, valgrind, strace, fakeroot, make, git and vim as commands.
+- 1,200 runs whose threads were seeking in another file as the process exited, was killed or started
+  another program. None hung or was rerun.
+- 500 MB of errors, a slow reader that doesn't block, a signal while held output is released, commands
+  that seek in their output, two adapters with one `--creates`, and damage to the copy.
+- Not tried: another user than root, Arm, and a slow or network disk.
+
+### Bugs
+**1. If the first attempt takes a few seconds to die, there's no rerun and the input is lost.** Freeing
+a large work file is enough. This script unpacks its input, and then opens it again. On ext4:
+
+    head -c 12G /dev/zero | zstd > dem.zst
+    cat dem.zst | pipe-it-anyway bash -c \
+      'trap "rm -f work" EXIT; zstd -dc < "$1" > work; wc -c < work; md5sum < "$1"' bash {}
+
+- Right: a rerun, which prints 12884901888 and the checksum, as `--file` does. SPEC.md says that the
+  adapter stops such a command and reruns it, and with `1G` it does. The ticket's model is 40 GB.
+- Got: "bash: the command wasn't seen to end", exit code 125 and no output, in 5 of 5 runs. Each time
+  `rm` was still at work after the adapter had ended, which rule 6 of NOTES.md rules out. Neither
+  README.md nor NOTES.md gives this limit.
+- It needs no trap. A Python tool that wrote 12 GB to a `tempfile.TemporaryFile` and then seeked in
+  its input failed in 5 of 5 runs, one of them with `--ignore-seeks`. With 4 GB it was rerun. This
+  disk is fast, so I'd expect a slower one to need less.
+
+### For the owner to decide
+I saw all of these. Each could be meant, or follows the letter of NOTES.md, but could hurt a user.
+
+1. **`--creates` can delete your only copy of a file.** With `-c out`, the script `mkdir out;
+   mv notes out/; sed -i s/m/M/ out/notes; tac "$1"` lost `notes`, and nothing was set aside, since
+   `sed -i` makes a new file. `-c b.tar` does the same to `tar --remove-files -cf b.tar old.txt`.
+   README.md says that a file of yours that the command moved there isn't removed.
+2. **`--creates` can delete another run's finished output.** Two adapters at once each had
+   `-c tiles`, and each ran `mkdir -p tiles` and wrote one file there. The one that was rerun removed
+   the other's file. Both exited with 0.
+3. **The first attempt's output is a pipe, even after `> file`,** and README.md doesn't warn of it. A
+   Perl script that went back to fill in its header, without checking the seek, wrote a wrong file
+   and exited with 0. With `--file` it was right. `dd if={} conv=fsync > out` fails, and
+   `dd if={} of=/dev/stdout bs=1 seek=3 > out` hangs. None of them is rerun.
+4. **Damage to the copy isn't survived.** When I emptied it in mid-run, the rerun got zero bytes in
+   place of the input's start, and exited with 0. A script that runs `rm -rf "$TMPDIR"/*` loses the
+   input and gets 125, even if it had already streamed all of it.
+5. **A command that waits for its input to have a size hangs,** as in
+   `until [ -s "$1" ]; do sleep .1; done`.
+6. **`nohup` doesn't reach the command.** The adapter ignores SIGHUP, but a command that's sent one
+   dies of it, with 129. NOTES.md says that such a signal "stays ignored".
+7. **An executable script with no `#!` line gets 126,** though a shell would run it.
