@@ -1,11 +1,5 @@
 # Notes
 
-## Open questions about the spec
-- **What if a command needs a file, and the input is larger than `--max-copy`?** The ticket doesn't
-  say. A rerun would break rule 1 or 13, and believing the first attempt would break 3, 8 or 11. So
-  today the adapter says why, passes on no output, and exits with 125. That also goes for `--file`,
-  and for a system that can't make or watch the pipe, even if the command would have streamed.
-
 ## Rules that must always hold
 1. The rerun gets every byte that I piped in, and my command never sees a part of my data end as if
    it were the whole.
@@ -25,6 +19,8 @@
     rerun.
 13. With `--max-copy`, the copy of my input never grows beyond the size that I gave.
 14. A command that streams gives me the same result whatever the cap.
+15. If my command needs a file and the input is larger than `--max-copy`, I get the reason, no output
+    and exit code 125. That also goes for `--file`, and where the pipe can't be made or watched.
 
 The limits under "What it can't see" in README.md are exceptions to these.
 
