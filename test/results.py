@@ -2,9 +2,49 @@
 """What the accepted attempt writes beside its input is kept. Nothing else there is."""
 
 import gzip
+import itertools
+import random
+import signal
+import subprocess
+import time
 import unittest
 
-from harness import SMALL, AdapterTest
+from harness import SMALL, AdapterTest, obey_permissions, python, shell
+
+# Things that a command can do in its input's folder, and the files that each leaves there.
+WORK = {
+    "echo x > a": {"a": b"x\n"},
+    "echo x > .b; touch -d 2001-01-01 .b; chmod 400 .b": {".b": b"x\n"},
+    "echo x > c; ln c c2": {"c": b"x\n", "c2": b"x\n"},
+    "mkdir -p d/file; echo x > d/file/input; chmod 0 d/file; chmod 400 d": {"d/file/input": b"x\n"},
+    "e=$(printf '\\377\\n e'); mkdir \"$e\"; echo x > \"$e/$e\"": {"\udcff\n e/\udcff\n e": b"x\n"},
+    'echo "$DATA" > same': {"same": SMALL},
+    "touch empty": {"empty": b""},
+    "mkdir -p hollow/a": {},
+    "mkfifo fifo": {"fifo": None},
+    "ln -s /etc/passwd link": {"link": None},
+    "echo x > brief; rm brief": {},
+}
+
+# The same for what it can do to the input first. A new file may get a removed one's inode number.
+EDITS = {
+    ":": {},
+    "rm input": {},
+    "echo x >> input": {},
+    "sed -i s/e/E/ input": {},
+    "mv input input.old": {},
+    "mv input input.old; echo x > input": {},
+    "mkdir old; ln input old/1; ln input old/2; chmod 500 old": {},
+    "rm input; echo x > next": {"next": b"x\n"},
+    "rm input; mkdir input; echo x > input/a": {"input/a": b"x\n"},
+}
+
+# Leaves something of each kind beside the input, and in the folders around it.
+LITTER = "; ".join(WORK) + "; echo x > ../litter; echo x > ../file/litter; chmod 500 . ../file"
+
+
+def beside_input(script):
+    return shell('DATA=$(cat "$1"); TOP=$PWD; cd "${1%/*}"\n' + script)
 
 
 def files_in(folder):
@@ -15,6 +55,9 @@ def files_in(folder):
 
 
 class Results(AdapterTest):
+    def start(self, arguments, **options):
+        return super().start(arguments, preexec_fn=obey_permissions, **options)
+
     def take_kept(self):
         """Moves what the adapter set aside out of $TMPDIR, and returns its notice and its files."""
         [kept] = self.scratch.iterdir()
@@ -35,6 +78,67 @@ class Results(AdapterTest):
         notice, files = self.take_kept()
         self.assertEqual(result, (3, b"pipe\n30\n20\n10\n", notice))
         self.assertEqual(files, {"pipe/input.tiles/a": b"30\n20\n10\n"})
+
+    def check_drawn_work(self, attempt, flags, before, files_before, rng):
+        steps = rng.sample(list(WORK), rng.randint(0, 3))
+        script = "; ".join([before, *steps, rng.choice([":", "chmod 500 .", "chmod 500 .."]), "exit 3"])
+        left = {**files_before, **{name: data for step in steps for name, data in WORK[step].items()}}
+        with self.subTest(flags=flags, script=script):
+            result = self.adapt(["-q", *flags, *beside_input(script)], SMALL)
+            notice, files = self.take_kept() if any(self.scratch.iterdir()) else (b"", None)
+            expected = {f"{attempt}/{name}": data for name, data in left.items()}
+            self.assertEqual(files, expected if any(left.values()) else None)
+            self.assertEqual((result, self.attempts()[-1]), ((3, b"", notice), attempt))
+
+    def test_any_work_of_a_command_that_streams(self):
+        rng = random.Random(1)
+        for flags in [[], ["--ignore-seeks"], ["--max-copy", "0"]] * 15:
+            self.check_drawn_work("pipe", flags, ":", {}, rng)
+
+    def test_any_work_of_a_command_that_has_a_file(self):
+        rng = random.Random(2)
+        for edit, flags in itertools.product(EDITS, [[], ["--file"]] * 5):
+            self.check_drawn_work("file", flags, f"[ -f input ] || {{ {LITTER}; exec cat input; }}; {edit}", EDITS[edit], rng)
+
+    def test_a_result_whose_folder_was_renamed(self):
+        result = self.adapt(["-f", *beside_input("echo x > a; mv ../file ../done")], SMALL)
+        self.assertEqual(self.take_kept(), (result[2], {"done/a": b"x\n"}))
+
+    def test_a_result_that_is_deeper_than_a_path_can_name(self):
+        script = "os.chdir(os.path.dirname(path))\nfor _ in range(50): os.mkdir('d' * 200); os.chdir('d' * 200)\n"
+        self.assertIn(b".kept", self.adapt(python(script + "open('x', 'w').write(open(path).read())"), SMALL)[2])
+        [kept] = self.scratch.iterdir()
+        self.assertEqual(subprocess.check_output(["find", kept, "!", "-type", "d", "-printf", "%f"]), b"x")
+        subprocess.run(["rm", "-r", kept], check=True)
+
+    def test_a_result_that_cannot_be_set_aside_is_reported(self):
+        code, _, errors = self.adapt(beside_input('echo x > a; chmod 500 "$TMPDIR"'), SMALL)
+        self.scratch.chmod(0o700)
+        subprocess.run(["rm", "-r", *self.scratch.iterdir()], check=True)
+        self.assertEqual(code, 0)
+        self.assertIn(b"has a result of the command, which is lost", errors)
+
+    def test_a_rejected_attempt_keeps_nothing_even_without_a_rerun(self):
+        self.assertEqual(self.adapt(["--max-copy", "0", *beside_input(LITTER + "; cat input")], SMALL)[0], 125)
+
+    def test_an_interrupted_attempt_keeps_nothing(self):
+        for flags in [[], ["--file"]]:
+            script = LITTER + "; trap 'exit 0' TERM; sleep 300 & touch \"$TOP/ready\"; wait"
+            adapter = self.start([*flags, *beside_input(script)], stdin=subprocess.DEVNULL)
+            self.wait_for_file("ready")
+            adapter.terminate()
+            self.assertEqual(self.finish(adapter), (-signal.SIGTERM, b"", b""))
+            (self.folder / "ready").unlink()
+
+    def test_a_file_of_mine_does_not_save_the_rest_of_a_rejected_attempt(self):
+        if subprocess.check_output(["stat", "-c", "%W", self.folder]) == b"0\n":
+            self.skipTest("this file system has no creation times")
+        script = f'[ -f input ] || {{ mv "$TOP/mine" .; {LITTER}; exec cat input; }}; echo x > a'
+        for cap, results in [("1K", {"file/a": b"x\n"}), ("0", {})]:
+            (self.folder / "mine").write_bytes(b"mine")
+            time.sleep(0.03)  # In the same tick of the file clock, it wouldn't show as older.
+            self.adapt(["--max-copy", cap, *beside_input(script)], SMALL)
+            self.assertEqual(self.take_kept()[1], {"pipe/mine": b"mine", **results})
 
 
 unittest.main()
