@@ -21,6 +21,7 @@
 14. A command that streams gives me the same result whatever the cap.
 15. If my command needs a file and the input is larger than `--max-copy`, I get the reason, no output
     and exit code 125. That also goes for `--file`, and where the pipe can't be made or watched.
+16. A result that the accepted attempt wrote beside its input is never deleted without a word.
 
 The limits under "What it can't see" in README.md are exceptions to these.
 
@@ -68,7 +69,11 @@ The limits under "What it can't see" in README.md are exceptions to these.
 - The folder that a `--creates` path is in has to exist already. Whatever the first attempt puts at
   that path counts as its output, even a link or a file where the path ends in a slash. The pipe
   counts as new, and a hard link to an old file counts as old.
+- A result counts wherever it is in the temporary folder, and so does a folder there that can't be
+  looked in. The rest of the accepted attempt's work, such as empty files and links, is set aside
+  with it. A hard link to an older file isn't a result. An older folder is kept with all that's in it.
+- If the command deletes the copy, its room on the disk is only freed once the command has ended.
 - A folder that the command made read-only is still removed, if it's beside the input or inside a
-  `--creates` path. In an output that's set aside, a new folder that couldn't be looked in may have
-  been given mode 700. If an output can't be looked in or removed, the adapter exits with 125 and
+  `--creates` path. In what's set aside, a new folder that was locked may have been
+  given mode 700. If an output can't be looked in or removed, the adapter exits with 125 and
   doesn't rerun.

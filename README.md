@@ -51,8 +51,18 @@ of yours that the command moved there, it isn't removed. The whole of it is rena
 or to the first free one of `PATH.kept.2`, `PATH.kept.3` and so on. The adapter says so even with
 `--quiet`. If it can't be renamed, it's left where it is, and the exit code is 125.
 
-The temporary folder is set aside in the same way, less the pipe and the copy, if the command moved
-a file of yours into it. A file that has a second hard link doesn't count there.
+## Results beside the input
+    seq 3 | out/pipe-it-anyway gzip {}
+
+If the accepted attempt leaves a nonempty ordinary file beside its input, or in a folder there, the
+temporary folder is set aside as `FOLDER.kept`. The adapter says where, even with `--quiet`, and the
+exit code is still the command's. It's also set aside if either attempt moved a file of yours into
+it, unless that file has a second hard link.
+
+The pipe, the copy under any name there, a new file under the input's own name, and what a rejected
+or interrupted attempt made there don't count, and are removed. So **an edit in place is lost,** as
+with `sed -i s/a/b/ {}`, and there's no notice. Have the command print the edited file, or copy it
+somewhere else.
 
 ## Capping the copy
     seq 1000000 | out/pipe-it-anyway --max-copy 1M grep -c 999 {}
@@ -170,6 +180,12 @@ tested. Three gaps apply to them all:
     the first attempt was rejected, the pipe couldn't be made or watched, or you gave `--file`. **A
     tool that can stream may still be rejected,** and so fail over the cap, as `bzip2` does and `tar`
     does on some runs. Only tested: that real commands give the same result under each cap.
+15. **A file over the cap is refused.** The command is never given a file that the cap has cut short,
+    and by 2 the rejected attempt's output is dropped. Only tested: the message and the exit code.
+16. **A result isn't deleted without a word.** After an accepted attempt, the adapter removes the
+    temporary folder only if its search found no result. Otherwise it tries to set it aside, and
+    prints a notice either way. Only tested: that the search finds every result, and that nothing but
+    the input is taken out before it.
 
 The scripts in test/ run real commands for what's only tested. They need Python 3, Perl and a C
 compiler that can link statically, and most of endings.py is skipped without strace. The proofs
@@ -190,6 +206,7 @@ assume that the five C files, which call inotify, fanotify, statx, raise and ptr
   A network disk whose clock is ahead makes recent files look new too.
 - The same goes for a file that's moved into the temporary folder. That's also removed if it was made
   in the same few milliseconds as the folder, or if the folder can't be searched or renamed.
+  If it can't be renamed, a result is lost too, and the adapter says so.
 - If the program that feeds the adapter dies by itself, what it sent looks like the whole input.
 - Complaints are only recognized in English.
 - Two opens in the same microsecond, whose closes coincide too, can be counted as one. That takes

@@ -20,6 +20,7 @@ import ./job { Ending, Job }
 import ./opens { OpenCounter }
 import ./outputs { NewOutput, Output }
 import ./pipe { Pipe, was_misused }
+import ./temp_folder
 import ./trees
 import ./watch { Watch }
 
@@ -39,12 +40,10 @@ pub data Request {
 
 fn Request.file_name(self) -> Text { "input{@suffix}" }
 
-// The pipe's two names and the copy. None can lead out of `scratch`, whatever the command did
-// there.
-pub fn Request.own_files(self, scratch: Path) -> List<Path> {
-  names = ["own/pipe", "pipe/{@file_name()}", "file/{@file_name()}"]
-  names.filter_map(name => scratch.inside(name))
-}
+// These are relative to the temporary folder. The pipe has two names.
+fn Request.copy_name(self) -> Text { "file/{@file_name()}" }
+
+fn Request.input_names(self) -> List<Text> { ["own/pipe", "pipe/{@file_name()}", @copy_name()] }
 
 // The accepted attempt. The rerun holds no output, since it's accepted however it ends.
 pub data Accepted { ending: Ending, held: HeldOutput? }
@@ -81,7 +80,7 @@ pub fn run(request: Request, scratch: Path) -> Accepted {
     trees.unlock_folders,
     interruption.check,
     ages.dividing_time,
-    ages.has_older,
+    trees.search,
     trees.set_aside,
   ]
 
@@ -122,6 +121,13 @@ pub fn run(request: Request, scratch: Path) -> Accepted {
   claim never uses trees.remove except [NewOutput.clear]
   claim never uses trees.set_aside except [NewOutput.clear]
 
+  // Anything else that's removed is in the temporary folder. An attempt's work there is only taken
+  // out between a rejection and the rerun.
+  claim before trees.remove_each(folder, _) { identical(folder, scratch) }
+  claim before temp_folder.drop_attempt {
+    try_pipe returned :rejected(_) and run_with_file never called
+  }
+
   // An accepted attempt's output and exit code are returned as they are.
   claim try_pipe.calls.size <= 1
   claim every try_pipe returned attempt {
@@ -138,12 +144,16 @@ pub fn run(request: Request, scratch: Path) -> Accepted {
   io.make_folders("{scratch}/file", durable: false)
   file: Path = "{scratch}/file/{request.file_name()}"
   var input = Input.new(file, request.cap)
+  open_copy = io.open(file)
 
   if request.approach is not :file {
     // This comes before the pipe is made, so that a pipe that's moved to an output counts as new.
     new_outputs = outputs.find_new(request.outputs)
     reason = match try_pipe(request, edit input, scratch) {
-      :accepted(accepted) => return accepted
+      :accepted(accepted) => {
+        temp_folder.drop_input(scratch, request.input_names(), open_copy)
+        return accepted
+      }
       :rejected(why) => why
     }
 
@@ -153,11 +163,14 @@ pub fn run(request: Request, scratch: Path) -> Accepted {
     }
 
     for output in new_outputs { output.clear() }
+    temp_folder.drop_attempt(scratch, request.copy_name())
   }
 
   input.save_rest()
   input.close()
-  Accepted { ending: run_with_file(request.command, file), held: none }
+  ending = run_with_file(request.command, file)
+  temp_folder.drop_input(scratch, request.input_names(), open_copy)
+  Accepted { ending, held: none }
 }
 
 fn try_pipe(request: Request, edit input: Input, scratch: Path) -> Attempt {

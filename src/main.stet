@@ -5,7 +5,6 @@ import file_details
 import glue
 import io
 import system
-import tasks
 import unix
 import ./adapter
 import ./ages { UnknownAge }
@@ -23,6 +22,7 @@ import ./pipe
 import ./ptrace { Ptrace }
 import ./raise { Raise }
 import ./statx { Statx }
+import ./temp_folder
 import ./tracer
 import ./trees
 import ./watch
@@ -41,9 +41,10 @@ claim never uses Stdout except [HeldOutput.release, cli.read, cli.report]
 claim never uses files except [
   files.read,
   trees.remove,
+  trees.remove_each,
   trees.set_aside,
   trees.unlock_folders,
-  ages.has_older,
+  trees.search,
   io.with_temp_folder,
   io.make_folders,
   io.create_new,
@@ -64,9 +65,10 @@ claim never uses files except [
   Ptrace,
 ]
 
-claim never uses trees.remove except [adapter.run, remove_scratch]
-claim never uses trees.set_aside except [adapter.run, remove_scratch]
-claim before remove_scratch(_, folder) { adapter.run(_, folder) called }
+claim never uses trees.remove except [adapter.run, temp_folder.clear]
+claim never uses trees.remove_each except [adapter.run, temp_folder.clear]
+claim never uses trees.set_aside except [adapter.run, temp_folder.clear]
+claim before temp_folder.clear(folder, _) { adapter.run(_, folder) called }
 
 // Every process but the tracer is started and stopped as a Job.
 claim never uses exec.start except [Job.start, watch.start_tracer]
@@ -144,51 +146,20 @@ fn run_and_clean_up(request: adapter.Request, scratch: Path) -> adapter.Accepted
   claim after adapter.run returned _ { was_cleared(scratch) }
   claim after adapter.run failed _ { was_cleared(scratch) }
 
+  // The folder is searched for results just if an attempt was accepted.
+  claim before temp_folder.clear(_, was_accepted) { was_accepted == (adapter.run returned _) }
+
   accepted = adapter.run(request, scratch) catch e {
-    remove_scratch(request, scratch)
+    temp_folder.clear(scratch, was_accepted: false)
     fail e
   }
 
-  remove_scratch(request, scratch)
+  temp_folder.clear(scratch, was_accepted: true)
   accepted
 }
 
 spec fn was_cleared(scratch: Path) -> Bool {
-  trees.remove(scratch) called or trees.set_aside(scratch) called
-}
-
-// `with_temp_folder` alone would leave read-only folders. It tries again after a failure here, and
-// says what it had to leave.
-fn remove_scratch(request: adapter.Request, scratch: Path) {
-  claim before trees.remove(path) {
-    last holds_users_file(_, path) returned false
-      and (identical(path, scratch) or request.own_files(scratch).any(own => identical(own, path)))
-  }
-
-  claim before trees.set_aside(path) {
-    identical(path, scratch) and holds_users_file(_, scratch) returned true
-  }
-
-  tasks.uncanceled(forever, () => {
-    if not holds_users_file(scratch, scratch) { return trees.remove(scratch) }
-
-    for path in request.own_files(scratch) {
-      if not holds_users_file(scratch, path) {
-        trees.remove(path) catch _ {}
-      }
-    }
-
-    trees.set_aside(scratch)
-  }) catch _ {}
-}
-
-// Whether the command has moved something that's older than `scratch` to `path`, or into it. What
-// can't be looked at isn't shown to be older, and mustn't keep the pipe or the copy from going.
-fn holds_users_file(scratch: Path, path: Path) -> Bool {
-  (ages.creation_time(scratch) is some(start)
-      and ages.has_older(path, start, :only_names)) catch _ {
-    false
-  }
+  trees.remove(scratch) called or trees.set_aside(scratch, _) called
 }
 
 // Held output is released after the cleanup, so a slow or closed reader can't leave files behind.

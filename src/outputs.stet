@@ -74,14 +74,14 @@ pub spec fn is_among(new: NewOutput, outputs: [Output]) -> Bool {
 // the way has changed.
 pub fn NewOutput.clear(self) {
   claim before trees.remove(path) { @was_found_at(path) and @was_searched(has_older: false) }
-  claim before trees.set_aside(path) { @was_found_at(path) and @was_searched(has_older: true) }
+  claim before trees.set_aside(path, _) { @was_found_at(path) and @was_searched(has_older: true) }
 
   // Nothing is removed once the system has shown something that's older than the command.
   claim before trees.remove { not ages.saw_older(@start) }
 
   if io.stat(@output.folder) is some(folder) and folder.is_same_file(@folder_before) {
     if ages.has_older(@output.path, @start, :everything) {
-      trees.set_aside(@output.path)
+      trees.set_aside(@output.path, :older)
     } else {
       trees.remove(@output.path)
     }
