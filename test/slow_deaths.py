@@ -2,11 +2,14 @@
 """However long a stopped process takes to die, the adapter waits for it."""
 
 import contextlib
+import itertools
 import os
+import signal
 import socket
 import threading
 import time
 import unittest
+from concurrent.futures import ThreadPoolExecutor
 
 from harness import SMALL, AdapterTest, shell
 
@@ -15,6 +18,17 @@ VICTIM = "exec 7< brake; echo $$ > victim; touch ready; until [ -e braked ]; do 
 
 # The rerun fails unless the victim has gone.
 RERUN = '[ -f "$1" ] && { [ ! -e /proc/$(cat victim) ] && cat "$1"; exit; }\n'
+
+DYING = 14  # Seconds. Stet's runtime gives up on a process within 10.
+
+# Who the victim is, in a command that goes on to ACT.
+OTHER = """sh -c '{}; exec sleep 300' > /dev/null 2>&1 & until [ -e braked ]; do sleep 0.01; done; ACT"""
+LEFTOVERS = [OTHER.format(VICTIM), "setsid " + OTHER.format(VICTIM), OTHER.format(VICTIM + "; read x <&7")]
+COMMANDS = [
+    VICTIM + "; ACT",
+    "trap '' TERM; " + VICTIM + "; ACT",
+    *LEFTOVERS,
+]
 
 
 class SlowDeaths(AdapterTest):
@@ -48,6 +62,36 @@ class SlowDeaths(AdapterTest):
         with self.braked(self.folder / "run", shell(f'{RERUN}{VICTIM}; : < "$1"; : < "$1"; exec sleep 300')) as adapter:
             time.sleep(4)
         self.assertEqual(self.finish(adapter), (0, SMALL, b""))
+
+    def check_waiting(self, number, flags, script, is_interrupted, expected):
+        folder = self.folder / str(number)
+        with self.braked(folder, [*flags, *shell(script)]) as adapter:
+            for _ in range(DYING):
+                time.sleep(1)
+                if is_interrupted:
+                    adapter.terminate()
+            has_waited = adapter.poll() is None
+        self.assertEqual((has_waited, self.finish(adapter)), (True, expected))
+        self.assertFalse(os.path.exists(f"/proc/{int((folder / 'victim').read_text())}"))
+
+    def test_each_process_is_waited_for_whatever_stops_it(self):
+        killed = b"pipe-it-anyway: killed processes that the command left running\n"
+        first, either = [[], ["--ignore-seeks"]], [[], ["--ignore-seeks"], ["--file"]]
+        cases = [
+            (flags, start + command.replace("ACT", act), is_interrupted, expected)
+            for choices, start, commands, act, is_interrupted, expected in [
+                (first, RERUN, COMMANDS, "echo Illegal seek >&2; exec sleep 300", False, (0, SMALL, b"")),
+                (first, RERUN, LEFTOVERS, "exit", False, (0, SMALL, b"")),
+                (either, "", LEFTOVERS, 'cat "$1"', False, (0, SMALL, killed)),
+                (either, "", COMMANDS, "exec sleep 300", True, (-signal.SIGTERM, b"", b"")),
+            ]
+            for flags, command in itertools.product(choices, commands)
+        ]
+        with ThreadPoolExecutor(len(cases)) as pool:
+            runs = [pool.submit(self.check_waiting, number, *case) for number, case in enumerate(cases)]
+        for case, run in zip(cases, runs):
+            with self.subTest(case=case):
+                run.result()
 
 
 unittest.main()
