@@ -22,6 +22,7 @@
 15. If my command needs a file and the input is larger than `--max-copy`, I get the reason, no output
     and exit code 125. That also goes for `--file`, and where the pipe can't be made or watched.
 16. A result that the accepted attempt wrote beside its input is never deleted without a word.
+17. The time that a first attempt takes to die never costs me the rerun.
 
 The limits under "What it can't see" in README.md are exceptions to these.
 
@@ -47,6 +48,9 @@ The limits under "What it can't see" in README.md are exceptions to these.
   may, it just stays paused. So does a process that tries after the command has ended, and it's
   waited for if it has either output stream.
 - Stopping a command means SIGTERM to its group, and SIGKILL to all that it started a second later.
+  They're then waited for with no time limit, also after an interruption, and so is a leftover that
+  was killed. If the adapter isn't allowed to kill one that it's stopping, there's no rerun, and the
+  exit code is 125.
 - A leftover's one more second starts when the command has ended and the last process has let go of
   its streams. The warning that it was killed is only given for the accepted attempt.
 - The rerun writes straight to the adapter's own streams, but gets a pipe in place of /dev/null. A

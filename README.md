@@ -186,6 +186,9 @@ tested. Three gaps apply to them all:
     temporary folder only if its search found no result. Otherwise it tries to set it aside, and
     prints a notice either way. Only tested: that the search finds every result, and that nothing but
     the input is taken out before it.
+17. **A slow death doesn't cost the rerun.** Stopping a command fails only if the system refuses to
+    signal one of its processes. Only tested: that they've all died by the time that the adapter goes
+    on. That test keeps one from dying for 14 s.
 
 The scripts in test/ run real commands for what's only tested. They need Python 3, Perl and a C
 compiler that can link statically, and most of endings.py is skipped without strace. The proofs

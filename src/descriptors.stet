@@ -12,6 +12,10 @@ const writable = 0o200
 // The kernel's PF_EXITING. A thread that has this flag runs no more of its program.
 const exiting = 0x4
 
+// SIGKILL's bit among a thread's pending signals, and PF_SIGNALED, its flag once it has taken that.
+const kill_is_pending = 0x100
+const signaled = 0x400
+
 // Whether one of the adapter's descendants is seen to have `file` open for writing. They include
 // the command's orphans, since the process that tracks a job adopts them.
 pub fn has_writer(file: io.Stat) -> Bool {
@@ -72,12 +76,32 @@ fn threads_of(pid: Int) -> List<Path> {
 fn live_thread_of(pid: Int) -> Path? { threads_of(pid).first_where(thread => is_live(thread)) }
 
 // False only if the thread is gone, or is seen to be ending.
-fn is_live(thread: Path) -> Bool {
-  line = io.read("{thread}/stat") catch e { return e.reason is not :missing }
-  (_, some(after_name)) = line.cut_last(')') else return true
-  [state, _, _, _, _, _, flags, ..] = after_name.words().list() else return true
-  not (state == "Z" or (flags.to_int() is some(bits) and (bits & exiting) != 0))
+fn is_live(thread: Path) -> Bool { stage_of(thread) is not :ending }
+
+// Whether none of the process's threads will run any more of its program.
+pub fn is_dying(pid: Int) -> Bool {
+  threads_of(pid).all(thread => stage_of(thread) is not :running)
 }
+
+// A thread that has been killed only starts to end once its system call is over.
+type Stage = running | killed | ending
+
+fn stage_of(thread: Path) -> Stage {
+  line = io.read("{thread}/stat") catch e {
+    return if e.reason is :missing { :ending } else { :running }
+  }
+
+  (_, some(after_name)) = line.cut_last(')') else return :running
+  fields = after_name.words().list()
+  if fields.first() == "Z" or has_bit(fields.get(6), exiting) { return :ending }
+  if has_bit(fields.get(6), signaled) or has_bit(fields.get(28), kill_is_pending) {
+    :killed
+  } else {
+    :running
+  }
+}
+
+fn has_bit(field: [u8]?, bit: Int) -> Bool { field?.to_int() is some(bits) and (bits & bit) != 0 }
 
 fn names_in(folder: Path) -> List<Text> {
   io.list_names(folder) catch _ { [] }

@@ -103,7 +103,8 @@ pub fn Job.discard(self, which: exec.Stream) {
 }
 
 // Waits until the command has ended and no process has a stream that it inherited, and kills what's
-// left a second later. It returns sooner if the job ends, or this task is canceled.
+// left a second later, and waits for that to die. It returns sooner if the job ends, or this task
+// is canceled.
 pub fn Job.dismiss_leftovers(self) {
   claim before Exec.signal {
     last Job.is_at_work returned false and Job.is_at_work.calls.size > ticks_of_grace
@@ -118,7 +119,7 @@ pub fn Job.dismiss_leftovers(self) {
     idle_ticks = if @is_at_work() { 0 } else { idle_ticks + 1 }
   }
 
-  _ = Exec.signal(@child, :kill, true)  // If this fails, `wait` goes on until they end.
+  @kill()
 }
 
 fn Job.is_at_work(self) -> Bool {
@@ -163,10 +164,56 @@ pub fn Job.wait(self) -> Ending {
   }
 }
 
-// Ends the command and all that it started, even in a canceled task.
+// Ends the command and all that it started, even in a canceled task, and however long they take to
+// die. Fails if there's one that the adapter isn't allowed to kill.
 pub fn Job.stop(self) {
-  claim exec.stop called
-  claim if succeeds { exec.stop never returned :timed_out }
+  claim Job.kill returned _
 
-  if exec.stop(@child, :term, stop_grace) is :timed_out { fail Failure.lost }
+  // Time never makes it fail.
+  claim if fails { Exec.signal_adopted returned :failed(:denied) }
+
+  tasks.uncanceled(forever, () => {
+    _ = Exec.signal(@child, :term, true)
+    _ = Exec.signal(@child, :cont, true)  // A paused command can clean up too.
+    _ = tasks.limit_waits(stop_grace, () => Exec.wait_without_reaping(@child))
+    @kill()
+
+    // SIGURG does nothing. An orphan that's alive may be from another child, as after `< <(make)`.
+    if Exec.adopted() is :ok(orphans) {
+      for orphan in orphans {
+        if Exec.signal_adopted(orphan, :urg) is :failed(:denied) { fail Failure.lost }
+      }
+    }
+  })
+}
+
+// The process that tracks a job gives up on those that are slow to die, as when they're freeing a
+// huge file. So the adapter adopts them, and waits for them itself.
+fn Job.kill(self) {
+  claim Exec.signal(kind: :kill, group: true) called
+  claim after Exec.signal returned _ { Exec.wait_without_reaping called }
+  claim last has_dying_orphan returned false
+
+  tasks.uncanceled(forever, () => {
+    _ = Exec.adopt_orphans()
+    _ = Exec.signal(@child, :kill, true)  // If this fails, the wait goes on until they end.
+    _ = Exec.wait_without_reaping(@child)
+
+    // One that has just ended may have left orphans that weren't listed.
+    while has_dying_orphan() or reap_orphans() { _ = tasks.sleep(tick) }
+  })
+}
+
+fn has_dying_orphan() -> Bool {
+  Exec.adopted() is :ok(orphans) and orphans.any(orphan => descriptors.is_dying(orphan))
+}
+
+// Returns whether any had ended.
+fn reap_orphans() -> Bool {
+  :ok(ended) = Exec.unreaped() else return false
+  for orphan in ended {
+    if take Exec.take_adopted(orphan) is :ok(child) { _ = exec.wait_for_end(child) }
+  }
+
+  not ended.is_empty()
 }

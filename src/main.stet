@@ -72,7 +72,7 @@ claim before temp_folder.clear(folder, _) { adapter.run(_, folder) called }
 
 // Every process but the tracer is started and stopped as a Job.
 claim never uses exec.start except [Job.start, watch.start_tracer]
-claim never uses exec.stop except [Job.stop, watch.end_tracer]
+claim never uses exec.stop except [watch.end_tracer]
 claim never uses Exec.signal except [Job.stop, Job.dismiss_leftovers, watch.end_tracer]
 claim never uses Job.start except [adapter.run]
 

@@ -63,7 +63,11 @@ pub fn start_tracer(launcher_id: Int, pipe_name: Str, take channel_end: net.Conn
   }
 }
 
-pub fn end_tracer(child: exec.Child) { _ = exec.stop(child, :kill, 0s) }
+pub fn end_tracer(child: exec.Child) {
+  if exec.stop(child, :kill, 0s) is :timed_out {
+    _ = tasks.uncanceled(forever, () => exec.wait_for_end(child))
+  }
+}
 
 // Waits until all of the command's threads have ended. Fails with a Reason as soon as one may be
 // seeking in the pipe, or as `Job.start` would have if the command couldn't be started.

@@ -67,6 +67,13 @@ class Interruptions(AdapterTest):
         self.assertEqual(self.finish(adapter)[0], -signal.SIGTERM)
         self.assertTrue((self.folder / "cleaned").exists())
 
+    def test_a_paused_command_may_clean_up(self):
+        script = "trap 'touch cleaned; exit' TERM; (kill -STOP $$; touch ready; sleep 300) & wait"
+        adapter = self.start_with_all_input(script)
+        adapter.terminate()
+        self.assertEqual(self.finish(adapter)[0], -signal.SIGTERM)
+        self.assertTrue((self.folder / "cleaned").exists())
+
     def test_a_stubborn_command_and_an_impatient_user(self):
         adapter = self.start_with_all_input("trap '' TERM INT; " + HANGS_WITH_A_FILE)
         adapter.send_signal(signal.SIGINT)

@@ -17,7 +17,10 @@ import unittest
 from harness import LARGE, PROGRAM, SMALL, AdapterTest, python, restore_signals, shell
 
 UNWATCHED = b"pipe-it-anyway: the system can't watch for seeks; running with a file\n"
-CALLS = {"x86_64": {"ptrace": 101, "seccomp": 317}, "aarch64": {"ptrace": 117, "seccomp": 277}}
+CALLS = {
+    "x86_64": {"kill": 62, "ptrace": 101, "seccomp": 317},
+    "aarch64": {"kill": 129, "ptrace": 117, "seccomp": 277},
+}
 
 # Says whether a process is traced, may gain privileges and is filtered.
 RESTRAINTS = "grep -E '^(TracerPid|NoNewPrivs|Seccomp):' /proc/self/status"
@@ -98,6 +101,13 @@ print(open(path).read(), os.waitstatus_to_exitcode(os.waitpid(child, 0)[1]))
         for name in ["ptrace", "seccomp"]:
             result = self.adapt(["--ignore-seeks", *shell('cat "$1"')], LARGE, preexec_fn=lambda: refuse(name))
             self.assertEqual((result, self.attempts()), ((0, LARGE, b""), ["pipe"]))
+
+    def test_a_process_that_may_not_be_killed_rules_out_the_rerun(self):
+        script = "(until [ -e done ]; do sleep 0.1; done) & echo Illegal seek >&2; wait"
+        result = self.adapt(["--ignore-seeks", *shell(script)], SMALL, preexec_fn=lambda: refuse("kill"))
+        (self.folder / "done").touch()
+        self.wait_until(lambda: not self.processes())
+        self.assertEqual((result[:2], self.attempts()), ((125, b""), ["pipe"]))
 
     def test_one_adapter_inside_another(self):
         command = shell('cat "$1" | "$2" -m @ tac @') + [PROGRAM]
