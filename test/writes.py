@@ -1,7 +1,11 @@
 #!/usr/bin/env python3
 """Being watched never leaves a command's write short."""
 
+import itertools
+import subprocess
 import unittest
+from concurrent.futures import ThreadPoolExecutor
+from pathlib import Path
 
 from harness import AdapterTest, python, shell
 
@@ -15,8 +19,50 @@ child = subprocess.Popen(["sleep", "0.3"])
 os.write(1, data * 100000)
 """
 
+# These are words of writer.c. Unwatched, none of the events interrupts a write.
+PLAIN_WRITES = [
+    *itertools.product(["write", "writev"], ["pipe", "socket", "timed", "terminal"]),
+    ("send", "socket"),
+    ("send", "timed"),
+]
+OTHER_WRITES = [("pwritev2", "pipe"), *[(call, "socket") for call in ["sendmsg", "sendmmsg", "sendfile", "splice"]]]
+EVENTS = ["child", "continue", "to_thread", "resize", "ignored", "ignored_pipe"]
+THREADS = [pair for other in ["sleeper", "seeker", "masker"] for pair in ["writer+" + other, other + "+writer"]]
+
 
 class Writes(AdapterTest):
+    def setUp(self):
+        super().setUp()
+        source = Path(__file__).with_name("writer.c")
+        subprocess.run(["cc", "-O2", "-static", "-pthread", "-o", self.folder / "writer", source], check=True)
+
+    def check_each(self, writes, events, threads, output, flags=()):
+        def run(seed, case):
+            command = ["sh", "-c", f'cat "$1" > /dev/null; exec ./writer {case} {seed}', "sh", "{}"]
+            return self.finish(self.start(["-q", *flags, *command]), POINTS)
+
+        cases = [" ".join([*write, *rest]) for write, *rest in itertools.product(writes, events, threads)]
+        with ThreadPoolExecutor(6) as pool:
+            for case, result in zip(cases, pool.map(run, itertools.count(), cases)):
+                with self.subTest(case=case):
+                    self.assertEqual(result, (0, output, b""))
+
+    def test_any_write_is_whole_whatever_ignored_signal_comes(self):
+        self.check_each(PLAIN_WRITES + OTHER_WRITES, EVENTS, ["writer"], b"whole\n")
+
+    def test_a_write_is_whole_whichever_thread_takes_the_signal(self):
+        self.check_each([("write", "pipe"), ("sendmsg", "socket")], EVENTS, THREADS, b"whole\n")
+
+    def test_a_32_bit_write_is_whole(self):
+        if subprocess.run("./writer write32 pipe none writer 0 > /dev/null", shell=True, cwd=self.folder).returncode:
+            self.skipTest("this system has no 32-bit x86 calls")
+        self.check_each([("write32", "pipe"), ("write32", "timed")], EVENTS, ["writer"], b"whole\n")
+
+    def test_a_write_that_would_be_short_anyway_is_not_evidence(self):
+        writes = [("write", "pipe"), ("writev", "pipe"), ("send", "socket"), ("sendmsg", "socket")]
+        events = ["handled", "handled_child", "hang_up"]
+        self.check_each(writes, events, ["writer"], b"short\n", ["--max-copy", "0"])
+
     def test_a_long_write_to_a_slow_reader(self):
         (self.folder / "w.py").write_text(WRITER)
         result = self.adapt(["-q", *shell('python3 w.py "$1" | (sleep 2; wc -c)')], POINTS)
