@@ -23,6 +23,8 @@
     and exit code 125. That also goes for `--file`, and where the pipe can't be made or watched.
 16. A result that the accepted attempt wrote beside its input is never deleted without a word.
 17. The time that a first attempt takes to die never costs me the rerun.
+18. A first attempt is never accepted if watching left one of its writes short. A child's ending isn't
+    evidence by itself.
 
 The limits under "What it can't see" in README.md are exceptions to these.
 

@@ -1,6 +1,7 @@
 // The system calls behind ptrace.stet. Every decision is made in Stet.
 // cc: -D_GNU_SOURCE
 #include "stet.h"
+#include <elf.h>
 #include <errno.h>
 #include <linux/filter.h>
 #include <linux/seccomp.h>
@@ -10,6 +11,8 @@
 #include <sys/prctl.h>
 #include <sys/ptrace.h>
 #include <sys/syscall.h>
+#include <sys/uio.h>
+#include <sys/user.h>
 #include <sys/wait.h>
 #include <unistd.h>
 
@@ -70,6 +73,10 @@ static bool read_last_call(pid_t thread, Call *call) {
   return count == 7;
 }
 
+static StopOrNone stopped(pid_t thread, Cause cause) {
+  return (StopOrNone){.is_some = true, .value = {.thread = thread, .cause = cause}};
+}
+
 static StetOutcome ptrace_next_stop(StetOutcome ok(StopOrNone result)) {
   for (;;) {
     int status;
@@ -82,8 +89,15 @@ static StetOutcome ptrace_next_stop(StetOutcome ok(StopOrNone result)) {
     long signal = WSTOPSIG(status);
     if (event == PTRACE_EVENT_STOP && signal != SIGTRAP) {
       ptrace(PTRACE_LISTEN, thread, 0L, 0L);  // It has been paused, and stays so until SIGCONT.
+    } else if (event == PTRACE_EVENT_STOP) {
+      return ok(stopped(thread, (Cause){.kind = Cause_trapped}));
+    } else if (!event) {
+      siginfo_t info = {0};
+      ptrace(PTRACE_GETSIGINFO, thread, 0L, &info);
+      Signal taken = {.number = signal, .sender = info.si_pid};
+      return ok(stopped(thread, (Cause){.kind = Cause_signaled, .signaled = taken}));
     } else if (event != PTRACE_EVENT_SECCOMP && event != PTRACE_EVENT_EXIT) {
-      ptrace(PTRACE_CONT, thread, 0L, event ? 0L : signal);
+      ptrace_resume(thread, 0);
     } else {
       struct __ptrace_syscall_info info;
       if (describe(thread, &info) < 0) {
@@ -96,11 +110,11 @@ static StetOutcome ptrace_next_stop(StetOutcome ok(StopOrNone result)) {
         call.number = info.seccomp.nr;
         memcpy(&call.arguments, info.seccomp.args, sizeof info.seccomp.args);
       } else if (!read_last_call(thread, &call)) {
-        ptrace_resume(thread);
+        ptrace_resume(thread, 0);
         continue;
       }
 
-      return ok((StopOrNone){.is_some = true, .value = {.thread = thread, .call = call}});
+      return ok(stopped(thread, (Cause){.kind = Cause_calling, .calling = call}));
     }
   }
 }
@@ -111,4 +125,26 @@ static U64OrNone ptrace_peek(int64_t thread, uint64_t address) {
   return (U64OrNone){.is_some = errno == 0, .value = word};
 }
 
-static void ptrace_resume(int64_t thread) { ptrace(PTRACE_CONT, (pid_t)thread, 0L, 0L); }
+static RegistersOrNone ptrace_registers(int64_t thread) {
+  struct __ptrace_syscall_info info;
+  struct user_regs_struct all;
+  if (describe(thread, &info) < 0) return (RegistersOrNone){0};
+
+  Registers found = {.call.abi = info.arch};
+#ifdef __x86_64__
+  if (ptrace(PTRACE_GETREGS, (pid_t)thread, 0L, &all) < 0) return (RegistersOrNone){0};
+  found.call.number = all.orig_rax;
+  found.call.arguments = (U64Array6){{all.rdi, all.rsi, all.rdx, all.r10, all.r8, all.r9}};
+  found.returned = all.rax;
+#else
+  struct iovec room = {&all, sizeof all};
+  if (ptrace(PTRACE_GETREGSET, (pid_t)thread, NT_PRSTATUS, &room) < 0) return (RegistersOrNone){0};
+  found.call.number = all.regs[8];
+  found.returned = all.regs[0];
+#endif
+  return (RegistersOrNone){.is_some = true, .value = found};
+}
+
+static void ptrace_resume(int64_t thread, int64_t signal) {
+  ptrace(PTRACE_CONT, (pid_t)thread, 0L, signal);
+}

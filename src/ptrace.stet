@@ -5,9 +5,20 @@ import glue
 import ./calls { Call }
 import ./filter { Instruction }
 
-// A thread that waits to be resumed, and the call that it's about to make. Each thread also stops
-// as it ends, with the call that it was in, since being killed wipes out an earlier stop.
-pub data Stop { thread: Int, call: Call }
+// A thread that waits to be resumed.
+pub data Stop { thread: Int, cause: Cause }
+
+// - `:calling`: it's about to make this call. Each thread also stops as it ends, with the call that
+//   it was in, since being killed wipes out an earlier stop.
+// - `:signaled`: it's about to take this signal.
+// - `:trapped`: it's new, or its process has been sent SIGCONT.
+pub type Cause = calling(Call) | signaled(Signal) | trapped
+
+pub data Signal { number: Int, sender: Int }
+
+// The call that a thread is on its way back from. A failure is `returned` as a negative number.
+// Only x86-64 is sure to have kept the arguments, and to give no call's number if it wasn't in one.
+pub data Registers { call: Call, returned: Int }
 
 pub port Ptrace {
   // Lets `ancestor` and its descendants trace this process, and puts `filter` on it for good. Until
@@ -17,12 +28,15 @@ pub port Ptrace {
   // Traces `process` and all that it starts. If this process ends first, they're killed.
   attach(process: Int) fails glue.LibraryError
 
-  // Waits for the next stop, and meanwhile passes on the traced threads' signals. Returns none once
-  // they've all ended.
+  // Waits for the next stop. Returns none once all of the traced threads have ended.
   next_stop() -> Stop? fails glue.LibraryError
 
   // Returns the 8 bytes at `address` in a stopped thread's memory, or none if they can't be read.
   peek(thread: Int, address: u64) -> u64?
 
-  resume(thread: Int)
+  // Returns none if the stopped thread has since been killed.
+  registers(thread: Int) -> Registers?
+
+  // The thread takes `signal`, unless that's 0.
+  resume(thread: Int, signal: Int)
 }

@@ -1,4 +1,4 @@
-// Tells whether a traced thread, which is stopped at a call, is trying to seek in the pipe.
+// Tells whether a traced thread, which is stopped, is trying to seek in the pipe.
 
 import io
 import ./calls { Target }
@@ -9,7 +9,7 @@ import ./statx { FileId, Statx }
 pub type Finding = no_seek | in_pipe | unknown
 
 pub fn examine(stop: Stop, pipe: FileId) -> Finding {
-  claim if stop.call.aim() is :at(target) {
+  claim if stop.cause is :calling(call) and call.aim() is :at(target) {
     match target {
       :nothing => result is :no_seek
       :descriptor(number) => look_at(stop.thread, number, pipe) returned result
@@ -34,7 +34,8 @@ pub fn examine(stop: Stop, pipe: FileId) -> Finding {
 }
 
 fn targets_of(stop: Stop) -> List<Target> {
-  match stop.call.aim() {
+  :calling(call) = stop.cause else return []
+  match call.aim() {
     :at(target) => [target]
     :batch(count, address) => targets_in_batch(stop.thread, count, address) else [:unknown]
     :new_ring(address) => [if is_plain_ring(stop.thread, address) { :nothing } else { :unknown }]

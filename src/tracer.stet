@@ -8,6 +8,7 @@ import io
 import system
 import unix
 import ./channel { Broken, Channel }
+import ./mender
 import ./ptrace { Ptrace, Stop }
 import ./seeks { Finding }
 import ./statx { FileId, Statx }
@@ -44,30 +45,35 @@ pub fn run(launcher: Int, pipe_name: Str) {
   // The thread is held until the adapter has signaled the command, and then closed the channel. So
   // it doesn't act on the failed seek, and can still clean up.
   _ = to_adapter.receive()
-  Ptrace.resume(suspect.thread)
-  while Ptrace.next_stop() is some(stop) { Ptrace.resume(stop.thread) }
+  mender.resume(suspect)
+  while Ptrace.next_stop() is some(stop) { mender.resume(stop) }
 }
 
-// Lets the command run until a thread may be seeking in the pipe, and leaves that one stopped.
+// Lets the command run until a thread may be seeking in the pipe, or may have had a write cut
+// short, and leaves that one stopped.
 fn first_suspect(pipe: FileId) -> (Stop, Finding)? {
   // No thread goes on until its call has been examined, and found not to be a seek in the pipe.
-  claim before Ptrace.resume(thread) {
+  claim before Ptrace.resume(thread, _) {
     last seeks.examine(stop, file) returned :no_seek and stop.thread == thread and file == pipe
   }
 
   claim if succeeds and result is none {
     last Ptrace.next_stop returned none
-      and after Ptrace.next_stop returned some(stop) { seeks.examine(stop, pipe) returned :no_seek }
+      and after Ptrace.next_stop returned some(stop) {
+        seeks.examine(stop, pipe) returned :no_seek and mender.look_at(stop) returned true
+      }
   }
 
   claim if succeeds and result is some((stop, finding)) {
-    finding is not :no_seek and seeks.examine(stop, pipe) returned finding
+    (finding is not :no_seek and seeks.examine(stop, pipe) returned finding)
+      or (finding is :unknown and mender.look_at(stop) returned false)
   }
 
   loop {
     stop = try Ptrace.next_stop()
     finding = seeks.examine(stop, pipe)
     if finding is not :no_seek { return (stop, finding) }
-    Ptrace.resume(stop.thread)
+    if not mender.look_at(stop) { return (stop, :unknown) }
+    mender.resume(stop)
   }
 }

@@ -70,7 +70,8 @@ pub fn end_tracer(child: exec.Child) {
 }
 
 // Waits until all of the command's threads have ended. Fails with a Reason as soon as one may be
-// seeking in the pipe, or as `Job.start` would have if the command couldn't be started.
+// seeking in the pipe or be left with a short write, or as `Job.start` would have if the command
+// couldn't be started.
 pub fn Watch.follow(self) {
   claim if succeeds { @was_told(:found(:no_seek)) }
   claim if fails Reason(reason) {

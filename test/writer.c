@@ -24,7 +24,7 @@ static char data[SIZE];  // This is static so that a 32-bit call can point at it
 static struct iovec pieces[PIECES];
 static int ends[2], go[2], trigger[2];
 static long prefilled, written;
-static struct { pid_t writer; long received; } *shared;
+static volatile struct { pid_t writer; int has_returned; long received; } *shared;
 
 // A compiler may count on a call leaving its arguments' registers as they were.
 static long call4(long number, long a, long b, long c, long d) {
@@ -80,7 +80,8 @@ static void cause_event(pid_t process) {
   if (IS(event, "to_thread") || IS(event, "both")) tgkill(process, shared->writer, SIGURG);
   if (IS(event, "both")) usleep(rand() % 2 * 2000);
   if (IS(event, "handled") || IS(event, "both")) tgkill(process, shared->writer, SIGALRM);
-  if (IS(event, "hang_up")) _exit(0);
+  if (IS(event, "hang_up")) close(ends[0]);
+  while (IS(event, "hang_up") && !shared->has_returned) usleep(1000);
 }
 
 static void read_slowly(pid_t process) {
@@ -115,6 +116,7 @@ static void open_sink(void) {
 
 static void *run_writer(void *unused) {
   written = write_once(ends[1]);
+  shared->has_returned = 1;
   close(ends[1]);
   while (wait(NULL) > 0) {}
   int is_right = IS(event, "hang_up") || shared->received == (written < 0 ? 0 : written);

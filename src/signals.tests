@@ -1,0 +1,17 @@
+// This one ignores SIGPIPE, SIGXFSZ and signal 64, and catches SIGINT and SIGWINCH.
+const sample = "Name:\tSigIgn: 0\nTgid:\t700\nPid:\t701\nPPid:\t699\nNStgid:\t700\t5\nThreads:\t2\n"
+  + "SigIgn:\t8000000001001000\nSigCgt:\t0000000008000002\n"
+
+fn disturbing_signals(sender: Int) -> List<Int> {
+  status = Status.parse(sample) else panic("the sample has every field")
+  var found = List<Int>()
+  for number in 1..=64 {
+    if status.is_disturbed_by(Signal { number, sender }) { found.push(number) }
+  }
+
+  found
+}
+
+expect disturbing_signals(sender: 6) == [13, 17, 18, 23, 25, 64]
+expect disturbing_signals(sender: 5) == [17, 18, 23, 64]
+expect Status.parse("Name:\tsh\n") is none
