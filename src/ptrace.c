@@ -45,7 +45,8 @@ static StetOutcome ptrace_attach(int64_t process, StetOutcome ok(void)) {
   sigaction(SIGCHLD, &(struct sigaction){.sa_handler = SIG_DFL, .sa_flags = SA_NOCLDSTOP}, NULL);
 
   long options = PTRACE_O_TRACESECCOMP | PTRACE_O_EXITKILL | PTRACE_O_TRACEFORK |
-                 PTRACE_O_TRACEVFORK | PTRACE_O_TRACECLONE | PTRACE_O_TRACEEXIT;
+                 PTRACE_O_TRACEVFORK | PTRACE_O_TRACECLONE | PTRACE_O_TRACEEXIT |
+                 PTRACE_O_TRACEEXEC | PTRACE_O_TRACESYSGOOD;
 
   // The process is stopped once, to see that its stops can be described, which needs Linux 5.3.
   pid_t pid = process;
@@ -83,7 +84,8 @@ static StetOutcome ptrace_next_stop(StetOutcome ok(StopOrNone result)) {
     pid_t thread = waitpid(-1, &status, __WALL);
     if (thread < 0 && errno == ECHILD) return ok((StopOrNone){0});
     if (thread < 0 && errno != EINTR) return stet_fail("waitpid: %s", strerror(errno));
-    if (thread < 0 || !WIFSTOPPED(status)) continue;
+    if (thread < 0) continue;
+    if (!WIFSTOPPED(status)) return ok(stopped(thread, (Cause){.kind = Cause_ended}));
 
     int event = status >> 16;
     long signal = WSTOPSIG(status);
@@ -91,18 +93,25 @@ static StetOutcome ptrace_next_stop(StetOutcome ok(StopOrNone result)) {
       ptrace(PTRACE_LISTEN, thread, 0L, 0L);  // It has been paused, and stays so until SIGCONT.
     } else if (event == PTRACE_EVENT_STOP) {
       return ok(stopped(thread, (Cause){.kind = Cause_trapped}));
-    } else if (!event) {
+    } else if (event == PTRACE_EVENT_EXEC) {
+      return ok(stopped(thread, (Cause){.kind = Cause_replaced}));
+    } else if (!event && signal != (SIGTRAP | 0x80)) {
       siginfo_t info = {0};
       ptrace(PTRACE_GETSIGINFO, thread, 0L, &info);
       Signal taken = {.number = signal, .sender = info.si_pid};
       return ok(stopped(thread, (Cause){.kind = Cause_signaled, .signaled = taken}));
-    } else if (event != PTRACE_EVENT_SECCOMP && event != PTRACE_EVENT_EXIT) {
+    } else if (event && event != PTRACE_EVENT_SECCOMP && event != PTRACE_EVENT_EXIT) {
       ptrace_resume(thread, 0);
     } else {
       struct __ptrace_syscall_info info;
       if (describe(thread, &info) < 0) {
         if (errno == ESRCH) continue;  // It has just been killed, and will stop again as it ends.
         return stet_fail("ptrace: %s", strerror(errno));
+      }
+
+      if (info.op == PTRACE_SYSCALL_INFO_ENTRY || info.op == PTRACE_SYSCALL_INFO_EXIT) {
+        CauseKind kind = info.op == PTRACE_SYSCALL_INFO_ENTRY ? Cause_entering : Cause_returning;
+        return ok(stopped(thread, (Cause){.kind = kind}));
       }
 
       Call call = {.abi = info.arch};
@@ -130,7 +139,7 @@ static RegistersOrNone ptrace_registers(int64_t thread) {
   struct user_regs_struct all;
   if (describe(thread, &info) < 0) return (RegistersOrNone){0};
 
-  Registers found = {.call.abi = info.arch};
+  Registers found = {.call.abi = info.arch, .position = info.instruction_pointer};
 #ifdef __x86_64__
   if (ptrace(PTRACE_GETREGS, (pid_t)thread, 0L, &all) < 0) return (RegistersOrNone){0};
   found.call.number = all.orig_rax;
@@ -144,6 +153,23 @@ static RegistersOrNone ptrace_registers(int64_t thread) {
 #endif
   return (RegistersOrNone){.is_some = true, .value = found};
 }
+
+static void ptrace_set_registers(int64_t thread, Registers registers) {
+#ifdef __x86_64__
+  struct user_regs_struct all;
+  if (ptrace(PTRACE_GETREGS, (pid_t)thread, 0L, &all) < 0) return;
+
+  uint64_t *word = registers.call.arguments.data;
+  all.rdi = word[0], all.rsi = word[1], all.rdx = word[2];
+  all.r10 = word[3], all.r8 = word[4], all.r9 = word[5];
+  all.orig_rax = registers.call.number;
+  all.rax = registers.returned;
+  all.rip = registers.position;
+  ptrace(PTRACE_SETREGS, (pid_t)thread, 0L, &all);
+#endif
+}
+
+static void ptrace_follow_call(int64_t thread) { ptrace(PTRACE_SYSCALL, (pid_t)thread, 0L, 0L); }
 
 static void ptrace_resume(int64_t thread, int64_t signal) {
   ptrace(PTRACE_CONT, (pid_t)thread, 0L, signal);

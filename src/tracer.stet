@@ -8,7 +8,7 @@ import io
 import system
 import unix
 import ./channel { Broken, Channel }
-import ./mender
+import ./mender { Mender }
 import ./ptrace { Ptrace, Stop }
 import ./seeks { Finding }
 import ./statx { FileId, Statx }
@@ -39,34 +39,38 @@ pub fn run(launcher: Int, pipe_name: Str) {
   pipe = Statx.identify(system.raw_name_bytes(pipe_name)) else fail Broken {}
   Ptrace.attach(launcher)
   to_adapter.send(:ready)
-  (suspect, finding) = first_suspect(pipe) else return to_adapter.send(:found(:no_seek))
+  var mender = Mender.new()
+  (suspect, finding) =
+    first_suspect(pipe, edit mender) else return to_adapter.send(:found(:no_seek))
   to_adapter.send(:found(finding))
 
   // The thread is held until the adapter has signaled the command, and then closed the channel. So
   // it doesn't act on the failed seek, and can still clean up.
   _ = to_adapter.receive()
   mender.resume(suspect)
-  while Ptrace.next_stop() is some(stop) { mender.resume(stop) }
+  while Ptrace.next_stop() is some(stop) {
+    _ = mender.look_at(stop)
+    mender.resume(stop)
+  }
 }
 
 // Lets the command run until a thread may be seeking in the pipe, or may have had a write cut
 // short, and leaves that one stopped.
-fn first_suspect(pipe: FileId) -> (Stop, Finding)? {
+fn first_suspect(pipe: FileId, edit mender: Mender) -> (Stop, Finding)? {
   // No thread goes on until its call has been examined, and found not to be a seek in the pipe.
-  claim before Ptrace.resume(thread, _) {
-    last seeks.examine(stop, file) returned :no_seek and stop.thread == thread and file == pipe
-  }
+  claim before Ptrace.resume(thread, _) { was_cleared(thread, pipe) }
+  claim before Ptrace.follow_call(thread) { was_cleared(thread, pipe) }
 
   claim if succeeds and result is none {
     last Ptrace.next_stop returned none
       and after Ptrace.next_stop returned some(stop) {
-        seeks.examine(stop, pipe) returned :no_seek and mender.look_at(stop) returned true
+        seeks.examine(stop, pipe) returned :no_seek and Mender.look_at(_, stop) returned true
       }
   }
 
   claim if succeeds and result is some((stop, finding)) {
     (finding is not :no_seek and seeks.examine(stop, pipe) returned finding)
-      or (finding is :unknown and mender.look_at(stop) returned false)
+      or (finding is :unknown and Mender.look_at(_, stop) returned false)
   }
 
   loop {
@@ -76,4 +80,8 @@ fn first_suspect(pipe: FileId) -> (Stop, Finding)? {
     if not mender.look_at(stop) { return (stop, :unknown) }
     mender.resume(stop)
   }
+}
+
+spec fn was_cleared(thread: Int, pipe: FileId) -> Bool {
+  last seeks.examine(stop, file) returned :no_seek and stop.thread == thread and file == pipe
 }

@@ -3,6 +3,7 @@
 // "whole", "short" or "failed", or else "wrong" if what arrived isn't just what the call reported.
 #define _GNU_SOURCE
 #include <fcntl.h>
+#include <poll.h>
 #include <pthread.h>
 #include <pty.h>
 #include <signal.h>
@@ -80,6 +81,7 @@ static void cause_event(pid_t process) {
   if (IS(event, "to_thread") || IS(event, "both")) tgkill(process, shared->writer, SIGURG);
   if (IS(event, "both")) usleep(rand() % 2 * 2000);
   if (IS(event, "handled") || IS(event, "both")) tgkill(process, shared->writer, SIGALRM);
+  if (IS(event, "quit")) _exit(0);
   if (IS(event, "hang_up")) close(ends[0]);
   while (IS(event, "hang_up") && !shared->has_returned) usleep(1000);
 }
@@ -87,6 +89,7 @@ static void cause_event(pid_t process) {
 static void read_slowly(pid_t process) {
   static char got[2 * SIZE];
   long size = 0, count = read(go[0], got, 1);
+  poll(&(struct pollfd){ends[0], POLLIN}, 1, -1);
   for (int round = 0; round < ROUNDS; round++) {
     usleep(30000);
     cause_event(process);
@@ -94,6 +97,7 @@ static void read_slowly(pid_t process) {
     if ((count = read(ends[0], got + size, 1 + rand() % 60000)) > 0) size += count;
   }
 
+  while (strstr(event, "handled") && !shared->has_returned) usleep(1000);
   while ((count = read(ends[0], got + size, sizeof got - size)) > 0) size += count;
   size -= prefilled;
   shared->received = memcmp(got + prefilled, data, size) ? -1 : size;
@@ -119,7 +123,8 @@ static void *run_writer(void *unused) {
   shared->has_returned = 1;
   close(ends[1]);
   while (wait(NULL) > 0) {}
-  int is_right = IS(event, "hang_up") || shared->received == (written < 0 ? 0 : written);
+  int was_read = !IS(event, "hang_up") && !IS(event, "quit");
+  int is_right = !was_read || shared->received == (written < 0 ? 0 : written);
   puts(!is_right ? "wrong" : written == SIZE ? "whole" : written > 0 ? "short" : "failed");
   exit(0);
 }

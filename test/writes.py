@@ -2,6 +2,7 @@
 """Being watched never leaves a command's write short."""
 
 import itertools
+import platform
 import subprocess
 import unittest
 from concurrent.futures import ThreadPoolExecutor
@@ -10,6 +11,8 @@ from pathlib import Path
 from harness import AdapterTest, python, shell
 
 POINTS = b"10\n20\n30\n"
+LOST = b"pipe-it-anyway: the system lost track of how the pipe was used; rerunning with a file\n"
+NO_RERUN = ["--max-copy", "0"]
 
 # Its child ends while the write is waiting for room.
 WRITER = """
@@ -50,6 +53,15 @@ class Writes(AdapterTest):
     def test_any_write_is_whole_whatever_ignored_signal_comes(self):
         self.check_each(PLAIN_WRITES + OTHER_WRITES, EVENTS, ["writer"], b"whole\n")
 
+    @unittest.skipUnless(platform.machine() == "x86_64", "elsewhere the command is rerun")
+    def test_a_plain_write_is_finished_without_a_rerun(self):
+        self.check_each(PLAIN_WRITES, EVENTS, ["writer"], b"whole\n", NO_RERUN)
+        self.check_each([("write", "pipe"), ("writev", "pipe")], ["both", "quit"], ["writer"] * 5, b"short\n", NO_RERUN)
+
+    def test_any_other_write_is_rerun(self):
+        result = self.adapt(shell('cat "$1"; ./writer sendmsg socket resize writer 0'), POINTS)
+        self.assertEqual((result, self.attempts()), ((0, POINTS + b"whole\n", LOST), ["pipe", "file"]))
+
     def test_a_write_is_whole_whichever_thread_takes_the_signal(self):
         self.check_each([("write", "pipe"), ("sendmsg", "socket")], EVENTS, THREADS, b"whole\n")
 
@@ -61,7 +73,7 @@ class Writes(AdapterTest):
     def test_a_write_that_would_be_short_anyway_is_not_evidence(self):
         writes = [("write", "pipe"), ("writev", "pipe"), ("send", "socket"), ("sendmsg", "socket")]
         events = ["handled", "handled_child", "hang_up"]
-        self.check_each(writes, events, ["writer"], b"short\n", ["--max-copy", "0"])
+        self.check_each(writes, events, ["writer"], b"short\n", NO_RERUN)
 
     def test_a_long_write_to_a_slow_reader(self):
         (self.folder / "w.py").write_text(WRITER)
@@ -86,7 +98,7 @@ time.sleep(0.5)
 for child in children: child.wait()
 print(data, end="")
 """
-        self.assertEqual(self.adapt(["--max-copy", "0", *python(script)], POINTS), (0, POINTS, b""))
+        self.assertEqual(self.adapt([*NO_RERUN, *python(script)], POINTS), (0, POINTS, b""))
 
 
 unittest.main()
