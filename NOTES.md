@@ -39,6 +39,13 @@ The limits under "What it can't see" in README.md are exceptions to these.
   asks not to be traced, as LeakSanitizer's does, or if it calls the system as x32 or 32-bit Arm, or
   uses 32-bit AIO. So it has after a hidden process's seek in any file, and an inner adapter is
   hidden from all but root.
+- It has also lost track if a signal that the process ignores finds a write unfinished, and the
+  adapter can't finish it: one of 2 GiB or more, or any but x86-64's `write`, `writev` and plain
+  `send`. In a parent with several threads, a child's ending counts for a write in any of them. It
+  doesn't matter whether the write would have been short anyway, and on Arm, in a 32-bit program or
+  for `sendmmsg` and AIO, even a whole one counts.
+- So it has if a process with several threads ignores a signal that's sent to all of it, since that
+  may have cut short any thread's write. SIGCONT and the SIGCHLD for a child's ending don't count.
 - When there was no first attempt, the notice ends "running with a file", and not "rerunning".
 - With `--file`, a `--creates` path isn't looked at, so its folder needn't exist.
 - The rerun is always the accepted attempt, even if it fails or reads only a part. So its output

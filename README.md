@@ -92,8 +92,12 @@ The first attempt is watched with ptrace and seccomp, which takes Linux 5.3. If 
 as it does inside another adapter's first attempt or under `strace -f`, the command is run once,
 with a file. The rerun is never watched. Watching has these costs:
 - **The first attempt can't gain privileges, as with `sudo`, and can't be debugged.**
-- A signal that the command ignores, such as SIGCHLD, can cut short a long write or an `epoll_wait`,
-  as it does under a debugger. That only matters to a tool that doesn't check for it.
+- A signal that the command ignores, such as SIGCHLD, can interrupt an `epoll_wait`, as it does under
+  a debugger. So it can a `sigtimedwait`, a wait on a socket that has a time limit, or a long read of
+  `/dev/urandom` or with `MSG_WAITALL`. That only matters to a tool that doesn't check for it.
+- Such a signal can interrupt a long write too, but never leaves it short. On x86-64 the adapter has
+  a `write`, `writev` or plain `send` finished. For any other, such as `sendfile`, it reruns the
+  command and says that the system lost track. A child's ending isn't evidence by itself.
 - Each seek in the command's own files takes about 23 microseconds more, and each process that it
   starts about 0.4 ms. Reading, writing and asking for the position are about as fast as ever.
 
@@ -189,6 +193,11 @@ tested. Three gaps apply to them all:
 17. **A slow death doesn't cost the rerun.** Stopping a command fails only if the system refuses to
     signal one of its processes. Only tested: that they've all died by the time that the adapter goes
     on. That test keeps one from dying for 14 s.
+18. **Watching leaves no write short.** A watched attempt is accepted only if the tracer looked at each
+    stop, and found no write that it couldn't finish. On x86-64, a `write` that it looks at counts as
+    short just if it wrote only a part or failed as interrupted, and is gone on with from exactly the
+    next byte. Only tested: the other ways to write, the count that the command is given in the end,
+    which signals count as ignored, and that each interrupted thread does stop for the tracer.
 
 The scripts in test/ run real commands for what's only tested. They need Python 3, Perl and a C
 compiler that can link statically, and most of endings.py is skipped without strace. The proofs
@@ -202,6 +211,8 @@ assume that the five C files, which call inotify, fanotify, statx, raise and ptr
   it passed the pipe to, or by one that escaped the tracer through `clone3`. So is one whose
   descriptor or ring another thread changes in that instant, or one by a process that /proc hides
   and that's killed in that instant.
+- A write that was cut short is missed if, in the instant that a child ends, one thread of its parent
+  wakes and starts the write, and another wakes and changes which signals it blocks.
 - A copy of the pipe itself, as by `cp -a`, isn't seen. A command that reads its input and then
   keeps it that way has an empty named pipe.
 - A file of yours that's moved to a `--creates` path is removed if the file system records no

@@ -3,7 +3,8 @@
 // is sent back to write the rest, and then finds that its one call wrote it all.
 
 import ./calls { Call }
-import ./ptrace { Ptrace, Registers, Stop }
+import ./endings
+import ./ptrace { Ptrace, Registers, Signal, Stop }
 import ./signals { Status }
 import ./writes
 
@@ -28,8 +29,7 @@ pub fn Mender.look_at(edit self, stop: Stop) -> Bool {
     }
     :signaled(signal) => {
       @put_back(thread)
-      status = Status.of(thread) else return shortfall_of(thread) is :nothing
-      not status.is_disturbed_by(signal) or @mend(thread)
+      @look_at_signal(thread, signal)
     }
     :replaced | :ended => {
       _ = @sent_back.swap_remove(thread)
@@ -38,9 +38,17 @@ pub fn Mender.look_at(edit self, stop: Stop) -> Bool {
   }
 }
 
-fn shortfall_of(thread: Int) -> writes.Shortfall {
-  now = Ptrace.registers(thread) else return :nothing
-  writes.shortfall(thread, now.call, now.returned)
+fn Mender.look_at_signal(edit self, thread: Int, signal: Signal) -> Bool {
+  now = Ptrace.registers(thread) else return true
+  can_wake_another = signals.can_wake_another(signal)
+  if not can_wake_another and writes.shortfall(thread, now.call, now.returned) is :nothing {
+    return true
+  }
+
+  status = Status.of(thread) else return false
+  if not status.is_disturbed_by(signal) { return true }
+  if can_wake_another and status.threads > 1 { return false }
+  @mend(thread)
 }
 
 fn Mender.mend(edit self, thread: Int) -> Bool {
@@ -95,7 +103,7 @@ pub fn Mender.resume(self, stop: Stop) {
   if @sent_back.has(stop.thread) { return Ptrace.follow_call(stop.thread) }
   match stop.cause {
     :signaled(signal) => Ptrace.resume(stop.thread, signal.number)
-    :ended => {}
+    :ended => endings.reap(stop.thread)
     else => Ptrace.resume(stop.thread, 0)
   }
 }

@@ -80,15 +80,20 @@ static StopOrNone stopped(pid_t thread, Cause cause) {
 
 static StetOutcome ptrace_next_stop(StetOutcome ok(StopOrNone result)) {
   for (;;) {
-    int status;
-    pid_t thread = waitpid(-1, &status, __WALL);
-    if (thread < 0 && errno == ECHILD) return ok((StopOrNone){0});
-    if (thread < 0 && errno != EINTR) return stet_fail("waitpid: %s", strerror(errno));
-    if (thread < 0) continue;
-    if (!WIFSTOPPED(status)) return ok(stopped(thread, (Cause){.kind = Cause_ended}));
+    siginfo_t change;
+    if (waitid(P_ALL, 0, &change, WEXITED | WNOWAIT | __WALL) < 0) {
+      if (errno == EINTR) continue;
+      return errno == ECHILD ? ok((StopOrNone){0}) : stet_fail("waitid: %s", strerror(errno));
+    }
 
-    int event = status >> 16;
-    long signal = WSTOPSIG(status);
+    pid_t thread = change.si_pid;
+    if (change.si_code != CLD_TRAPPED) return ok(stopped(thread, (Cause){.kind = Cause_ended}));
+
+    // Only an ending is left in place. The thread may have been killed since the first look.
+    if (waitid(P_PID, thread, &change, WSTOPPED | WNOHANG | __WALL) < 0 || !change.si_pid) continue;
+
+    int event = change.si_status >> 8;
+    long signal = change.si_status & 0xff;
     if (event == PTRACE_EVENT_STOP && signal != SIGTRAP) {
       ptrace(PTRACE_LISTEN, thread, 0L, 0L);  // It has been paused, and stays so until SIGCONT.
     } else if (event == PTRACE_EVENT_STOP) {
@@ -98,7 +103,7 @@ static StetOutcome ptrace_next_stop(StetOutcome ok(StopOrNone result)) {
     } else if (!event && signal != (SIGTRAP | 0x80)) {
       siginfo_t info = {0};
       ptrace(PTRACE_GETSIGINFO, thread, 0L, &info);
-      Signal taken = {.number = signal, .sender = info.si_pid};
+      Signal taken = {.number = signal, .code = info.si_code, .sender = info.si_pid};
       return ok(stopped(thread, (Cause){.kind = Cause_signaled, .signaled = taken}));
     } else if (event && event != PTRACE_EVENT_SECCOMP && event != PTRACE_EVENT_EXIT) {
       ptrace_resume(thread, 0);
@@ -170,6 +175,10 @@ static void ptrace_set_registers(int64_t thread, Registers registers) {
 }
 
 static void ptrace_follow_call(int64_t thread) { ptrace(PTRACE_SYSCALL, (pid_t)thread, 0L, 0L); }
+
+static void ptrace_interrupt(int64_t thread) { ptrace(PTRACE_INTERRUPT, (pid_t)thread, 0L, 0L); }
+
+static void ptrace_reap(int64_t thread) { waitpid(thread, NULL, WNOHANG | __WALL); }
 
 static void ptrace_resume(int64_t thread, int64_t signal) {
   ptrace(PTRACE_CONT, (pid_t)thread, 0L, signal);

@@ -5,13 +5,13 @@ import glue
 import ./calls { Call }
 import ./filter { Instruction }
 
-// A thread that waits to be resumed, or has ended.
+// A thread that waits to be resumed, or has ended and waits to be reaped.
 pub data Stop { thread: Int, cause: Cause }
 
 // - `:calling`: it's about to make this call. Each thread also stops as it ends, with the call that
 //   it was in, since being killed wipes out an earlier stop.
 // - `:signaled`: it's about to take this signal.
-// - `:trapped`: it's new, or its process has been sent SIGCONT.
+// - `:trapped`: it's new or was interrupted, or its process has been sent SIGCONT.
 // - `:entering`, `:returning`: it's at the start or the end of a call that's being followed.
 // - `:replaced`: its process has started another program, so it may not be the thread that had this
 //   number before.
@@ -24,7 +24,8 @@ pub type Cause =
   | replaced
   | ended
 
-pub data Signal { number: Int, sender: Int }
+// `code` says how it was sent, as si_code does.
+pub data Signal { number: Int, code: Int, sender: Int }
 
 // The call that a thread is on its way back from, and the `position` of its next instruction. A
 // failure is `returned` as a negative number. Only x86-64 is sure to have kept the arguments, and
@@ -39,7 +40,7 @@ pub port Ptrace {
   // Traces `process` and all that it starts. If this process ends first, they're killed.
   attach(process: Int) fails glue.LibraryError
 
-  // Waits for the next stop. Returns none once all of the traced threads have ended.
+  // Waits for the next stop. Returns none once all of the traced threads have been reaped.
   next_stop() -> Stop? fails glue.LibraryError
 
   // Returns the 8 bytes at `address` in a stopped thread's memory, or none if they can't be read.
@@ -56,4 +57,9 @@ pub port Ptrace {
 
   // Resumes it without a signal, and has it stop again at the next start or end of a call.
   follow_call(thread: Int)
+
+  // Makes a traced thread stop before it runs any more of its program, without waiting for that.
+  interrupt(thread: Int)
+
+  reap(thread: Int)
 }

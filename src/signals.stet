@@ -5,9 +5,26 @@ import io
 import unix { SignalKind }
 import ./ptrace { Signal }
 
+const sent_to_thread = -6  // SI_TKILL
+
+// Whether `signal` can wake another thread than the one that takes it, with no stop to show for it.
+// SIGCONT stops every thread, and `endings` sees to the SIGCHLD for a child that has ended.
+pub fn can_wake_another(signal: Signal) -> Bool {
+  kind = SignalKind.of_number(signal.number)
+  is_ending = kind == :chld and 1 <= signal.code <= 3  // CLD_EXITED, CLD_KILLED or CLD_DUMPED
+  signal.code != sent_to_thread and kind != :cont and not is_ending
+}
+
 // What /proc says of a thread. `own_id` is its process's ID in the namespace that it runs in. Each
 // set of signals is in hexadecimal, with a bit for each.
-pub type Status { own_id: Int, ignored: Text, caught: Text }
+pub type Status {
+  pub readonly process: Int,
+  pub readonly parent: Int,
+  pub readonly threads: Int,
+  own_id: Int,
+  ignored: Text,
+  caught: Text,
+}
 
 // Returns none if the thread is hidden.
 pub fn Status.of(thread: Int) -> Status? {
@@ -17,6 +34,9 @@ pub fn Status.of(thread: Int) -> Status? {
 
 fn Status.parse(text: Str) -> Status? {
   Status {
+    process: try field(text, "Tgid")?.to_int(),
+    parent: try field(text, "PPid")?.to_int(),
+    threads: try field(text, "Threads")?.to_int(),
     own_id: try (try (field(text, "NStgid") else field(text, "Tgid"))).to_int(),
     ignored: try field(text, "SigIgn"),
     caught: try field(text, "SigCgt"),
@@ -39,7 +59,7 @@ pub fn Status.is_disturbed_by(self, signal: Signal) -> Bool {
   @ignores(signal.number)
 }
 
-fn Status.ignores(self, number: Int) -> Bool {
+pub fn Status.ignores(self, number: Int) -> Bool {
   is_harmless = SignalKind.of_number(number) is some(:chld | :cont | :urg | :winch)
   has_signal(@ignored, number) or (is_harmless and not has_signal(@caught, number))
 }

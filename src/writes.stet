@@ -39,6 +39,9 @@ table form(abi: Abi, number: u32) -> Form? {
   _       | _                        => none
 }
 
+// Whether a call with this number writes, in any ABI.
+pub fn may_write(number: u32) -> Bool { Abi.all.any(abi => form(abi, number) is not none) }
+
 // What a call has left unwritten. `:rest` has a call that writes the next part of that, or all of
 // it.
 pub type Shortfall = nothing | rest(Call) | unknown

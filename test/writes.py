@@ -65,6 +65,11 @@ class Writes(AdapterTest):
     def test_a_write_is_whole_whichever_thread_takes_the_signal(self):
         self.check_each([("write", "pipe"), ("sendmsg", "socket")], EVENTS, THREADS, b"whole\n")
 
+    @unittest.skipUnless(platform.machine() == "x86_64", "elsewhere the command is rerun")
+    def test_a_plain_write_is_finished_without_a_rerun_among_threads(self):
+        writes = [("write", "pipe"), ("writev", "socket"), ("send", "timed")]
+        self.check_each(writes, ["child", "continue", "to_thread"], THREADS, b"whole\n", NO_RERUN)
+
     def test_a_32_bit_write_is_whole(self):
         if subprocess.run("./writer write32 pipe none writer 0 > /dev/null", shell=True, cwd=self.folder).returncode:
             self.skipTest("this system has no 32-bit x86 calls")
@@ -99,6 +104,27 @@ for child in children: child.wait()
 print(data, end="")
 """
         self.assertEqual(self.adapt([*NO_RERUN, *python(script)], POINTS), (0, POINTS, b""))
+
+    def test_nor_are_they_when_several_threads_start_them(self):
+        script = """
+import subprocess
+from concurrent.futures import ThreadPoolExecutor
+data = open(path, "rb").read() * 30_000
+count = lambda _: subprocess.run(["wc", "-c"], input=data, capture_output=True).stdout
+print(set(map(int, ThreadPoolExecutor(4).map(count, range(100)))))
+"""
+        self.assertEqual(self.adapt([*NO_RERUN, *python(script)], POINTS), (0, b"{270000}\n", b""))
+
+    def test_a_thread_that_waits_for_events_is_not_woken_by_the_child_of_another(self):
+        script = """
+import ctypes, threading
+libc, event = ctypes.CDLL(None), ctypes.create_string_buffer(16)
+waiter = threading.Thread(target=lambda: print(libc.epoll_wait(libc.epoll_create(1), event, 1, 1500)))
+open(path).read()
+if not os.fork(): time.sleep(0.7); os._exit(0)
+waiter.start(); os.wait(); waiter.join()
+"""
+        self.assertEqual(self.adapt(python(script), POINTS), (0, b"0\n", b""))
 
 
 unittest.main()
