@@ -1,30 +1,20 @@
 #!/usr/bin/env python3
 """Which commands are served by the pipe, which are rerun, and what comes out."""
 
-import ctypes
 import itertools
-import os
 import select
 import subprocess
 import time
 import unittest
 from pathlib import Path
 
-from harness import LARGE, SMALL, AdapterTest, python, shell
+from harness import LARGE, SMALL, AdapterTest, has_fanotify, python, shell
 
 EARLY = "quit without reading all of the input"
 COMPLAINED = "complained about seeking"
 WRITES = "opened the pipe for writing"
 REOPENED = "opened the pipe again"
 MOVED = "moved or linked its input"
-
-
-def has_fanotify():
-    report_fid = 0x200
-    descriptor = ctypes.CDLL(None).fanotify_init(report_fid, os.O_RDONLY)
-    if descriptor >= 0:
-        os.close(descriptor)
-    return descriptor >= 0
 
 
 class Attempts(AdapterTest):

@@ -1,10 +1,13 @@
 """Runs the built adapter, and checks after each test that it left no file or process behind."""
 
 import ctypes
+import errno
 import os
+import platform
 import random
 import resource
 import signal
+import struct
 import subprocess
 import tempfile
 import time
@@ -14,6 +17,10 @@ from pathlib import Path
 PROGRAM = os.environ["PROGRAM"]
 PATIENCE = 40  # Seconds. Only a hang should reach this, even on a slow machine.
 STOP_SIGNALS = [signal.Signals["SIG" + name] for name in "INT TERM HUP QUIT XCPU USR1 USR2".split()]
+CALLS = {
+    "x86_64": {"fanotify_init": 300, "kill": 62, "ptrace": 101, "seccomp": 317},
+    "aarch64": {"fanotify_init": 262, "kill": 129, "ptrace": 117, "seccomp": 277},
+}
 
 SMALL = b"elevation 1\nelevation 2\n"  # This fits in a pipe's buffer.
 LARGE = random.Random(1).randbytes(3_000_017)  # This doesn't.
@@ -53,6 +60,25 @@ def without_the_right_to_trace():
     drop_from_bounding_set, sys_ptrace = 24, 19
     if os.geteuid() == 0:
         assert ctypes.CDLL(None).prctl(drop_from_bounding_set, sys_ptrace, 0, 0, 0) == 0
+
+
+def refuse(name):
+    """Makes one system call fail from here on, as a container may."""
+    restore_signals()
+    number = CALLS[platform.machine()][name]
+    steps = [(0x20, 0, 0, 0), (0x15, 0, 1, number), (6, 0, 0, 0x50000 | errno.EPERM), (6, 0, 0, 0x7FFF0000)]
+    code = ctypes.create_string_buffer(b"".join(struct.pack("HBBI", *step) for step in steps))
+    libc, no_new_privileges, set_seccomp = ctypes.CDLL(None), 38, 22
+    assert libc.prctl(no_new_privileges, 1, 0, 0, 0) == 0
+    assert libc.prctl(set_seccomp, 2, struct.pack("HP", len(steps), ctypes.addressof(code)), 0, 0) == 0
+
+
+def has_fanotify():
+    report_fid = 0x200
+    descriptor = ctypes.CDLL(None).fanotify_init(report_fid, os.O_RDONLY)
+    if descriptor >= 0:
+        os.close(descriptor)
+    return descriptor >= 0
 
 
 class AdapterTest(unittest.TestCase):

@@ -1,40 +1,21 @@
 #!/usr/bin/env python3
 """Being watched changes nothing for a command, and a file is used where it can't be watched."""
 
-import ctypes
-import errno
 import itertools
 import os
-import platform
 import resource
 import shutil
 import signal
-import struct
 import subprocess
 import time
 import unittest
 
-from harness import LARGE, PROGRAM, SMALL, AdapterTest, python, restore_signals, shell
+from harness import LARGE, PROGRAM, SMALL, AdapterTest, python, refuse, restore_signals, shell
 
 UNWATCHED = b"pipe-it-anyway: the system can't watch for seeks; running with a file\n"
-CALLS = {
-    "x86_64": {"kill": 62, "ptrace": 101, "seccomp": 317},
-    "aarch64": {"kill": 129, "ptrace": 117, "seccomp": 277},
-}
 
 # Says whether a process is traced, may gain privileges and is filtered.
 RESTRAINTS = "grep -E '^(TracerPid|NoNewPrivs|Seccomp):' /proc/self/status"
-
-
-def refuse(name):
-    """Makes one system call fail from here on, as a container may."""
-    restore_signals()
-    number = CALLS[platform.machine()][name]
-    steps = [(0x20, 0, 0, 0), (0x15, 0, 1, number), (6, 0, 0, 0x50000 | errno.EPERM), (6, 0, 0, 0x7FFF0000)]
-    code = ctypes.create_string_buffer(b"".join(struct.pack("HBBI", *step) for step in steps))
-    libc, no_new_privileges, set_seccomp = ctypes.CDLL(None), 38, 22
-    assert libc.prctl(no_new_privileges, 1, 0, 0, 0) == 0
-    assert libc.prctl(set_seccomp, 2, struct.pack("HP", len(steps), ctypes.addressof(code)), 0, 0) == 0
 
 
 class Watching(AdapterTest):
