@@ -9,7 +9,8 @@
 5. The first attempt is over, with every process that it started, before the rerun begins.
 6. When the adapter ends or is interrupted, no pipe, copy or child is left.
 7. The adapter removes only what I said the command creates, and only if that name was free before.
-8. A first attempt that leaves its input moved or linked is never accepted.
+8. A first attempt is never accepted if it leaves its input moved or linked, or if it opened the pipe
+   again under any name.
 9. The adapter never deletes what the file system shows to be older than my command, and setting it
    aside overwrites nothing.
 10. A process that can still write to my command's output is never killed just for being slow.

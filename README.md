@@ -36,10 +36,14 @@ There's no timeout. The command is rerun, once, if it:
 - ends without having read every byte, whatever its exit code,
 - tries to seek in the pipe, even if it keeps quiet about it,
 - complains about seeking on standard error, as in "Illegal seek",
-- opens the pipe a second time, where it would stall or get the middle of the data,
+- opens the pipe a second time under any name, where it would stall or get the middle of the data,
 - opens the pipe for writing, or
-- ends with its input moved, deleted, replaced or given another name by a hard link, since what it
-  kept would be an empty pipe.
+- moves, deletes or replaces its input, or makes a hard link to it, since what it kept would be an
+  empty pipe.
+
+Every move of the input or of its folder counts, and so does every hard link, even one that's undone,
+since a second open through it can't be counted. A symbolic link doesn't, and nor does changing the
+input's mode or times.
 
 The command may run twice, so anything else that it does, such as an upload, may happen twice, and
 the first time with the wrong data. Name its outputs with `--creates`, or the rerun finds what the
@@ -120,7 +124,7 @@ The numbers are those of the rules in NOTES.md. Each item says what's proved, an
 tested. Three gaps apply to them all:
 - The proofs are about what the adapter decides from what the system reports. That it watches the
   right things, and that the reports match what the command did, is only tested. See "What it can't
-  see" below, and the bugs in REVIEWS.md.
+  see" below.
 - That a run gets to a result is only tested. The proofs allow a hang, an error or a panic.
 - That the options reach the proved code as you typed them is only tested.
 
@@ -135,8 +139,8 @@ tested. Three gaps apply to them all:
    and the rerun's exit code is kept. You get what was kept, unless a signal or an error comes first
    or the output can't be written. Only tested: that each stream goes to the right place.
 3. **A part isn't believed.** The first attempt is accepted only if the adapter counted one open of
-   the pipe, and as many bytes taken from it as the whole input has. The count of opens can be too
-   low, as it is in bug 1 of REVIEWS.md.
+   the pipe, and as many bytes taken from it as the whole input has. Only tested: that the count of
+   opens is right unless 8 applies.
 4. **A rerun takes evidence.** The command is started at most twice. The first attempt is rejected
    only if the adapter found one of the things under "When it reruns", lost track, or couldn't make
    or watch the pipe, and that's the reason it gives. So no timeout causes a rerun. Only tested: that
@@ -154,9 +158,10 @@ tested. Three gaps apply to them all:
    named it, the name must have been free before the command started, and its folder must still be
    the same one. Only tested: that new outputs do get removed, and that no link is followed.
 8. **A moved input isn't believed.** The first attempt is accepted only if, once it has ended, the
-   pipe is found where the adapter put it, with no new hard link. A move or a link that was undone by
-   then doesn't count. Only tested: that moving the pipe's folder is noticed even if a symbolic link
-   takes its place.
+   pipe is found where the adapter put it, with no new hard link. Nor is it accepted if the system
+   reported a move, or more uses of the pipe than of its own names. Only tested: that a link or a move
+   that was undone shows in that way, and that moving the pipe's folder is noticed even if a symbolic
+   link takes its place.
 9. **Nothing older is deleted.** An output is removed only if a search of it found nothing that was
    created before the command started, and is set aside only if it found something. Setting aside
    overwrites nothing. Only tested: that the search reaches every file, that the starting time falls
@@ -225,6 +230,9 @@ assume that the five C files, which call inotify, fanotify, statx, raise and ptr
 - Complaints are only recognized in English.
 - Two opens in the same microsecond, whose closes coincide too, can be counted as one. That takes
   two threads of one process, or else a system without fanotify, such as a default Docker container.
+- Without fanotify, or before Linux 5.9, a second open is also missed if it's through the adapter's
+  own name for the pipe, or through a hard link that's made and removed just after changes to the
+  input's mode or times. Such a link may be missed on any system if nothing opens it.
 - A command that opens the pipe to both read and write, and writes while it's full, is found through
   /proc. If it's hidden there, as under sudo, it hangs until you interrupt it.
 - In the rerun, who has the output is found through /proc too. A leftover whose descriptors are

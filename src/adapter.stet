@@ -186,12 +186,14 @@ fn try_pipe(request: Request, edit input: Input, scratch: Path) -> Attempt {
   // It's stopped only if launching or serving it failed, and so never just for taking its time.
   claim before Job.stop { supervise failed _ or Watch.new failed _ }
 
-  // The command is believed only if the pipe reported one open, and as many bytes as the whole
-  // input.
+  // The command is believed only if the pipe reported one open and no other name, and as many bytes
+  // as the whole input.
   claim if succeeds and result is :accepted(_) {
     input.is_complete
       and evidence.judge returned :accept
-      and any Pipe.finish returned report { report.0.opens == 1 and report.1 == input.size }
+      and any Pipe.finish returned report {
+        report.0.opens == 1 and not report.0.had_other_name and report.1 == input.size
+      }
   }
 
   // Unless seeks are ignored, it's believed only if it was watched to its end, and made none.

@@ -20,8 +20,14 @@ pub table next_step(reason: Reason) -> LogLine {
   else                                => "rerunning with a file"
 }
 
-// What the command has done with the pipe so far.
-pub data Usage { opens: Int = 0, opened_to_write: Bool = false, has_gaps: Bool = false }
+// What the command has done with the pipe so far. `had_other_name` is whether it has moved or
+// linked it, even if that was undone. `opens` may then be too low.
+pub data Usage {
+  opens: Int = 0,
+  opened_to_write: Bool = false,
+  has_gaps: Bool = false,
+  had_other_name: Bool = false,
+}
 
 // Returns the reason to stop a command that's still running, if there is one.
 pub fn Usage.misuse(self) -> Reason? {
@@ -51,6 +57,9 @@ pub fn judge(facts: Facts) -> Verdict {
   // Nor is a command that may have kept the pipe, in the belief that it holds the data.
   claim if result is :accept { facts.is_in_place }
 
+  // Nor one that may have opened it again through another name.
+  claim if result is :accept { not facts.usage.had_other_name }
+
   // A command that read the data once, from start to end, is run twice for nothing else.
   claim if facts.usage == Usage { opens: 1 } and facts.bytes_read == facts.input_size {
     result == if facts.is_in_place { :accept } else { :rerun(:moved) }
@@ -63,7 +72,7 @@ pub fn judge(facts: Facts) -> Verdict {
       :reopened => facts.usage.opens > 1
       :wants_to_write => facts.usage.opened_to_write
       :lost_track => facts.usage.has_gaps
-      :moved => not facts.is_in_place
+      :moved => not facts.is_in_place or facts.usage.had_other_name
       :complained | :seeked | :no_pipe | :unwatched | :untraced => false
     }
   }
@@ -72,5 +81,5 @@ pub fn judge(facts: Facts) -> Verdict {
 
   // Even for an empty input the pipe has to be opened, or the command may have just refused it.
   if facts.usage.opens != 1 or facts.bytes_read != facts.input_size { return :rerun(:quit_early) }
-  if facts.is_in_place { :accept } else { :rerun(:moved) }
+  if facts.is_in_place and not facts.usage.had_other_name { :accept } else { :rerun(:moved) }
 }

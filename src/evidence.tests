@@ -11,6 +11,7 @@ expect after_reading(0, 0, Usage { opens: 0 }) == :rerun(:quit_early)
 expect after_reading(10, 10, Usage { opens: 2 }) == :rerun(:reopened)
 expect after_reading(10, 10, Usage { opens: 1, opened_to_write: true }) == :rerun(:wants_to_write)
 expect after_reading(10, 10, Usage { opens: 1, has_gaps: true }) == :rerun(:lost_track)
+expect after_reading(10, 10, Usage { opens: 1, had_other_name: true }) == :rerun(:moved)
 
 fn after_moving(bytes_read: Int, opens: Int) -> Verdict {
   judge(Facts { usage: Usage { opens }, bytes_read, input_size: 10, is_in_place: false })

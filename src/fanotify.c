@@ -23,7 +23,11 @@ static StetOutcome fanotify_OpenLog_start(Bytes path, StetOutcome ok(OpenLog *re
   if (strlen(name) != path.size) return stet_fail("a path has a zero byte");
 
   // With FAN_REPORT_FID this needs no privileges, and an event doesn't open the file.
-  int descriptor = fanotify_init(FAN_REPORT_FID | FAN_NONBLOCK | FAN_CLOEXEC, O_RDONLY);
+  unsigned flags = FAN_REPORT_FID | FAN_NONBLOCK | FAN_CLOEXEC;
+
+  // FAN_REPORT_DFID_NAME, from Linux 5.9, keeps opens through different names from being merged.
+  int descriptor = fanotify_init(flags | 0xc00, O_RDONLY);
+  if (descriptor < 0) descriptor = fanotify_init(flags, O_RDONLY);
   if (descriptor < 0) return stet_fail("fanotify_init: %s", strerror(errno));
 
   OpenLog *log = malloc(sizeof *log);

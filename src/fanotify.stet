@@ -1,5 +1,6 @@
 // Linux's fanotify, which fanotify.c calls. Unlike inotify, it never merges the events of two
-// processes. But it does merge those of one, and some kernels and containers don't offer it.
+// processes. But it does merge one process's through one name, and some kernels and containers
+// don't offer it.
 
 import glue
 

@@ -52,7 +52,9 @@ static StetOutcome inotify_Queue_take_events(Queue *self, StetOutcome ok(EventLi
     for (ssize_t at = 0; at < size;) {
       struct inotify_event event;
       memcpy(&event, buffer + at, sizeof event);
-      stet_push(&events, (Event){.watch = event.wd, .mask = event.mask});
+      const char *name = buffer + at + sizeof event;
+      Bytes copy = stet_bytes(name, strnlen(name, event.len));
+      stet_push(&events, (Event){.watch = event.wd, .mask = event.mask, .name = copy});
       at += sizeof event + event.len;
     }
   }

@@ -4,13 +4,16 @@
 import glue
 
 // These are from <sys/inotify.h>.
+pub const details_changed: u32 = 0x4  // such as its mode, or how many names it has
 pub const closed_after_writing: u32 = 0x8
 pub const closed_after_reading: u32 = 0x10
 pub const opened: u32 = 0x20
+pub const moved: u32 = 0x800  // the watched file or folder itself
 pub const overflowed: u32 = 0x4000
 pub const is_about_folder: u32 = 0x4000_0000
 
-pub data Event { watch: Int, mask: u32 }
+// `name` is empty unless the event is about something in a watched folder.
+pub data Event { watch: Int, mask: u32, name: List<u8> = [] }
 
 pub fn Event.has(self, flag: u32) -> Bool { (@mask & flag) != 0 }
 

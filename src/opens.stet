@@ -3,8 +3,12 @@
 // The pipe has two names, each in a folder of its own: one for the command, and one for the
 // adapter. The system reports each open or close first to the folder that was used, and then to the
 // pipe. So the command's events are the pipe's less those of the adapter's folder, even if the
-// command renames the pipe. The command's folder is watched only because inotify merges equal
-// events that are next to each other, and that folder's events keep the pipe's apart.
+// command renames the pipe. inotify merges equal events that are next to each other, and the events
+// of the command's folder keep the pipe's apart.
+//
+// Nothing does that for any other name, so the count can't be trusted once the pipe has had one.
+// That shows as an event of the pipe that came through neither folder, as making a hard link,
+// removing it or opening it does.
 //
 // Two processes in lockstep can still have both their opens and their closes merged. So where the
 // system offers fanotify, that counts the opens too. Each count can only be too low.
@@ -19,16 +23,24 @@ import ./inotify { Event, Queue }
 type Tally {
   pipe_watch: Int,
   own_folder_watch: Int,
+  command_folder_watch: Int,
+  file_name: List<u8>,
   opens: Int = 0,
   closes: Int = 0,
   closes_after_writing: Int = 0,
   logged_opens: Int = 0,
+  strays: Int = 0,  // the pipe's events, less those that came through its two names
+  was_moved: Bool = false,
   has_gaps: Bool = false,
 }
 
 fn Tally.add(edit self, event: Event) {
   if event.has(inotify.overflowed) { @has_gaps = true }
+  if event.has(inotify.moved) { @was_moved = true }
   if event.has(inotify.is_about_folder) { return }
+
+  if event.watch == @pipe_watch { @strays += 1 }
+  if @is_through_a_name(event) { @strays -= 1 }
 
   change = if event.watch == @pipe_watch {
     1
@@ -43,6 +55,11 @@ fn Tally.add(edit self, event: Event) {
   if event.has(inotify.closed_after_writing) { @closes_after_writing += change }
 }
 
+fn Tally.is_through_a_name(self, event: Event) -> Bool {
+  event.watch == @own_folder_watch
+    or (event.watch == @command_folder_watch and event.name == @file_name)
+}
+
 // How many of `events` have one of the `flags` and are the command's.
 spec fn Tally.count_in(self, events: [Event], flags: u32) -> Int {
   events.count(event => is_on(event, @pipe_watch, flags))
@@ -50,14 +67,25 @@ spec fn Tally.count_in(self, events: [Event], flags: u32) -> Int {
 }
 
 spec fn is_on(event: Event, id: Int, flags: u32) -> Bool {
-  event.watch == id and (event.mask & flags) != 0 and (event.mask & inotify.is_about_folder) == 0
+  event.watch == id and (event.mask & flags) != 0 and is_about_file(event)
 }
+
+spec fn Tally.strays_in(self, events: [Event]) -> Int {
+  events.count(event => is_about_file(event) and event.watch == @pipe_watch)
+    - events.count(event => is_about_file(event) and @is_through_a_name(event))
+}
+
+spec fn is_about_file(event: Event) -> Bool { (event.mask & inotify.is_about_folder) == 0 }
 
 // Whether this is `earlier` with `events` counted.
 spec fn Tally.follows(self, earlier: Tally, events: [Event]) -> Bool {
   any_close = inotify.closed_after_reading | inotify.closed_after_writing
   @pipe_watch == earlier.pipe_watch
     and @own_folder_watch == earlier.own_folder_watch
+    and @command_folder_watch == earlier.command_folder_watch
+    and @file_name == earlier.file_name
+    and @strays == earlier.strays + earlier.strays_in(events)
+    and @was_moved == (earlier.was_moved or events.any(event => (event.mask & inotify.moved) != 0))
     and @opens == earlier.opens + earlier.count_in(events, inotify.opened)
     and @closes == earlier.closes + earlier.count_in(events, any_close)
     and @closes_after_writing
@@ -67,19 +95,32 @@ spec fn Tally.follows(self, earlier: Tally, events: [Event]) -> Bool {
 }
 
 fn Tally.usage(self) -> Usage {
+  // Only fanotify counts an open that the command makes through the adapter's own name.
+  counted = max(@opens, @closes)
   Usage {
-    opens: max(max(@opens, @closes), @logged_opens),
+    opens: max(counted, @logged_opens),
     opened_to_write: @closes_after_writing > 0,
     has_gaps: @has_gaps,
+    had_other_name: @was_moved or @strays > 0 or @logged_opens > counted,
   }
 }
 
 pub type OpenCounter { queue: Queue, log: OpenLog?, tally: Tally }
 
-pub fn OpenCounter.start(pipe: Path, own_folder: Path, command_folder: Path) -> OpenCounter {
+pub fn OpenCounter.start(
+  pipe: Path,
+  own_folder: Path,
+  command_folder: Path,
+  file_name: Str,
+) -> OpenCounter {
   queue = Queue.open()
-  _ = watch(queue, command_folder)
-  tally = Tally { pipe_watch: watch(queue, pipe), own_folder_watch: watch(queue, own_folder) }
+  tally = Tally {
+    pipe_watch: watch(queue, pipe),
+    own_folder_watch: watch(queue, own_folder),
+    command_folder_watch: watch(queue, command_folder),
+    file_name: system.raw_name_bytes(file_name),
+  }
+
   OpenCounter { queue, log: start_log(pipe), tally }
 }
 
@@ -90,6 +131,7 @@ fn start_log(pipe: Path) -> OpenLog? {
 
 fn watch(queue: Queue, path: Path) -> Int {
   mask = inotify.opened | inotify.closed_after_reading | inotify.closed_after_writing
+    | inotify.details_changed | inotify.moved
   queue.watch(system.raw_name_bytes(io.real_path(path)), mask)
 }
 
@@ -135,6 +177,10 @@ pub fn OpenCounter.usage(edit self) -> Usage {
       and counts.all(count => count <= result.opens)
       and result.opened_to_write == (@tally.closes_after_writing > 0)
       and result.has_gaps == @tally.has_gaps
+      and result.had_other_name
+        == (@tally.was_moved
+          or @tally.strays > 0
+          or result.opens > max(@tally.opens, @tally.closes))
   }
 
   @catch_up()

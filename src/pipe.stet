@@ -50,7 +50,7 @@ pub fn Pipe.create(folder: Path, file_name: Str, own_folder: Path) -> Pipe {
   file_details.make_pipe(own_name, mode)
   file_details.make_hard_link(own_name, name)
   identity = io.stat(own_name) else fail io.error(own_name, :missing)
-  counter = OpenCounter.start(own_name, own_folder, folder)
+  counter = OpenCounter.start(own_name, own_folder, folder, file_name)
   reader = open(own_name, :reads)
   writer = open(own_name, :writes)
   Pipe { name, real_name: io.real_path(name), own_name, identity, reader, writer, counter }

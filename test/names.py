@@ -26,13 +26,15 @@ KEEPS = [
 # These keep nothing, but can't be told from those that do.
 DISTURBS = ["rm $1", "rm -r ${1%/*}", "echo x > $1.new; mv $1.new $1", "mv $1 $1.old", "ln $1 $1.old"]
 
+# These are undone, but the input may have been opened again meanwhile.
+UNDOES = ["mv $1 $OUT; mv $OUT/input $1", "ln $1 $OUT; rm $OUT/input", "mv ${1%/*} $OUT/d; mv $OUT/d ${1%/*}"]
+
 # These leave the input where it was.
 LEAVES = [
-    "mv $1 $OUT; mv $OUT/input $1",
-    "ln $1 $OUT; rm $OUT/input",
     "ln -s $1 $OUT",
     "touch -c $1; touch $1.index",
     "chmod 0 ${1%/*}",
+    "chmod 600 $1; touch $1.index; ln $1.index $1.2; mv $1.2 $OUT; touch -c $1",
 ]
 
 # The name can change at any point, once the input is open.
@@ -61,7 +63,7 @@ class Names(AdapterTest):
         self.check_each(KEEPS, MOVED, ["pipe", "file"], is_kept=True)
 
     def test_any_other_change_of_name_is_rerun_too(self):
-        self.check_each(DISTURBS, MOVED, ["pipe", "file"])
+        self.check_each(DISTURBS + UNDOES, MOVED, ["pipe", "file"])
 
     def test_an_input_that_is_left_in_place_is_streamed(self):
         self.check_each(LEAVES, b"", ["pipe"])
