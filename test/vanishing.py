@@ -1,13 +1,16 @@
 #!/usr/bin/env python3
 """Once the input is gone from its name, the command is stopped and rerun, even if it would hang."""
 
+import itertools
 import os
+import select
 import shutil
 import tempfile
 import unittest
+from concurrent.futures import ThreadPoolExecutor
 from pathlib import Path
 
-from harness import AdapterTest, shell
+from harness import LARGE, PATIENCE, AdapterTest, shell
 
 POINTS = b"10\n20\n30\n"
 MOVED = b"pipe-it-anyway: the command moved or linked its input; rerunning with a file\n"
@@ -15,8 +18,51 @@ MOVED = b"pipe-it-anyway: the command moved or linked its input; rerunning with 
 # mv does the same across file systems.
 COPY_AND_REMOVE = 'cp -r "$1" m.xyz && rm "$1" && wc -l m.xyz'
 
+REMOVALS = [
+    "rm $1",
+    "mv $1 moved",
+    "mv $1 $1.old",
+    "ln $1 linked; rm $1",
+    "mkfifo new; mv new $1",
+    "touch new; mv new $1",
+    "mv $1 moved; ln -s $PWD/moved $1",
+    "rm -r ${1%/*}",
+    "mv ${1%/*} moved",
+    "mv ${1%/*} moved; touch ${1%/*}",
+]
+
+# How far the command has got, what it has been sent, and whether that's all of the input.
+STAGES = [
+    (":", POINTS, False),
+    ("exec 3< $1; head -c 9 <&3", POINTS, False),
+    ("exec 3< $1; sleep 0.1", LARGE, True),
+    ("cat $1", POINTS, True),
+]
+
 
 class Vanishing(AdapterTest):
+    def check_removal(self, number, removal, stage, flags):
+        folder = self.folder / str(number)
+        folder.mkdir()
+        start, data, is_all = stage
+        (folder / "data").write_bytes(data)
+        command = [*flags, *shell(f"IFS=; [ -f $1 ] && exec cat $1; {start}; {removal}; sleep 300")]
+        with open(folder / "data") as whole:
+            adapter = self.start(command, cwd=folder, **({"stdin": whole} if is_all else {}))
+        if not is_all:
+            adapter.stdin.write(data)
+        if not select.select([adapter.stderr], [], [], PATIENCE)[0]:
+            adapter.terminate()
+        self.assertTrue(self.finish(adapter) == (0, data, MOVED))
+
+    def test_any_way_of_going_at_any_stage(self):
+        cases = list(itertools.product(REMOVALS, STAGES, [[], ["--ignore-seeks"]]))
+        with ThreadPoolExecutor(8) as pool:
+            runs = [pool.submit(self.check_removal, number, *case) for number, case in enumerate(cases)]
+        for (removal, stage, flags), run in zip(cases, runs):
+            with self.subTest(removal=removal, stage=stage[0], flags=flags):
+                run.result()
+
     def test_a_move_to_another_file_system(self):
         if not os.access("/dev/shm", os.W_OK) or os.stat("/dev/shm").st_dev == self.folder.stat().st_dev:
             self.skipTest("there's no second file system")
