@@ -32,6 +32,8 @@ The limits under "What it can't see" in README.md are exceptions to these.
 ## Other rules that a user would notice
 - Failing after reading everything isn't evidence, since `grep` and `diff` answer that way.
 - If there are several reasons for a rerun, the notice names one, and which can vary between runs.
+- A hard link is only held against the command once it has ended. Moving the whole temporary folder
+  and moving it back counts only if the adapter happens to look in between.
 - A seek counts even if it's invalid, or its thread is killed in the middle of it. One through a
   descriptor that isn't open is aimed at nothing, so it doesn't.
 - Mapping the pipe into memory isn't a seek.

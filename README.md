@@ -43,7 +43,8 @@ There's no timeout. The command is rerun, once, if it:
 
 Every move of the input or of its folder counts, and so does every hard link, even one that's undone,
 since a second open through it can't be counted. A symbolic link doesn't, and nor does changing the
-input's mode or times.
+input's mode or times. Once the input is gone from its name, the command is stopped without waiting
+for it to end.
 
 The command may run twice, so anything else that it does, such as an upload, may happen twice, and
 the first time with the wrong data. Name its outputs with `--creates`, or the rerun finds what the
@@ -160,8 +161,8 @@ tested. Three gaps apply to them all:
 8. **A moved input isn't believed.** The first attempt is accepted only if, once it has ended, the
    pipe is found where the adapter put it, with no new hard link. Nor is it accepted if the system
    reported a move, or more uses of the pipe than of its own names. Only tested: that a link or a move
-   that was undone shows in that way, and that moving the pipe's folder is noticed even if a symbolic
-   link takes its place.
+   that was undone shows in that way, that moving the pipe's folder is noticed even if a symbolic link
+   takes its place, and that a running command is stopped once its input is gone.
 9. **Nothing older is deleted.** An output is removed only if a search of it found nothing that was
    created before the command started, and is set aside only if it found something. Setting aside
    overwrites nothing. Only tested: that the search reaches every file, that the starting time falls
@@ -218,7 +219,8 @@ assume that the five C files, which call inotify, fanotify, statx, raise and ptr
   and that's killed in that instant.
 - A write that was cut short is missed if, in the instant that a child ends, one thread of its parent
   wakes and starts the write, and another wakes and changes which signals it blocks.
-- A copy of the pipe itself, as by `cp -a`, isn't seen. A command that reads its input and then
+- A copy of the pipe itself, as by `cp -r` or `cp -a`, isn't seen. **A command that makes one and
+  then reads it may hang** until you interrupt it, so use `--file`. One that reads its input and then
   keeps it that way has an empty named pipe.
 - A file of yours that's moved to a `--creates` path is removed if the file system records no
   creation times, or if the move crossed file systems or an overlay's layers, which makes a new file.

@@ -9,6 +9,7 @@ import io
 import net
 import system
 import tasks
+import unix
 import ./descriptors
 import ./evidence { Reason, Usage }
 import ./input { Input }
@@ -81,7 +82,8 @@ pub spec fn was_misused(reason: Reason) -> Bool {
       or Pipe.is_open_only_to_write returned true
       or Pipe.can_never_end returned true
       or descriptors.has_writer returned true
-    :quit_early | :complained | :seeked | :moved | :no_pipe | :unwatched | :untraced => false
+    :moved => Pipe.is_gone returned true
+    :quit_early | :complained | :seeked | :no_pipe | :unwatched | :untraced => false
   }
 }
 
@@ -97,6 +99,10 @@ pub fn Pipe.serve(edit self, edit input: Input) {
   while not tasks.is_canceled() {
     usage = @counter.usage()
     if usage.misuse() is some(reason) { fail reason }
+
+    // A move to another file system makes a new pipe there, which the command would wait on
+    // forever.
+    if @is_gone() { fail Reason.moved }
 
     // A command that can read too, and is blocked in a write to the full pipe, causes no event and
     // passes both of the probes below.
@@ -117,6 +123,24 @@ pub fn Pipe.serve(edit self, edit input: Input) {
       }
     }
   }
+}
+
+// Whether the name that the command was given is seen to lead to something else, or to nothing.
+fn Pipe.is_gone(self) -> Bool {
+  claim result == any file_details.metadata(looked_at, follows) returned answer {
+    identical(looked_at, @name)
+      and not follows
+      and not (answer is some(found)
+        and found.device == @identity.device
+        and found.inode == @identity.inode)
+  }
+
+  found = file_details.metadata(@name, follow: false) catch _ { return false }
+  not (found is some(file) and @is_the_pipe(file))
+}
+
+fn Pipe.is_the_pipe(self, file: unix.Metadata) -> Bool {
+  (file.device, file.inode) == (@identity.device, @identity.inode)
 }
 
 // Whether the command has the pipe open but can't read it, so that its writes would block forever.
@@ -218,7 +242,7 @@ pub fn Pipe.is_in_place(self) -> Bool {
 
 fn Pipe.is_one_of_two_names(self, path: Path) -> Bool {
   found = file_details.metadata(path, follow: false) else return false
-  (found.device, found.inode) == (@identity.device, @identity.inode) and found.links == 2
+  @is_the_pipe(found) and found.links == 2
 }
 
 spec fn Pipe.was_one_of_two_names(self, path: Path) -> Bool {

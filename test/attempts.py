@@ -137,7 +137,11 @@ class Attempts(AdapterTest):
 
     def test_a_command_that_renames_its_input(self):
         self.expect_rerun(shell('mv "$1" map; cat map; rm map'), LARGE, LARGE, MOVED)
-        self.expect_rerun(shell('mv "$1" map; cat map map'), SMALL, SMALL + SMALL, REOPENED)
+        self.expect_rerun(shell('ln -f "$1" map; cat map map'), SMALL, SMALL + SMALL, REOPENED)
+
+        # Both are evidence, and which one the notice would name depends on when the adapter looks.
+        self.assertEqual(self.adapt(["-q", *shell('mv "$1" map; cat map map')], SMALL), (0, SMALL + SMALL, b""))
+        self.assertEqual(self.attempts(), ["pipe", "file"])
 
     def test_a_command_that_keeps_its_input(self):
         script = 'wc -l < "$1"; mv "$1" kept; if test -f kept; then cat kept; fi'
