@@ -150,6 +150,7 @@ class OlderFiles(AdapterTest):
                 before = identity(self.folder / "mine")
                 time.sleep(0.03)  # In the same tick of the file clock, it wouldn't show as older.
                 move = f'[ ! -e mine -a ! -L mine ] || {{ rm -f "$1{ending}"; mv mine "$1{ending}"; }}'
+                move = "trap '' TERM; " + move  # It may be stopped as soon as it has removed the pipe.
                 result = self.adapt(shell(script.replace("MOVE", move)), SMALL)
                 self.assertEqual(result, (0, SMALL, self.take_kept_folder()))
 

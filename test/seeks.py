@@ -12,6 +12,7 @@ from pathlib import Path
 from harness import LARGE, PROGRAM, SMALL, AdapterTest, python, shell, without_the_right_to_trace
 
 SEEKED = b"pipe-it-anyway: the command tried to seek in the pipe; rerunning with a file\n"
+MOVED = b"pipe-it-anyway: the command moved or linked its input; rerunning with a file\n"
 LOST = b"pipe-it-anyway: the system lost track of how the pipe was used; rerunning with a file\n"
 
 POINTS = b"10\n20\n30\n"
@@ -134,10 +135,15 @@ else: print(rewind(fd))
             "os.fork() or (os.setsid(), os.fork() or (os.closerange(0, 3), rewind(fd)))",
             "os.dup2(fd, 0); in_thread(lambda: os.execvp('perl', ['perl', '-e', 'seek STDIN, 0, 0']))",
             "os.dup2(fd, 0); os.system('env -i perl -e \"seek STDIN, 0, 0\"')",
-            "os.rename(path, path + '2'); rewind(fd); os.rename(path + '2', path)",
         ]:
             with self.subTest(script=script):
                 self.expect(python(READER + script), SEEKED)
+
+    def test_a_pipe_that_has_another_name_for_the_moment(self):
+        # The move is evidence too, and on a few runs the adapter sees that first.
+        command = python(READER + "os.rename(path, path + '2'); rewind(fd); os.rename(path + '2', path)")
+        results = {self.adapt(command, SMALL) for _ in range(10)}
+        self.assertEqual(results - {(0, b"", MOVED)}, {(0, b"", SEEKED)})
 
     def test_a_number_that_was_once_the_pipes(self):
         self.expect(python(READER + "os.dup2(own, fd); print(rewind(fd))"), b"", b"0\n")
