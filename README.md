@@ -104,7 +104,8 @@ with a file. The rerun is never watched. Watching has these costs:
   a `write`, `writev` or plain `send` finished. For any other, such as `sendfile`, it reruns the
   command and says that the system lost track. A child's ending isn't evidence by itself.
 - Each seek in the command's own files takes about 23 microseconds more, and each process that it
-  starts about 0.4 ms. Reading, writing and asking for the position are about as fast as ever.
+  starts about 0.4 ms, with 20 microseconds more for each thread of a parent that has several.
+  Reading, writing and asking for the position are about as fast as ever.
 
 | Measured on a virtual machine with 4 cores | `--ignore-seeks` | Watched |
 |-|-:|-:|

@@ -19,6 +19,8 @@ pub fn Mender.new() -> Mender { Mender { sent_back: Map() } }
 
 // Returns false if tracing may have left a write short for good. Call it once for each stop.
 pub fn Mender.look_at(edit self, stop: Stop) -> Bool {
+  claim if result { Mender.mend never returned false }
+
   thread = stop.thread
   match stop.cause {
     :calling(_) | :entering => true
@@ -56,6 +58,8 @@ fn Mender.mend(edit self, thread: Int) -> Bool {
   claim every writes.shortfall returned left {
     result == (left is not :unknown) and if left is :rest(_) { @sent_back.has(thread) }
   }
+
+  claim before Ptrace.set_registers(_, next) { last writes.shortfall returned :rest(next.call) }
 
   now = Ptrace.registers(thread) else return true
   match writes.shortfall(thread, now.call, now.returned) {
