@@ -47,8 +47,9 @@ The limits under "What it can't see" in README.md are exceptions to these.
   `send`. In a parent with several threads, a child's ending counts for a write in any of them. It
   doesn't matter whether the write would have been short anyway, and on Arm, in a 32-bit program or
   for `sendmmsg` and AIO, even a whole one counts.
-- So it has if a process with several threads ignores a signal that's sent to all of it, since that
-  may have cut short any thread's write. SIGCONT and the SIGCHLD for a child's ending don't count.
+- It has lost track too if a process with several threads ignores a signal that's sent to all of it,
+  since that may have cut short any thread's write, or if `hidepid` hides a process that gets such a
+  signal. SIGCONT and the SIGCHLD for a child's ending don't count.
 - When there was no first attempt, the notice ends "running with a file", and not "rerunning".
 - With `--file`, a `--creates` path isn't looked at, so its folder needn't exist.
 - The rerun is always the accepted attempt, even if it fails or reads only a part. So its output

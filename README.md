@@ -97,12 +97,12 @@ The first attempt is watched with ptrace and seccomp, which takes Linux 5.3. If 
 as it does inside another adapter's first attempt or under `strace -f`, the command is run once,
 with a file. The rerun is never watched. Watching has these costs:
 - **The first attempt can't gain privileges, as with `sudo`, and can't be debugged.**
-- A signal that the command ignores, such as SIGCHLD, can interrupt an `epoll_wait`, as it does under
-  a debugger. So it can a `sigtimedwait`, a wait on a socket that has a time limit, or a long read of
-  `/dev/urandom` or with `MSG_WAITALL`. That only matters to a tool that doesn't check for it.
-- Such a signal can interrupt a long write too, but never leaves it short. On x86-64 the adapter has
-  a `write`, `writev` or plain `send` finished. For any other, such as `sendfile`, it reruns the
-  command and says that the system lost track. A child's ending isn't evidence by itself.
+- A signal that the command ignores, such as SIGCHLD, can interrupt an `epoll_wait`, as it does
+  under a debugger. The same goes for `sigtimedwait`, a wait on a socket that has a time limit, and a
+  long read of `/dev/urandom` or with `MSG_WAITALL`. That only matters to a tool that doesn't check.
+- If such a signal interrupts a `write`, `writev` or plain `send` on x86-64, the adapter makes it
+  whole. For any other write, such as `sendfile`, it reruns the command and says that the system lost
+  track. A child's ending isn't evidence by itself.
 - Each seek in the command's own files takes about 23 microseconds more, and each process that it
   starts about 0.4 ms, with 20 microseconds more for each thread of a parent that has several.
   Reading, writing and asking for the position are about as fast as ever.
@@ -200,11 +200,11 @@ tested. Three gaps apply to them all:
 17. **A slow death doesn't cost the rerun.** Stopping a command fails only if the system refuses to
     signal one of its processes. Only tested: that they've all died by the time that the adapter goes
     on. That test keeps one from dying for 14 s.
-18. **Watching leaves no write short.** A watched attempt is accepted only if the tracer looked at each
-    stop, and found no write that it couldn't finish. On x86-64, a `write` that it looks at counts as
-    short just if it wrote only a part or failed as interrupted, and is gone on with from exactly the
-    next byte. Only tested: the other ways to write, the count that the command is given in the end,
-    which signals count as ignored, and that each interrupted thread does stop for the tracer.
+18. **Watching leaves no write short.** A watched attempt is accepted only if the tracer could
+    resume each short write that it took up. On x86-64, a `write` counts as short just if it wrote
+    only a part or failed as interrupted, and the rest starts at exactly the next byte. Only tested:
+    that the tracer takes up every write that watching interrupts, the other ways to write,
+    and the count that the command is given in the end.
 
 The scripts in test/ run real commands for what's only tested. They need Python 3, Perl and a C
 compiler that can link statically, and most of endings.py is skipped without strace. The proofs
@@ -219,7 +219,8 @@ assume that the five C files, which call inotify, fanotify, statx, raise and ptr
   descriptor or ring another thread changes in that instant, or one by a process that /proc hides
   and that's killed in that instant.
 - A write that was cut short is missed if, in the instant that a child ends, one thread of its parent
-  wakes and starts the write, and another wakes and changes which signals it blocks.
+  wakes and starts the write, and another wakes and changes which signals it blocks. So is one that
+  another thread interrupts by sending their own process a SIGPIPE or SIGXFSZ that it ignores.
 - A copy of the pipe itself, as by `cp -r` or `cp -a`, isn't seen. **A command that makes one and
   then reads it may hang** until you interrupt it, so use `--file`. One that reads its input and then
   keeps it that way has an empty named pipe.

@@ -28,7 +28,7 @@ table form(abi: Abi, number: u32) -> Form? {
   :x86_64 | 20 or 296 or 328         => :vector      // writev, pwritev and pwritev2
   :x86_64 | 46                       => :message     // sendmsg
   :x86_64 | 209 or 307               => :opaque      // io_submit and sendmmsg
-  :i386   | 4 or 181 or 369 or 102   => :opaque      // The same, in this order, and socketcall.
+  :i386   | 4 or 181 or 369 or 102   => :opaque      // the other ABIs' numbers, and socketcall
   :i386   | 187 or 239 or 313 or 377 => :opaque
   :i386   | 146 or 334 or 379        => :opaque
   :i386   | 370 or 248 or 345        => :opaque
