@@ -20,11 +20,9 @@ import ./job { Ending, Job }
 import ./opens { OpenCounter }
 import ./outputs { NewOutput, Output }
 import ./pipe { Pipe, was_misused }
-import ./temp_folder
+import ./temp_folder { Suffix, TempFolder }
 import ./trees
 import ./watch { Watch }
-
-pub type Suffix = Text where not it.contains("/"), "can't have a slash"
 
 // How the command is first given the input.
 pub type Approach = watched_pipe | pipe | file
@@ -38,20 +36,12 @@ pub data Request {
   is_quiet: Bool,
 }
 
-fn Request.file_name(self) -> Text { "input{@suffix}" }
-
-// These are relative to the temporary folder. The pipe has two names.
-fn Request.copy_name(self) -> Text { "file/{@file_name()}" }
-
-fn Request.input_names(self) -> List<Text> { ["own/pipe", "pipe/{@file_name()}", @copy_name()] }
-
 // The accepted attempt. The rerun holds no output, since it's accepted however it ends.
 pub data Accepted { ending: Ending, held: HeldOutput? }
 
 type Attempt = accepted(Accepted) | rejected(Reason)
 
-// `scratch` is an empty private folder, which the caller removes. Each attempt has its own folder
-// there, so that the rerun can't find what the first one saved beside its input, such as an index.
+// `scratch` is an empty private folder, which the caller removes.
 pub fn run(request: Request, scratch: Path) -> Accepted {
   claim Job.start.calls.size <= 2
   claim before run_with_file {
@@ -123,8 +113,8 @@ pub fn run(request: Request, scratch: Path) -> Accepted {
 
   // Anything else that's removed is in the temporary folder. An attempt's work there is only taken
   // out between a rejection and the rerun.
-  claim before trees.remove_each(folder, _) { identical(folder, scratch) }
-  claim before temp_folder.drop_attempt {
+  claim before trees.remove_each(swept, _) { identical(swept, scratch) }
+  claim before TempFolder.drop_attempt {
     try_pipe returned :rejected(_) and run_with_file never called
   }
 
@@ -141,39 +131,41 @@ pub fn run(request: Request, scratch: Path) -> Accepted {
     }
   }
 
-  io.make_folders("{scratch}/file", durable: false)
-  file: Path = "{scratch}/file/{request.file_name()}"
-  var input = Input.new(file, request.cap)
-  open_copy = io.open(file)
-
-  if request.approach is not :file {
-    // This comes before the pipe is made, so that a pipe that's moved to an output counts as new.
-    new_outputs = outputs.find_new(request.outputs)
-    reason = match try_pipe(request, edit input, scratch) {
-      :accepted(accepted) => {
-        temp_folder.drop_input(scratch, request.input_names(), open_copy)
-        return accepted
-      }
-      :rejected(why) => why
-    }
-
-    if not request.is_quiet {
-      next_step: LogLine = if input.fits() { "; {evidence.next_step(reason)}" } else { "" }
-      Log.line("pipe-it-anyway: {reason.message}{next_step}")
-    }
-
-    for output in new_outputs { output.clear() }
-    temp_folder.drop_attempt(scratch, request.copy_name())
+  var (folder, input) = TempFolder.set_up(scratch, request.suffix, request.cap)
+  accepted = stream_if_possible(request, edit input, folder) else {
+    input.save_rest()
+    input.close()
+    Accepted { ending: run_with_file(request.command, folder.copy_name), held: none }
   }
 
-  input.save_rest()
-  input.close()
-  ending = run_with_file(request.command, file)
-  temp_folder.drop_input(scratch, request.input_names(), open_copy)
-  Accepted { ending, held: none }
+  folder.drop_input()
+  accepted
 }
 
-fn try_pipe(request: Request, edit input: Input, scratch: Path) -> Attempt {
+// Returns none if the command needs a file, once what it did with the pipe has been cleared away.
+fn stream_if_possible(request: Request, edit input: Input, folder: TempFolder) -> Accepted? {
+  proved require input.size == 0
+
+  if request.approach is :file { return none }
+
+  // This comes before the pipe is made, so that a pipe that's moved to an output counts as new.
+  new_outputs = outputs.find_new(request.outputs)
+  reason = match try_pipe(request, edit input, folder) {
+    :accepted(accepted) => return accepted
+    :rejected(why) => why
+  }
+
+  if not request.is_quiet {
+    next_step: LogLine = if input.fits() { "; {evidence.next_step(reason)}" } else { "" }
+    Log.line("pipe-it-anyway: {reason.message}{next_step}")
+  }
+
+  for output in new_outputs { output.clear() }
+  folder.drop_attempt()
+  none
+}
+
+fn try_pipe(request: Request, edit input: Input, folder: TempFolder) -> Attempt {
   proved require input.size == 0
   claim Job.start.calls.size <= 1
   claim never uses Stdout
@@ -237,9 +229,8 @@ fn try_pipe(request: Request, edit input: Input, scratch: Path) -> Attempt {
       or (reason is :untraced and watch.start failed Broken(_) and supervise never called)
   }
 
-  io.make_folders("{scratch}/pipe", durable: false)
-  io.make_folders("{scratch}/own", durable: false)
-  var pipe = Pipe.create("{scratch}/pipe", request.file_name(), "{scratch}/own") catch e {
+  names = folder.make_room_for_pipe()
+  var pipe = Pipe.create(names) catch e {
     // A user's inotify instances can run out, and some disks have no pipes. Failing here would lose
     // a stream that a file can save.
     match e {
@@ -249,7 +240,7 @@ fn try_pipe(request: Request, edit input: Input, scratch: Path) -> Attempt {
     }
   }
 
-  held = HeldOutput { output: Held.new(scratch), errors: Held.new(scratch) }
+  held = HeldOutput { output: Held.new(folder.path), errors: Held.new(folder.path) }
   (job, watcher) = start_on(pipe, request) catch Broken(_) { return :rejected(:untraced) }
   ending = supervise(job, watcher, edit pipe, edit input, held) catch e {
     // The pipe is still open, so the command can't take the data so far for the whole.
@@ -262,7 +253,7 @@ fn try_pipe(request: Request, edit input: Input, scratch: Path) -> Attempt {
 
   if take watcher is some(tracing) { tracing.end() }
   is_in_place = pipe.is_in_place() catch io.Error { reason: :denied, .. } {
-    trees.unlock_folders(scratch)
+    trees.unlock_folders(folder.path)
     pipe.is_in_place()
   }
 

@@ -35,8 +35,8 @@ pub spec fn saw_older(time: FileTime) -> Bool {
 // Returns none if the file system doesn't record it.
 pub fn creation_time(path: Path) -> FileTime? { created(path.display()) }
 
-// Which files are looked at. `:only_names` leaves out those that have a second hard link.
-pub type Scope = everything | only_names
+// Which files are looked at. One that has a second hard link would survive being removed here.
+pub type Scope = everything | except_hard_linked
 
 // Whether what's at `path`, or anything inside it, was created before `time`. It follows no link.
 pub fn has_older(path: Path, time: FileTime, scope: Scope) -> Bool {

@@ -22,7 +22,7 @@ import ./pipe
 import ./ptrace { Ptrace }
 import ./raise { Raise }
 import ./statx { Statx }
-import ./temp_folder
+import ./temp_folder { Suffix }
 import ./tracer
 import ./trees
 import ./watch
@@ -85,13 +85,13 @@ const own_failure: u8 = 125
 // Runs COMMAND on standard input, with a file name in place of the marker. It tries a named pipe
 // first, and reruns the command with a temporary file if that fails.
 data Options {
-  marker: Marker = "\{}",       // the text that stands for the file name
-  suffix: adapter.Suffix = "",  // how the file name ends, such as .tif
-  creates: List<cli.File>,      // an output to remove before a rerun, if the first attempt made it
-  max_copy: Cap?,               // the most input to keep for a rerun, in bytes or K, M, G or T
-  ignore_seeks: Bool,           // don't watch for seeks in the pipe
-  file: Bool,                   // skip the pipe, and run the command once with a file
-  quiet: Bool,                  // don't say why the command is rerun
+  marker: Marker = "\{}",   // the text that stands for the file name
+  suffix: Suffix = "",      // how the file name ends, such as .tif
+  creates: List<cli.File>,  // an output to remove before a rerun, if the first attempt made it
+  max_copy: Cap?,           // the most input to keep for a rerun, in bytes or K, M, G or T
+  ignore_seeks: Bool,       // don't watch for seeks in the pipe
+  file: Bool,               // skip the pipe, and run the command once with a file
+  quiet: Bool,              // don't say why the command is rerun
   program: Text,
   arguments: cli.Rest,
 }

@@ -44,10 +44,12 @@ pub type Pipe {
 // Whether all of the input so far has been sent or is waiting to be, in order and once.
 pub spec fn Pipe.is_in_step_with(self, input: Input) -> Bool { @sent + @unsent == input.so_far }
 
-// Makes the pipe `file_name` in `folder`, for the command, and its second name in `own_folder`.
-pub fn Pipe.create(folder: Path, file_name: Str, own_folder: Path) -> Pipe {
-  name: Path = "{folder}/{file_name}"
-  own_name: Path = "{own_folder}/pipe"
+// The command is given `name`, which is `file_name` in `folder`. The adapter uses `own_name`, which
+// is in `own_folder`, so that its opens can be told from the command's.
+pub data PipeNames { file_name: Text, folder: Path, name: Path, own_folder: Path, own_name: Path }
+
+pub fn Pipe.create(names: PipeNames) -> Pipe {
+  PipeNames { file_name, folder, name, own_folder, own_name } = names
   file_details.make_pipe(own_name, mode)
   file_details.make_hard_link(own_name, name)
   identity = io.stat(own_name) else fail io.error(own_name, :missing)

@@ -1,24 +1,70 @@
-// What becomes of the temporary folder. The adapter takes out what a rejected attempt made there,
-// and in the end the input. So a file that's still there is the user's, or the accepted attempt's.
+// The temporary folder: where each thing in it is, and what becomes of it.
+//
+// The adapter takes out what a rejected attempt made there, and in the end the input. So a file
+// that's still there is the user's, or the accepted attempt's.
 
 import io
 import system { FileTime }
 import tasks
 import unix
 import ./ages
+import ./cap { Cap }
+import ./input { Input }
+import ./pipe { PipeNames }
 import ./trees { Valuable }
 
-// Takes out all that's new in `scratch`, apart from the path `spared` below it.
-pub fn drop_attempt(scratch: Path, spared: Str?) {
-  sweep(scratch, (below, _) => some(below) != spared)
+pub type Suffix = Text where not it.contains("/"), "can't have a slash"
+
+// `open_copy` is never read. It's kept open from before the command starts, so that no new file can
+// get the copy's inode number, by which `drop_input` knows the copy under any name.
+pub type TempFolder {
+  pub readonly path: Path,
+  pub readonly copy_name: Path,
+  pipe_names: PipeNames,
+  open_copy: io.File,
 }
 
-// Takes out what has one of the input's `names`, and the copy under any name. The copy has been
-// kept open since before the command started, so that no new file can have got its inode number.
-pub fn drop_input(scratch: Path, names: [Text], take open_copy: io.File) {
-  identity = identify(open_copy)
-  sweep(scratch, (below, file) => {
-    file.kind is not :folder and (names.has(below) or identity == some((file.device, file.inode)))
+// Starts the copy of the input in `path`, an empty private folder that the caller has to `clear`.
+pub fn TempFolder.set_up(path: Path, suffix: Suffix, cap: Cap?) -> (TempFolder, Input) {
+  // Each attempt finds the input in a folder of its own, so that the rerun can't find what the
+  // first one saved beside it, such as an index.
+  file_name = "input{suffix}"
+  copy_folder: Path = "{path}/file"
+  pipe_folder: Path = "{path}/pipe"
+  own_folder: Path = "{path}/own"
+  copy_name: Path = "{copy_folder}/{file_name}"
+  pipe_names = PipeNames {
+    file_name,
+    folder: pipe_folder,
+    name: "{pipe_folder}/{file_name}",
+    own_folder,
+    own_name: "{own_folder}/pipe",
+  }
+
+  io.make_folders(copy_folder, durable: false)
+  input = Input.new(copy_name, cap)
+  (TempFolder { path, copy_name, pipe_names, open_copy: io.open(copy_name) }, input)
+}
+
+// Makes the pipe's two folders, and returns the names that it's to have in them.
+pub fn TempFolder.make_room_for_pipe(self) -> PipeNames {
+  io.make_folders(@pipe_names.folder, durable: false)
+  io.make_folders(@pipe_names.own_folder, durable: false)
+  @pipe_names
+}
+
+// Takes out all that's new, apart from the copy.
+pub fn TempFolder.drop_attempt(self) {
+  spared = @copy_name.display()
+  sweep(@path, (name, _) => name != spared)
+}
+
+// Takes out what has one of the input's names, and the copy under any name.
+pub fn TempFolder.drop_input(take self) {
+  names = [@copy_name.display(), @pipe_names.name.display(), @pipe_names.own_name.display()]
+  identity = identify(take @open_copy)
+  sweep(@path, (name, file) => {
+    file.kind is not :folder and (names.has(name) or identity == some((file.device, file.inode)))
   })
 }
 
@@ -28,14 +74,15 @@ fn identify(take file: io.File) -> (Int, Int)? {
   (found.device, found.inode)
 }
 
-// A file or a folder of the user's stays, with all that's in it. So does what can't be removed,
-// which mustn't cost the user a result.
+// `is_unwanted` is given each file's whole name. A file or a folder of the user's stays, with all
+// that's in it. So does what can't be removed, which mustn't cost the user a result.
 fn sweep(scratch: Path, is_unwanted: fn(Str, unix.Metadata) -> Bool) {
-  start = creation_time(scratch)
+  start = creation_time_if_known(scratch)
   var unwanted = List<Text>()
   trees.search(scratch, (below, file) => {
-    if is_older(scratch, below, start) { return :skip }
-    if is_unwanted(below, file) { unwanted.push(below) }
+    name = whole_name(scratch, below)
+    if is_known_to_be_older(name, start) { return :skip }
+    if is_unwanted(name, file) { unwanted.push(below) }
     :enter
   }) catch _ {}
 
@@ -64,17 +111,17 @@ pub fn clear(scratch: Path, was_accepted: Bool) {
 
   tasks.uncanceled(forever, () => {
     if holds_users_file(scratch) {
-      if not was_accepted { drop_attempt(scratch, none) }
-      set_aside(scratch, :older)
+      if not was_accepted { sweep(scratch, (_, _) => true) }
+      set_aside_or_warn(scratch, :older)
     } else if was_accepted and may_hold_result(scratch) {
-      set_aside(scratch, :result)
+      set_aside_or_warn(scratch, :result)
     } else {
       trees.remove(scratch) catch _ {}
     }
   })
 }
 
-fn set_aside(scratch: Path, valuable: Valuable) {
+fn set_aside_or_warn(scratch: Path, valuable: Valuable) {
   trees.set_aside(scratch, valuable) catch e {
     Log.line("pipe-it-anyway: {scratch} has {valuable.words}, which is lost: can't move {e}")
   }
@@ -83,16 +130,18 @@ fn set_aside(scratch: Path, valuable: Valuable) {
 // Whether the command has moved something into `scratch` that's older than it. What can't be looked
 // at isn't shown to be older.
 fn holds_users_file(scratch: Path) -> Bool {
-  start = creation_time(scratch) else return false
-  ages.has_older(scratch, start, :only_names) catch _ { false }
+  start = creation_time_if_known(scratch) else return false
+  ages.has_older(scratch, start, :except_hard_linked) catch _ { false }
 }
 
 // A hard link to a file of the user's isn't a result, since the command didn't write that file.
 fn may_hold_result(scratch: Path) -> Bool {
-  start = creation_time(scratch)
+  start = creation_time_if_known(scratch)
   var found = false
   trees.search(scratch, (below, file) => {
-    found = file.kind is :file and file.size > 0 and not is_older(scratch, below, start)
+    found = file.kind is :file
+      and file.size > 0
+      and not is_known_to_be_older(whole_name(scratch, below), start)
     if found { :stop } else { :enter }
   }) catch _ {
     return true
@@ -101,11 +150,13 @@ fn may_hold_result(scratch: Path) -> Bool {
   found
 }
 
-fn creation_time(scratch: Path) -> FileTime? {
+fn creation_time_if_known(scratch: Path) -> FileTime? {
   ages.creation_time(scratch) catch _ { none }
 }
 
-fn is_older(scratch: Path, below: Str, start: FileTime?) -> Bool {
+fn is_known_to_be_older(name: Str, start: FileTime?) -> Bool {
   time = start else return false
-  ages.is_older("{scratch.display()}/{below}", time) catch _ { false }
+  ages.is_older(name, time) catch _ { false }
 }
+
+fn whole_name(scratch: Path, below: Str) -> Text { "{scratch.display()}/{below}" }

@@ -3,6 +3,7 @@
 
 import gzip
 import itertools
+import os
 import random
 import signal
 import subprocess
@@ -99,6 +100,14 @@ class Results(AdapterTest):
         rng = random.Random(2)
         for edit, flags in itertools.product(EDITS, [[], ["--file"]] * 5):
             self.check_drawn_work("file", flags, f"[ -f input ] || {{ {LITTER}; exec cat input; }}; {edit}", EDITS[edit], rng)
+
+    def test_the_input_is_known_however_its_name_is_spelled(self):
+        folders = ["scratch", "./scratch/", "scratch//", "scratch/./", "scratch/../scratch", f"{self.scratch}/."]
+        for folder, suffix in itertools.product(folders, [b"", b".", b" \xff\n"]):
+            with self.subTest(folder=folder, suffix=suffix):
+                command = ["-q", "-s", suffix, *shell('[ -f "$1" ] && sed -i "" "$1" && cat "$1"')]
+                result = self.adapt(command, SMALL, env={**os.environ, "TMPDIR": folder})
+                self.assertEqual((result, os.listdir(self.scratch)), ((0, SMALL, b""), []))
 
     def test_a_result_whose_folder_was_renamed(self):
         result = self.adapt(["-f", *beside_input("echo x > a; mv ../file ../done")], SMALL)
