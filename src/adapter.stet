@@ -12,7 +12,7 @@ import ./cap { Cap }
 import ./channel { Broken }
 import ./command { Template }
 import ./complaints
-import ./evidence { Facts, Reason }
+import ./evidence { Evidence, Facts }
 import ./held { Held, HeldOutput }
 import ./input { Input, OverCap }
 import ./interruption
@@ -39,13 +39,23 @@ pub data Request {
 // The accepted attempt. The rerun holds no output, since it's accepted however it ends.
 pub data Accepted { ending: Ending, held: HeldOutput? }
 
-type Attempt = accepted(Accepted) | rejected(Reason)
+// What came of offering the pipe. If it was `:prevented`, the command didn't run.
+type Outcome = accepted(Accepted) | rejected(Evidence) | prevented(Obstacle)
+
+// Why there can be no first attempt.
+table Obstacle       | message: LogLine {
+  no_pipe            | "a named pipe can't be made in the temporary folder"
+  cannot_count_opens | "the system can't watch the pipe"
+  cannot_watch_seeks | "the system can't watch for seeks"
+}
+
+spec fn pipe_was_given_up() -> Bool { try_pipe returned :rejected(_) | :prevented(_) }
 
 // `scratch` is an empty private folder, which the caller removes.
 pub fn run(request: Request, scratch: Path) -> Accepted {
   claim Job.start.calls.size <= 2
   claim before run_with_file {
-    (request.approach is :file or try_pipe returned :rejected(_)) and Input.close returned _
+    (request.approach is :file or pipe_was_given_up()) and Input.close returned _
   }
 
   // With `--file` the command runs once, with no notice, and no output is touched.
@@ -94,7 +104,7 @@ pub fn run(request: Request, scratch: Path) -> Accepted {
   // The cap only ends a run that needed a file, and so never one that streamed.
   claim if fails OverCap(_) {
     Input.save_rest failed OverCap(_)
-      and (request.approach is :file or try_pipe returned :rejected(_))
+      and (request.approach is :file or pipe_was_given_up())
       and run_with_file never called
   }
 
@@ -102,7 +112,7 @@ pub fn run(request: Request, scratch: Path) -> Accepted {
   // had its name before the command first started.
   claim before outputs.find_new { Job.start never called }
   claim before NewOutput.clear(removed) {
-    try_pipe returned :rejected(_)
+    pipe_was_given_up()
       and run_with_file never called
       and outputs.is_among(removed, request.outputs)
       and any outputs.find_new returned found { found.any(new => identical(new, removed)) }
@@ -114,9 +124,7 @@ pub fn run(request: Request, scratch: Path) -> Accepted {
   // Anything else that's removed is in the temporary folder. An attempt's work there is only taken
   // out between a rejection and the rerun.
   claim before trees.remove_each(swept, _) { identical(swept, scratch) }
-  claim before TempFolder.drop_attempt {
-    try_pipe returned :rejected(_) and run_with_file never called
-  }
+  claim before TempFolder.drop_attempt { pipe_was_given_up() and run_with_file never called }
 
   // An accepted attempt's output and exit code are returned as they are.
   claim try_pipe.calls.size <= 1
@@ -126,7 +134,7 @@ pub fn run(request: Request, scratch: Path) -> Accepted {
 
   // A rejected attempt's output and exit code go no further.
   claim if succeeds {
-    after try_pipe returned :rejected(_) {
+    after try_pipe returned :rejected(_) | :prevented(_) {
       result.held is none and any run_with_file returned ending { ending == result.ending }
     }
   }
@@ -150,14 +158,10 @@ fn stream_if_possible(request: Request, edit input: Input, folder: TempFolder) -
 
   // This comes before the pipe is made, so that a pipe that's moved to an output counts as new.
   new_outputs = outputs.find_new(request.outputs)
-  reason = match try_pipe(request, edit input, folder) {
+  match try_pipe(request, edit input, folder) {
     :accepted(accepted) => return accepted
-    :rejected(why) => why
-  }
-
-  if not request.is_quiet {
-    next_step: LogLine = if input.fits() { "; {evidence.next_step(reason)}" } else { "" }
-    Log.line("pipe-it-anyway: {reason.message}{next_step}")
+    :rejected(found) => explain(request, input, found.message(), "rerunning")
+    :prevented(obstacle) => explain(request, input, obstacle.message, "running")
   }
 
   for output in new_outputs { output.clear() }
@@ -165,7 +169,15 @@ fn stream_if_possible(request: Request, edit input: Input, folder: TempFolder) -
   none
 }
 
-fn try_pipe(request: Request, edit input: Input, folder: TempFolder) -> Attempt {
+// Says why the command needs a file, and what comes next unless the cap has already ruled that out.
+fn explain(request: Request, input: Input, reason: LogLine, verb: LogLine) {
+  if request.is_quiet { return }
+
+  next_step: LogLine = if input.fits() { "; {verb} with a file" } else { "" }
+  Log.line("pipe-it-anyway: {reason}{next_step}")
+}
+
+fn try_pipe(request: Request, edit input: Input, folder: TempFolder) -> Outcome {
   proved require input.size == 0
   claim Job.start.calls.size <= 1
   claim never uses Stdout
@@ -219,14 +231,18 @@ fn try_pipe(request: Request, edit input: Input, folder: TempFolder) -> Attempt 
   claim after Pipe.create failed io.Error(cause) { succeeds or cause.reason is :canceled }
 
   // It's rejected only on evidence, and has ended or been stopped by then.
-  claim if succeeds and result is :rejected(reason) {
-    (evidence.judge returned :rerun(reason) and Job.wait returned _)
-      or (was_seen(reason) and Job.stop returned _)
-      or (reason is :unwatched
-        and OpenCounter.start failed glue.LibraryError(_)
-        and Job.start never called)
-      or (reason is :no_pipe and Pipe.create failed io.Error(_) and Job.start never called)
-      or (reason is :untraced and watch.start failed Broken(_) and supervise never called)
+  claim if succeeds and result is :rejected(found) {
+    (was_judged(found) and Job.wait returned _) or (was_seen(found) and Job.stop returned _)
+  }
+
+  // It's left out only if the system refused what it needs.
+  claim if succeeds and result is :prevented(obstacle) {
+    match obstacle {
+      :no_pipe => Pipe.create failed io.Error(_) and Job.start never called
+      :cannot_count_opens =>
+        OpenCounter.start failed glue.LibraryError(_) and Job.start never called
+      :cannot_watch_seeks => watch.start failed Broken(_) and supervise never called
+    }
   }
 
   names = folder.make_room_for_pipe()
@@ -234,19 +250,22 @@ fn try_pipe(request: Request, edit input: Input, folder: TempFolder) -> Attempt 
     // A user's inotify instances can run out, and some disks have no pipes. Failing here would lose
     // a stream that a file can save.
     match e {
-      glue.LibraryError(_) => return :rejected(:unwatched)
+      glue.LibraryError(_) => return :prevented(:cannot_count_opens)
       io.Error(cause) if cause.reason is :canceled => fail cause
-      io.Error(_) => return :rejected(:no_pipe)
+      io.Error(_) => return :prevented(:no_pipe)
     }
   }
 
   held = HeldOutput { output: Held.new(folder.path), errors: Held.new(folder.path) }
-  (job, watcher) = start_on(pipe, request) catch Broken(_) { return :rejected(:untraced) }
+  (job, watcher) = start_on(pipe, request) catch Broken(_) {
+    return :prevented(:cannot_watch_seeks)
+  }
+
   ending = supervise(job, watcher, edit pipe, edit input, held) catch e {
     // The pipe is still open, so the command can't take the data so far for the whole.
     if take watcher is some(tracing) { tracing.stop(job) } else { job.stop() }
     match e {
-      Reason(reason) => return :rejected(reason)
+      Evidence(found) => return :rejected(found)
       else => fail e
     }
   }
@@ -262,7 +281,8 @@ fn try_pipe(request: Request, edit input: Input, folder: TempFolder) -> Attempt 
   input.read_beyond(bytes_read)
   match evidence.judge(Facts { usage, bytes_read, input_size: input.size, is_in_place }) {
     :accept => :accepted(Accepted { ending, held })
-    :rerun(reason) => :rejected(reason)
+    :quit_early => :rejected(:quit_early)
+    :misused(misuse) => :rejected(:misused(misuse))
   }
 }
 
@@ -276,11 +296,17 @@ fn start_on(pipe: Pipe, request: Request) -> (Job, Watch?) {
   (job, watcher)
 }
 
-// Whether the running command was seen to do what `reason` says. Time passing is no part of it.
-spec fn was_seen(reason: Reason) -> Bool {
-  was_misused(reason)
-    or Watch.follow failed Reason(reason)
-    or (reason is :complained and complaints.Listener.hears_complaint returned true)
+// Whether this was the verdict once the command had ended.
+spec fn was_judged(found: Evidence) -> Bool {
+  (found is :quit_early and evidence.judge returned :quit_early)
+    or (found is :misused(misuse) and evidence.judge returned :misused(misuse))
+}
+
+// Whether this was seen while the command ran. Time passing is no part of it.
+spec fn was_seen(found: Evidence) -> Bool {
+  (found is :misused(misuse) and was_misused(misuse))
+    or Watch.follow failed Evidence(found)
+    or (found is :complained and complaints.Listener.hears_complaint returned true)
 }
 
 // Whether each of the command's streams was saved to its end, in the right part of `held`.
@@ -294,8 +320,8 @@ spec fn was_collected_in(held: Held, which: exec.Stream) -> Bool {
   }
 }
 
-// Serves the pipe and collects the output until the job ends. Fails with a Reason if there's
-// evidence against the attempt before then.
+// Serves the pipe and collects the output until the job ends. Fails with Evidence if there's any
+// before then.
 fn supervise(
   job: Job,
   watcher: Watch?,
@@ -304,7 +330,7 @@ fn supervise(
   held: HeldOutput,
 ) -> Ending {
   proved require pipe.is_in_step_with(input)
-  claim if fails Reason(reason) { was_seen(reason) }
+  claim if fails Evidence(found) { was_seen(found) }
   claim if succeeds { Job.wait returned result and was_collected(held) }
   claim if succeeds and watcher is not none { Watch.follow returned _ }
 
@@ -337,13 +363,13 @@ fn supervise(
 
 // Only standard error is searched for complaints, since the output may quote the user's data.
 fn collect_errors(job: Job, errors: Held) {
-  claim if fails Reason(reason) {
-    reason is :complained and complaints.Listener.hears_complaint returned true
+  claim if fails Evidence(found) {
+    found is :complained and complaints.Listener.hears_complaint returned true
   }
 
   var listener = complaints.Listener.new()
   errors.collect(job.stream(:error), chunk => {
-    if listener.hears_complaint(chunk) { fail Reason.complained }
+    if listener.hears_complaint(chunk) { fail Evidence.complained }
   })
 }
 

@@ -1,23 +1,21 @@
 // The rules that decide between accepting the attempt with a pipe, and rerunning with a file. They
 // aren't told the time or the exit code, since neither says whether the pipe worked.
 
-pub table Reason | message: LogLine {
-  quit_early     | "the command quit without reading all of the input"
-  complained     | "the command complained about seeking"
-  seeked         | "the command tried to seek in the pipe"
-  reopened       | "the command opened the pipe again"
-  wants_to_write | "the command opened the pipe for writing"
-  moved          | "the command moved or linked its input"
-  no_pipe        | "a named pipe can't be made in the temporary folder"
-  unwatched      | "the system can't watch the pipe"
-  untraced       | "the system can't watch for seeks"
-  lost_track     | "the system lost track of how the pipe was used"
-}
+// What counts against a first attempt. With `:lost_track`, the tracer couldn't rule out a seek in
+// the pipe or a short write.
+pub type Evidence = misused(Misuse) | quit_early | complained | seeked | lost_track
 
-// What the user is told is happening. For some reasons there was no first attempt.
-pub table next_step(reason: Reason) -> LogLine {
-  :no_pipe or :unwatched or :untraced => "running with a file"
-  else                                => "rerunning with a file"
+// The evidence that the pipe itself gives. With `:went_unseen`, some reports of its use were lost.
+pub type Misuse = reopened | wants_to_write | moved | went_unseen
+
+pub table Evidence.message(self) -> LogLine {
+  :quit_early                           => "the command quit without reading all of the input"
+  :complained                           => "the command complained about seeking"
+  :seeked                               => "the command tried to seek in the pipe"
+  :misused(:reopened)                   => "the command opened the pipe again"
+  :misused(:wants_to_write)             => "the command opened the pipe for writing"
+  :misused(:moved)                      => "the command moved or linked its input"
+  :misused(:went_unseen) or :lost_track => "the system lost track of how the pipe was used"
 }
 
 // What the command has done with the pipe so far. `had_other_name` is whether it has moved or
@@ -30,13 +28,13 @@ pub data Usage {
 }
 
 // Returns the reason to stop a command that's still running, if there is one.
-pub fn Usage.misuse(self) -> Reason? {
+pub fn Usage.misuse(self) -> Misuse? {
   claim (result is none) == (@opens <= 1 and not @opened_to_write and not @has_gaps)
 
   // A file would start again at its first byte. The pipe gives the rest of the data, or blocks.
   if @opens > 1 { return :reopened }
   if @opened_to_write { return :wants_to_write }
-  if @has_gaps { return :lost_track }
+  if @has_gaps { return :went_unseen }
   none
 }
 
@@ -46,7 +44,7 @@ pub fn Usage.misuse(self) -> Reason? {
 // gained no other.
 pub data Facts { usage: Usage, bytes_read: Int, input_size: Size, is_in_place: Bool }
 
-pub type Verdict = accept | rerun(Reason)
+pub type Verdict = accept | quit_early | misused(Misuse)
 
 pub fn judge(facts: Facts) -> Verdict {
   // An answer that came from a part of the data is never believed.
@@ -62,24 +60,22 @@ pub fn judge(facts: Facts) -> Verdict {
 
   // A command that read the data once, from start to end, is run twice for nothing else.
   claim if facts.usage == Usage { opens: 1 } and facts.bytes_read == facts.input_size {
-    result == if facts.is_in_place { :accept } else { :rerun(:moved) }
+    result == if facts.is_in_place { :accept } else { :misused(:moved) }
   }
 
   // A verdict against it names something that it did.
-  claim if result is :rerun(reason) {
-    match reason {
-      :quit_early => facts.usage.opens < 1 or facts.bytes_read != facts.input_size
-      :reopened => facts.usage.opens > 1
-      :wants_to_write => facts.usage.opened_to_write
-      :lost_track => facts.usage.has_gaps
-      :moved => not facts.is_in_place or facts.usage.had_other_name
-      :complained | :seeked | :no_pipe | :unwatched | :untraced => false
-    }
+  claim match result {
+    :accept => true
+    :quit_early => facts.usage.opens < 1 or facts.bytes_read != facts.input_size
+    :misused(:reopened) => facts.usage.opens > 1
+    :misused(:wants_to_write) => facts.usage.opened_to_write
+    :misused(:went_unseen) => facts.usage.has_gaps
+    :misused(:moved) => not facts.is_in_place or facts.usage.had_other_name
   }
 
-  if facts.usage.misuse() is some(reason) { return :rerun(reason) }
+  if facts.usage.misuse() is some(misuse) { return :misused(misuse) }
 
   // Even for an empty input the pipe has to be opened, or the command may have just refused it.
-  if facts.usage.opens != 1 or facts.bytes_read != facts.input_size { return :rerun(:quit_early) }
-  if facts.is_in_place and not facts.usage.had_other_name { :accept } else { :rerun(:moved) }
+  if facts.usage.opens != 1 or facts.bytes_read != facts.input_size { return :quit_early }
+  if facts.is_in_place and not facts.usage.had_other_name { :accept } else { :misused(:moved) }
 }

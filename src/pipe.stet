@@ -11,7 +11,7 @@ import system
 import tasks
 import unix
 import ./descriptors
-import ./evidence { Reason, Usage }
+import ./evidence { Evidence, Misuse, Usage }
 import ./input { Input }
 import ./opens { OpenCounter }
 
@@ -75,51 +75,50 @@ fn try_to_open(path: Path, direction: exec.Direction) -> Exec.open_stream {
   Exec.open_stream(path, direction)
 }
 
-// Whether the system has reported the misuse that `reason` names.
-pub spec fn was_misused(reason: Reason) -> Bool {
-  match reason {
+// Whether the system has reported this misuse.
+pub spec fn was_misused(misuse: Misuse) -> Bool {
+  match misuse {
     :reopened => any OpenCounter.usage returned usage { usage.opens > 1 }
-    :lost_track => any OpenCounter.usage returned usage { usage.has_gaps }
+    :went_unseen => any OpenCounter.usage returned usage { usage.has_gaps }
     :wants_to_write => (any OpenCounter.usage returned usage { usage.opened_to_write })
       or Pipe.is_open_only_to_write returned true
       or Pipe.can_never_end returned true
       or descriptors.has_writer returned true
     :moved => Pipe.is_gone returned true
-    :quit_early | :complained | :seeked | :no_pipe | :unwatched | :untraced => false
   }
 }
 
-// Feeds the input to the command until this task is canceled. Fails with a Reason as
-// soon as the command misuses the pipe.
+// Feeds the input to the command until this task is canceled. Fails with Evidence as soon
+// as the command misuses the pipe.
 pub fn Pipe.serve(edit self, edit input: Input) {
   proved require @is_in_step_with(input)
-  claim if fails Reason(reason) { was_misused(reason) }
+  claim if fails Evidence(found) { found is :misused(misuse) and was_misused(misuse) }
   claim never uses Net.close except [Pipe.end, Pipe.is_open_only_to_write, Pipe.unblock_opens]
   claim never uses net.write_counted except [Pipe.send]
 
   var ticks = 0
   while not tasks.is_canceled() {
     usage = @counter.usage()
-    if usage.misuse() is some(reason) { fail reason }
+    if usage.misuse() is some(misuse) { fail Evidence.misused(misuse) }
 
     // A move to another file system makes a new pipe there, which the command would wait on
     // forever.
-    if @is_gone() { fail Reason.moved }
+    if @is_gone() { fail Evidence.misused(:moved) }
 
     // A command that can read too, and is blocked in a write to the full pipe, causes no event and
     // passes both of the probes below.
     ticks = (ticks + 1) % ticks_between_searches
-    if ticks == 0 and descriptors.has_writer(@identity) { fail Reason.wants_to_write }
+    if ticks == 0 and descriptors.has_writer(@identity) { fail Evidence.misused(:wants_to_write) }
 
     match @stage {
       :unopened if usage.opens == 0 => _ = tasks.sleep(tick)
       :unopened => {
-        if @is_open_only_to_write() { fail Reason.wants_to_write }
+        if @is_open_only_to_write() { fail Evidence.misused(:wants_to_write) }
         @stage = :feeding
       }
       :feeding => tasks.limit_waits(tick, () => @feed(edit input))
       :ended => {
-        if @can_never_end() { fail Reason.wants_to_write }
+        if @can_never_end() { fail Evidence.misused(:wants_to_write) }
         @unblock_opens()
         _ = tasks.sleep(tick)
       }

@@ -7,7 +7,7 @@ import net
 import tasks
 import unix
 import ./channel { Broken, Channel, Message, own_program }
-import ./evidence { Reason }
+import ./evidence { Evidence }
 import ./job { Job }
 import ./launcher
 import ./tracer
@@ -69,16 +69,16 @@ pub fn end_tracer(child: exec.Child) {
   }
 }
 
-// Waits until all of the command's threads have ended. Fails with a Reason as soon as one may be
+// Waits until all of the command's threads have ended. Fails with Evidence as soon as one may be
 // seeking in the pipe or be left with a short write, or as `Job.start` would have if the command
 // couldn't be started.
 pub fn Watch.follow(self) {
   claim if succeeds { @was_told(:found(:no_seek)) }
-  claim if fails Reason(reason) {
+  claim if fails Evidence(found) {
     any Channel.receive(from) returned message {
       identical(from, @to_tracer)
         and message != some(:found(:no_seek))
-        and reason == if message == some(:found(:in_pipe)) { :seeked } else { :lost_track }
+        and found == if message == some(:found(:in_pipe)) { :seeked } else { :lost_track }
     }
   }
 
@@ -87,8 +87,8 @@ pub fn Watch.follow(self) {
 
   match @to_tracer.receive() {
     some(:found(:no_seek)) => {}
-    some(:found(:in_pipe)) => fail Reason.seeked
-    else => fail Reason.lost_track
+    some(:found(:in_pipe)) => fail Evidence.seeked
+    else => fail Evidence.lost_track
   }
 }
 
