@@ -91,21 +91,62 @@ fn try_pipe(request: Request, edit input: Input, folder: TempFolder) -> Outcome 
     }
   }
 
-  held = HeldOutput { output: Held.new(folder.path), errors: Held.new(folder.path) }
-  (job, watcher) = start_on(pipe, request) catch Broken(_) {
-    return :prevented(:cannot_watch_seeks)
-  }
-
-  ending = supervise(job, watcher, edit pipe, edit input, held) catch e {
-    // The pipe is still open, so the command can't take the data so far for the whole.
-    if take watcher is some(tracing) { tracing.stop(job) } else { job.stop() }
+  held = HeldOutput.new(folder.path)
+  ending = run_with_pipe(request, edit pipe, edit input, held) catch e {
     match e {
+      Broken(_) => return :prevented(:cannot_watch_seeks)
       Evidence(found) => return :rejected(found)
       else => fail e
     }
   }
 
-  if take watcher is some(tracing) { tracing.end() }
+  match evidence.judge(gather_facts(pipe, edit input, folder)) {
+    :accept => :accepted(Accepted { ending, held })
+    :quit_early => :rejected(:quit_early)
+    :misused(misuse) => :rejected(:misused(misuse))
+  }
+}
+
+// Runs the command to its end, or else stops it and fails. The pipe is still open then, so the
+// command can't take the data so far for the whole.
+fn run_with_pipe(request: Request, edit pipe: Pipe, edit input: Input, held: HeldOutput) -> Ending {
+  proved require pipe.is_in_step_with(input)
+  claim Job.start.calls.size <= 1
+  claim after Job.start returned _ { Job.wait returned _ or Job.stop called }
+  claim if fails Evidence(found) { was_seen(found) and Job.stop returned _ }
+  claim if fails Broken(_) { watch.start failed Broken(_) and supervise never called }
+  claim if succeeds { Job.wait returned result and was_collected(held) }
+  claim if succeeds and request.approach is not :pipe {
+    watch.start returned _ and Watch.follow returned _
+  }
+
+  // Nothing is killed for being left over while any process can still write to either stream.
+  claim before Job.dismiss_leftovers { was_collected(held) }
+
+  program = request.command.program
+  arguments = request.command.arguments_for(pipe.real_name)
+  if request.approach is :pipe {
+    job = Job.start(program, arguments, :pipe)
+    return supervise(job, edit pipe, edit input, held, () => {}) catch e {
+      job.stop()
+      fail e
+    }
+  }
+
+  (job, watcher) = watch.start(program, arguments, pipe.real_name)
+  ending = supervise(job, edit pipe, edit input, held, () => watcher.follow()) catch e {
+    watcher.stop(job)
+    fail e
+  }
+
+  watcher.end()
+  ending
+}
+
+// Call this once the command has ended.
+fn gather_facts(take pipe: Pipe, edit input: Input, folder: TempFolder) -> Facts {
+  // The command may have locked a folder that the pipe is in. That isn't evidence, and it mustn't
+  // hide a move.
   is_in_place = pipe.is_in_place() catch io.Error { reason: :denied, .. } {
     trees.unlock_folders(folder.path)
     pipe.is_in_place()
@@ -114,21 +155,7 @@ fn try_pipe(request: Request, edit input: Input, folder: TempFolder) -> Outcome 
   // The command may have read all that had arrived, so only the rest can show that it was all.
   (usage, bytes_read) = pipe.finish()
   input.read_beyond(bytes_read)
-  match evidence.judge(Facts { usage, bytes_read, input_size: input.size, is_in_place }) {
-    :accept => :accepted(Accepted { ending, held })
-    :quit_early => :rejected(:quit_early)
-    :misused(misuse) => :rejected(:misused(misuse))
-  }
-}
-
-fn start_on(pipe: Pipe, request: Request) -> (Job, Watch?) {
-  arguments = request.command.arguments_for(pipe.real_name)
-  if request.approach is :pipe {
-    return (Job.start(request.command.program, arguments, :pipe), none)
-  }
-
-  (job, watcher) = watch.start(request.command.program, arguments, pipe.real_name)
-  (job, watcher)
+  Facts { usage, bytes_read, input_size: input.size, is_in_place }
 }
 
 // Whether this was the verdict once the command had ended.
@@ -155,45 +182,43 @@ spec fn was_collected_in(held: Held, which: exec.Stream) -> Bool {
   }
 }
 
-// Serves the pipe and collects the output until the job ends. Fails with Evidence if there's any
-// before then.
-fn supervise(
+// Serves the pipe, collects the output and calls `follow`, all at once, until the job ends. Fails
+// with Evidence if there's any before then. It's inline so that its caller's claims can cover
+// `follow`.
+inline fn supervise(
   job: Job,
-  watcher: Watch?,
   edit pipe: Pipe,
   edit input: Input,
   held: HeldOutput,
+  follow: fn() fails Evidence | job.Failure | io.Error,
 ) -> Ending {
   proved require pipe.is_in_step_with(input)
-  claim if fails Evidence(found) { was_seen(found) }
-  claim if succeeds { Job.wait returned result and was_collected(held) }
-  claim if succeeds and watcher is not none { Watch.follow returned _ }
-
-  // Nothing is killed for being left over while any process can still write to either stream.
-  claim before Job.dismiss_leftovers { was_collected(held) }
 
   (_, ending) = tasks.all(
     () => pipe.serve(edit input),
     () => {
-      (ended, _, _) = tasks.all(
-        () => job.wait(),
-        () => if watcher is some(tracing) { tracing.follow() },
-        () => {
-          _ = tasks.all(
-            () => held.output.collect(job.stream(:output), _ => {}),
-            () => collect_errors(job, held.errors),
-          )
-
-          job.dismiss_leftovers()
-        },
-      )
-
+      (ended, _, _) = tasks.all(() => job.wait(), () => follow(), () => collect_output(job, held))
       tasks.cancel_siblings()
       ended
     },
   )
 
   ending
+}
+
+// Saves both streams to their ends, and then kills what the command has left running.
+fn collect_output(job: Job, held: HeldOutput) {
+  claim if succeeds { was_collected(held) }
+  claim if fails Evidence(found) {
+    found is :complained and complaints.Listener.hears_complaint returned true
+  }
+
+  _ = tasks.all(
+    () => held.output.collect(job.stream(:output), _ => {}),
+    () => collect_errors(job, held.errors),
+  )
+
+  job.dismiss_leftovers()
 }
 
 // Only standard error is searched for complaints, since the output may quote the user's data.

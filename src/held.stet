@@ -35,6 +35,10 @@ pub fn Held.collect<E>(self, stream: net.ConnId, inspect: fn([u8]) fails E) {
 
 pub data HeldOutput { output: Held, errors: Held }
 
+pub fn HeldOutput.new(folder: Path) -> HeldOutput {
+  HeldOutput { output: Held.new(folder), errors: Held.new(folder) }
+}
+
 // The errors go first, so that they're seen even if the output's reader quits early.
 pub fn HeldOutput.release(self) {
   @errors.file.read_with(chunk => {
