@@ -6,6 +6,12 @@
 pub type Evidence = misused(Misuse) | quit_early | complained | seeked | lost_track
 
 // The evidence that the pipe itself gives. With `:went_unseen`, some reports of its use were lost.
+//
+// The input is `:moved` if it's renamed, deleted, replaced or given another hard link. No one look
+// shows all of that in time, so there are three:
+// - `Pipe.is_moved_now` looks at its name while the command runs, and stops one that might hang.
+// - `Pipe.is_left_moved` looks once the command has ended, and also finds a link that it has kept.
+// - `Usage.was_moved_meanwhile` comes from the system's reports, and finds what was undone again.
 pub type Misuse = reopened | wants_to_write | moved | went_unseen
 
 pub table Evidence.message(self) -> LogLine {
@@ -18,13 +24,12 @@ pub table Evidence.message(self) -> LogLine {
   :misused(:went_unseen) or :lost_track => "the system lost track of how the pipe was used"
 }
 
-// What the command has done with the pipe so far. `had_other_name` is whether it has moved or
-// linked it, even if that was undone. `opens` may then be too low.
+// What the command has done with the pipe so far. After a move, `opens` may be too low.
 pub data Usage {
   opens: Int = 0,
   opened_to_write: Bool = false,
   has_gaps: Bool = false,
-  had_other_name: Bool = false,
+  was_moved_meanwhile: Bool = false,
 }
 
 // Returns the reason to stop a command that's still running, if there is one.
@@ -40,9 +45,8 @@ pub fn Usage.misuse(self) -> Misuse? {
 
 // What's known once the command has ended, and the input is complete or is already more than it
 // read. `bytes_read` counts what the command took out of the pipe, which can be less than was put
-// in. `is_in_place` is whether the pipe still has the name that the command was given, and has
-// gained no other.
-pub data Facts { usage: Usage, bytes_read: Int, input_size: Size, is_in_place: Bool }
+// in.
+pub data Facts { usage: Usage, bytes_read: Int, input_size: Size, is_left_moved: Bool }
 
 pub type Verdict = accept | quit_early | misused(Misuse)
 
@@ -53,14 +57,14 @@ pub fn judge(facts: Facts) -> Verdict {
   }
 
   // Nor is a command that may have kept the pipe, in the belief that it holds the data.
-  claim if result is :accept { facts.is_in_place }
+  claim if result is :accept { not facts.is_left_moved }
 
   // Nor one that may have opened it again through another name.
-  claim if result is :accept { not facts.usage.had_other_name }
+  claim if result is :accept { not facts.usage.was_moved_meanwhile }
 
   // A command that read the data once, from start to end, is run twice for nothing else.
   claim if facts.usage == Usage { opens: 1 } and facts.bytes_read == facts.input_size {
-    result == if facts.is_in_place { :accept } else { :misused(:moved) }
+    result == if facts.is_left_moved { :misused(:moved) } else { :accept }
   }
 
   // A verdict against it names something that it did.
@@ -70,12 +74,12 @@ pub fn judge(facts: Facts) -> Verdict {
     :misused(:reopened) => facts.usage.opens > 1
     :misused(:wants_to_write) => facts.usage.opened_to_write
     :misused(:went_unseen) => facts.usage.has_gaps
-    :misused(:moved) => not facts.is_in_place or facts.usage.had_other_name
+    :misused(:moved) => facts.is_left_moved or facts.usage.was_moved_meanwhile
   }
 
   if facts.usage.misuse() is some(misuse) { return :misused(misuse) }
 
   // Even for an empty input the pipe has to be opened, or the command may have just refused it.
   if facts.usage.opens != 1 or facts.bytes_read != facts.input_size { return :quit_early }
-  if facts.is_in_place and not facts.usage.had_other_name { :accept } else { :misused(:moved) }
+  if facts.is_left_moved or facts.usage.was_moved_meanwhile { :misused(:moved) } else { :accept }
 }

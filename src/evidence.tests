@@ -1,5 +1,5 @@
 fn after_reading(bytes_read: Int, input_size: Size, usage: Usage = Usage { opens: 1 }) -> Verdict {
-  judge(Facts { usage, bytes_read, input_size, is_in_place: true })
+  judge(Facts { usage, bytes_read, input_size, is_left_moved: false })
 }
 
 expect after_reading(10, 10) == :accept
@@ -11,10 +11,10 @@ expect after_reading(0, 0, Usage { opens: 0 }) == :quit_early
 expect after_reading(10, 10, Usage { opens: 2 }) == :misused(:reopened)
 expect after_reading(10, 10, Usage { opens: 1, opened_to_write: true }) == :misused(:wants_to_write)
 expect after_reading(10, 10, Usage { opens: 1, has_gaps: true }) == :misused(:went_unseen)
-expect after_reading(10, 10, Usage { opens: 1, had_other_name: true }) == :misused(:moved)
+expect after_reading(10, 10, Usage { opens: 1, was_moved_meanwhile: true }) == :misused(:moved)
 
 fn after_moving(bytes_read: Int, opens: Int) -> Verdict {
-  judge(Facts { usage: Usage { opens }, bytes_read, input_size: 10, is_in_place: false })
+  judge(Facts { usage: Usage { opens }, bytes_read, input_size: 10, is_left_moved: true })
 }
 
 // A move is the reason only if there's no other.

@@ -25,13 +25,13 @@ fn try_pipe(request: Request, edit input: Input, folder: TempFolder) -> Outcome 
   // It's stopped only if launching or serving it failed, and so never just for taking its time.
   claim before Job.stop { supervise failed _ or Watch.new failed _ }
 
-  // The command is believed only if the pipe reported one open and no other name, and as many bytes
+  // The command is believed only if the pipe reported one open and no move, and as many bytes
   // as the whole input.
   claim if succeeds and result is :accepted(_) {
     input.is_complete
       and evidence.judge returned :accept
       and any Pipe.finish returned report {
-        report.0.opens == 1 and not report.0.had_other_name and report.1 == input.size
+        report.0.opens == 1 and not report.0.was_moved_meanwhile and report.1 == input.size
       }
   }
 
@@ -43,9 +43,9 @@ fn try_pipe(request: Request, edit input: Input, folder: TempFolder) -> Outcome 
   claim if request.approach is :pipe { watch.start never called }
 
   // It's never believed if it left the pipe moved or linked, which is asked once it has ended.
-  claim if succeeds and result is :accepted(_) { last Pipe.is_in_place returned true }
-  claim before Pipe.is_in_place { Job.wait returned _ }
-  claim before evidence.judge(facts) { last Pipe.is_in_place returned facts.is_in_place }
+  claim if succeeds and result is :accepted(_) { last Pipe.is_left_moved returned false }
+  claim before Pipe.is_left_moved { Job.wait returned _ }
+  claim before evidence.judge(facts) { last Pipe.is_left_moved returned facts.is_left_moved }
 
   // What's accepted is how the command ended, and all that it wrote to each stream.
   claim if succeeds and result is :accepted(accepted) {
@@ -147,15 +147,15 @@ fn run_with_pipe(request: Request, edit pipe: Pipe, edit input: Input, held: Hel
 fn gather_facts(take pipe: Pipe, edit input: Input, folder: TempFolder) -> Facts {
   // The command may have locked a folder that the pipe is in. That isn't evidence, and it mustn't
   // hide a move.
-  is_in_place = pipe.is_in_place() catch io.Error { reason: :denied, .. } {
+  is_left_moved = pipe.is_left_moved() catch io.Error { reason: :denied, .. } {
     trees.unlock_folders(folder.path)
-    pipe.is_in_place()
+    pipe.is_left_moved()
   }
 
   // The command may have read all that had arrived, so only the rest can show that it was all.
   (usage, bytes_read) = pipe.finish()
   input.read_beyond(bytes_read)
-  Facts { usage, bytes_read, input_size: input.size, is_in_place }
+  Facts { usage, bytes_read, input_size: input.size, is_left_moved }
 }
 
 // Whether this was the verdict once the command had ended.

@@ -30,13 +30,13 @@ type Tally {
   closes_after_writing: Int = 0,
   logged_opens: Int = 0,
   strays: Int = 0,  // the pipe's events, less those that came through its two names
-  was_moved: Bool = false,
+  saw_rename: Bool = false,
   has_gaps: Bool = false,
 }
 
 fn Tally.add(edit self, event: Event) {
   if event.has(inotify.overflowed) { @has_gaps = true }
-  if event.has(inotify.moved) { @was_moved = true }
+  if event.has(inotify.moved) { @saw_rename = true }
   if event.has(inotify.is_about_folder) { return }
 
   if event.watch == @pipe_watch { @strays += 1 }
@@ -85,7 +85,8 @@ spec fn Tally.follows(self, earlier: Tally, events: [Event]) -> Bool {
     and @command_folder_watch == earlier.command_folder_watch
     and @file_name == earlier.file_name
     and @strays == earlier.strays + earlier.strays_in(events)
-    and @was_moved == (earlier.was_moved or events.any(event => (event.mask & inotify.moved) != 0))
+    and @saw_rename
+      == (earlier.saw_rename or events.any(event => (event.mask & inotify.moved) != 0))
     and @opens == earlier.opens + earlier.count_in(events, inotify.opened)
     and @closes == earlier.closes + earlier.count_in(events, any_close)
     and @closes_after_writing
@@ -101,7 +102,7 @@ fn Tally.usage(self) -> Usage {
     opens: max(counted, @logged_opens),
     opened_to_write: @closes_after_writing > 0,
     has_gaps: @has_gaps,
-    had_other_name: @was_moved or @strays > 0 or @logged_opens > counted,
+    was_moved_meanwhile: @saw_rename or @strays > 0 or @logged_opens > counted,
   }
 }
 
@@ -177,8 +178,8 @@ pub fn OpenCounter.usage(edit self) -> Usage {
       and counts.all(count => count <= result.opens)
       and result.opened_to_write == (@tally.closes_after_writing > 0)
       and result.has_gaps == @tally.has_gaps
-      and result.had_other_name
-        == (@tally.was_moved
+      and result.was_moved_meanwhile
+        == (@tally.saw_rename
           or @tally.strays > 0
           or result.opens > max(@tally.opens, @tally.closes))
   }

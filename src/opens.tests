@@ -56,7 +56,7 @@ test "any use of another name shows" (before: List<Action>, after: List<Action>)
     event(on_command_folder, inotify.moved),
   )
 
-  expect usage_after(events_of(before) + use + events_of(after)).had_other_name
+  expect usage_after(events_of(before) + use + events_of(after)).was_moved_meanwhile
 }
 
 test "two opens that were merged are found by their closes" {

@@ -84,7 +84,7 @@ pub spec fn was_misused(misuse: Misuse) -> Bool {
       or Pipe.is_open_only_to_write returned true
       or Pipe.can_never_end returned true
       or descriptors.has_writer returned true
-    :moved => Pipe.is_gone returned true
+    :moved => Pipe.is_moved_now returned true
   }
 }
 
@@ -103,7 +103,7 @@ pub fn Pipe.serve(edit self, edit input: Input) {
 
     // A move to another file system makes a new pipe there, which the command would wait on
     // forever.
-    if @is_gone() { fail Evidence.misused(:moved) }
+    if @is_moved_now() { fail Evidence.misused(:moved) }
 
     // A command that can read too, and is blocked in a write to the full pipe, causes no event and
     // passes both of the probes below.
@@ -127,7 +127,7 @@ pub fn Pipe.serve(edit self, edit input: Input) {
 }
 
 // Whether the name that the command was given is seen to lead to something else, or to nothing.
-fn Pipe.is_gone(self) -> Bool {
+fn Pipe.is_moved_now(self) -> Bool {
   claim result == any file_details.metadata(looked_at, follows) returned answer {
     identical(looked_at, @name)
       and not follows
@@ -229,16 +229,16 @@ fn Pipe.unblock_opens(self) {
   Net.close(open(@own_name, :writes))
 }
 
-// Whether the pipe has the two names that it was made with, and no other.
-pub fn Pipe.is_in_place(self) -> Bool {
-  claim if succeeds and result {
+// False only if the pipe has the two names that it was made with, and no other.
+pub fn Pipe.is_left_moved(self) -> Bool {
+  claim if succeeds and not result {
     @was_one_of_two_names(@name) and @was_one_of_two_names(@own_name)
   }
 
   // The real path differs if the name's folder was moved, and a symbolic link left in its place.
-  @is_one_of_two_names(@name)
-    and @is_one_of_two_names(@own_name)
-    and io.real_path(@name) == @real_name
+  not @is_one_of_two_names(@name)
+    or not @is_one_of_two_names(@own_name)
+    or io.real_path(@name) != @real_name
 }
 
 fn Pipe.is_one_of_two_names(self, path: Path) -> Bool {
