@@ -6,16 +6,19 @@ import io
 import net
 import sockets { Sockets }
 import system { FsError }
-import ./seeks { Finding }
 
 pub const own_program = "/proc/self/exe"
 
-pub type Message = ready | go | cannot_start(FsError) | found(Finding)
+// Why the tracer has stopped a thread. An `:unknown_seek` may have been in the pipe.
+pub type Suspicion = seek_in_pipe | unknown_seek | short_write
+
+// `:all_clear` means that the command has ended, and the tracer suspected nothing.
+pub type Message = ready | go | cannot_start(FsError) | suspects(Suspicion) | all_clear
 
 // Each is sent as its position here.
-const messages: List<Message> = [Message.ready, Message.go]
+const messages: List<Message> = [Message.ready, Message.go, Message.all_clear]
   + FsError.all.map(why => Message.cannot_start(why))
-  + Finding.all.map(finding => Message.found(finding))
+  + Suspicion.all.map(suspicion => Message.suspects(suspicion))
 
 // The other end has gone, or couldn't be connected.
 pub data Broken {}

@@ -3,7 +3,6 @@
 // is sent back to write the rest, and then finds that its one call wrote it all.
 
 import ./calls { Call }
-import ./endings
 import ./ptrace { Ptrace, Registers, Signal, Stop }
 import ./signals { Status }
 import ./writes
@@ -17,61 +16,68 @@ pub type Mender { sent_back: Map<Int, Registers> }
 
 pub fn Mender.new() -> Mender { Mender { sent_back: Map() } }
 
-// Returns false if tracing may have left a write short for good. Call it once for each stop.
-pub fn Mender.look_at(edit self, stop: Stop) -> Bool {
-  claim if result { Mender.mend never returned false }
+// Whether tracing may have left a thread's write short for good. One that's being finished, or that
+// would have been short anyway, is `:unharmed`.
+pub type WriteState = unharmed | left_short
+
+// Whether the thread is on its way to write the rest. Its call then has to be followed to its end.
+pub fn Mender.has_sent_back(self, thread: Int) -> Bool { @sent_back.has(thread) }
+
+// Rewrites the stopped thread's registers as its write needs. Call it once for each stop.
+pub fn Mender.mend(edit self, stop: Stop) -> WriteState {
+  claim if result is :unharmed { Mender.send_back_if_short never returned :left_short }
 
   thread = stop.thread
   match stop.cause {
-    :calling(_) | :entering => true
+    :calling(_) | :entering => :unharmed
     :returning => @count_part(thread)
     :trapped => {
       @put_back(thread)
-      @mend(thread)
+      @send_back_if_short(thread)
     }
     :signaled(signal) => {
       @put_back(thread)
-      @look_at_signal(thread, signal)
+      @mend_after_signal(thread, signal)
     }
     :replaced | :ended => {
       _ = @sent_back.swap_remove(thread)
-      true
+      :unharmed
     }
   }
 }
 
-fn Mender.look_at_signal(edit self, thread: Int, signal: Signal) -> Bool {
-  now = Ptrace.registers(thread) else return true
+fn Mender.mend_after_signal(edit self, thread: Int, signal: Signal) -> WriteState {
+  now = Ptrace.registers(thread) else return :unharmed
   can_wake_another = signals.can_wake_another(signal)
   if not can_wake_another and writes.shortfall(thread, now.call, now.returned) is :nothing {
-    return true
+    return :unharmed
   }
 
-  status = Status.of(thread) else return false
-  if not status.is_disturbed_by(signal) { return true }
-  if can_wake_another and status.threads > 1 { return false }
-  @mend(thread)
+  status = Status.of(thread) else return :left_short
+  if not status.is_disturbed_by(signal) { return :unharmed }
+  if can_wake_another and status.threads > 1 { return :left_short }
+  @send_back_if_short(thread)
 }
 
-fn Mender.mend(edit self, thread: Int) -> Bool {
+fn Mender.send_back_if_short(edit self, thread: Int) -> WriteState {
   // A write that's short is either gone on with, or reported.
   claim every writes.shortfall returned left {
-    result == (left is not :unknown) and if left is :rest(_) { @sent_back.has(thread) }
+    (result is :left_short) == (left is :unknown) and if left is :rest(_) { @sent_back.has(thread) }
   }
 
   claim before Ptrace.set_registers(_, next) { last writes.shortfall returned :rest(next.call) }
 
-  now = Ptrace.registers(thread) else return true
+  now = Ptrace.registers(thread) else return :unharmed
   match writes.shortfall(thread, now.call, now.returned) {
-    :nothing => true
-    :unknown => false
+    :nothing => :unharmed
+    :unknown => :left_short
     :rest(call) => {
       @sent_back[thread] = now
 
       // The instruction takes the call's number from the register that gets its result.
       position = now.position -% instruction_size
       Ptrace.set_registers(thread, Registers { call, returned: Int(call.number), position })
-      true
+      :unharmed
     }
   }
 }
@@ -81,13 +87,13 @@ fn Mender.put_back(edit self, thread: Int) {
 }
 
 // The thread has made the call that it was sent back for.
-fn Mender.count_part(edit self, thread: Int) -> Bool {
-  saved = @sent_back.swap_remove(thread) else return true
-  part = Ptrace.registers(thread)?.returned else return true
+fn Mender.count_part(edit self, thread: Int) -> WriteState {
+  saved = @sent_back.swap_remove(thread) else return :unharmed
+  part = Ptrace.registers(thread)?.returned else return :unharmed
   Ptrace.set_registers(thread, Registers { ..saved, returned: total(saved.returned, part) })
 
   // A write that has failed, as when its reader has gone, would have been short anyway.
-  if part > 0 or is_interruption(part) { @mend(thread) } else { true }
+  if part > 0 or is_interruption(part) { @send_back_if_short(thread) } else { :unharmed }
 }
 
 // What one call would have returned, in place of two that returned these.
@@ -99,15 +105,4 @@ fn total(first: Int, second: Int) -> Int {
 // The other codes are the kernel's own, for a call that it means to repeat.
 fn is_interruption(returned: Int) -> Bool {
   returned == writes.interrupted or -516 <= returned <= -512
-}
-
-// A thread that has been sent back isn't given the signal that it ignores, in case another thread
-// has just set a handler for it.
-pub fn Mender.resume(self, stop: Stop) {
-  if @sent_back.has(stop.thread) { return Ptrace.follow_call(stop.thread) }
-  match stop.cause {
-    :signaled(signal) => Ptrace.resume(stop.thread, signal.number)
-    :ended => endings.reap(stop.thread)
-    else => Ptrace.resume(stop.thread, 0)
-  }
 }

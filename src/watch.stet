@@ -73,12 +73,12 @@ pub fn end_tracer(child: exec.Child) {
 // seeking in the pipe or be left with a short write, or as `Job.start` would have if the command
 // couldn't be started.
 pub fn Watch.follow(self) {
-  claim if succeeds { @was_told(:found(:no_seek)) }
+  claim if succeeds { @was_told(:all_clear) }
   claim if fails Evidence(found) {
     any Channel.receive(from) returned message {
       identical(from, @to_tracer)
-        and message != some(:found(:no_seek))
-        and found == if message == some(:found(:in_pipe)) { :seeked } else { :lost_track }
+        and message != some(:all_clear)
+        and found == if message == some(:suspects(:seek_in_pipe)) { :seeked } else { :lost_track }
     }
   }
 
@@ -86,9 +86,9 @@ pub fn Watch.follow(self) {
   if @to_launcher.receive() is some(:cannot_start(reason)) { job.fail_to_start(@program, reason) }
 
   match @to_tracer.receive() {
-    some(:found(:no_seek)) => {}
-    some(:found(:in_pipe)) => fail Evidence.seeked
-    else => fail Evidence.lost_track
+    some(:all_clear) => {}
+    some(:suspects(:seek_in_pipe)) => fail Evidence.seeked
+    else => fail Evidence.lost_track  // It has another suspicion, or has died.
   }
 }
 
