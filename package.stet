@@ -8,7 +8,7 @@ limits src/main.stet
   only src/job, src/launcher, src/watch may use exec.any_program
   only src/launcher may use exec.replace
   only src/input may use Stdin
-  only src/descriptors may use system.Path.any_links
+  only src/proc/descriptors may use system.Path.any_links
 
 // A sandboxed library can't watch or examine files, trace processes or end the program, so these
 // few system calls are made in this process.

@@ -6,7 +6,8 @@ import net
 import system
 import tasks
 import unix
-import ./descriptors
+import ./proc/descriptors
+import ./proc/processes
 
 // How often a job's processes are looked at.
 const tick = 20ms
@@ -124,11 +125,11 @@ pub fn Job.dismiss_leftovers(self) {
 
 fn Job.is_at_work(self) -> Bool {
   claim if not result {
-    descriptors.may_be_running returned false and was_let_go(:output, 1) and was_let_go(:error, 2)
+    processes.may_be_running returned false and was_let_go(:output, 1) and was_let_go(:error, 2)
   }
 
   command = Exec.pid(@child)
-  descriptors.may_be_running(command)
+  processes.may_be_running(command)
     or (Exec.stream(@child, :output) is none and descriptors.may_share(command, 1))
     or (Exec.stream(@child, :error) is none and descriptors.may_share(command, 2))
 }
@@ -205,7 +206,7 @@ fn Job.kill(self) {
 }
 
 fn has_dying_orphan() -> Bool {
-  Exec.adopted() is :ok(orphans) and orphans.any(orphan => descriptors.is_dying(orphan))
+  Exec.adopted() is :ok(orphans) and orphans.any(orphan => processes.is_dying(orphan))
 }
 
 // Returns whether any had ended.

@@ -10,10 +10,10 @@ import net
 import system
 import tasks
 import unix
-import ./descriptors
 import ./evidence { Evidence, Misuse, Usage }
 import ./input { Input }
 import ./opens { OpenCounter }
+import ./proc/descriptors
 
 // How often the command's use of the pipe is looked at. No decision depends on it.
 const tick = 10ms

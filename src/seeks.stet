@@ -1,7 +1,8 @@
 // Tells whether a traced thread, which is stopped, is trying to seek in the pipe.
 
-import io
 import ./calls { Target }
+import ./proc/descriptors
+import ./proc/processes
 import ./ptrace { Ptrace, Stop }
 import ./rings
 import ./statx { FileId, Statx }
@@ -39,10 +40,8 @@ fn targets_of(stop: Stop) -> List<Target> {
     :at(target) => [target]
     :batch(count, address) => targets_in_batch(stop.thread, count, address) else [:unknown]
     :new_ring(address) => [if is_plain_ring(stop.thread, address) { :nothing } else { :unknown }]
-    :ring(number) => {
-      description = io.read("/proc/{stop.thread}/fdinfo/{number}") catch _ { return [:unknown] }
-      rings.targets_in(description.utf8_lossy())
-    }
+    :ring(number) =>
+      rings.targets_in(descriptors.describe(stop.thread, number) else return [:unknown])
   }
 }
 
@@ -77,12 +76,11 @@ fn look_at(thread: Int, descriptor: u32, pipe: FileId) -> Finding {
     none => result is :unknown
   }
 
-  file = Statx.identify("/proc/{thread}/fd/{descriptor}") catch _ { return :unknown }
+  file = descriptors.identify(thread, descriptor) catch _ { return :unknown }
   if file is some(found) {
     return if found == pipe { :in_pipe } else { :no_seek }
   }
 
   // The descriptor isn't open, unless the whole thread is hidden or has gone.
-  program = Statx.identify("/proc/{thread}/exe") catch _ { return :unknown }
-  if program is none { :unknown } else { :no_seek }
+  if processes.is_visible(thread) { :no_seek } else { :unknown }
 }

@@ -8,7 +8,7 @@ import ./ptrace { Signal }
 const sent_to_thread = -6  // SI_TKILL
 
 // Whether `signal` can wake another thread than the one that takes it, with no stop to show for it.
-// SIGCONT stops every thread, and `endings` sees to the SIGCHLD for a child that has ended.
+// SIGCONT stops every thread, and `reaping` sees to the SIGCHLD for a child that has ended.
 pub fn can_wake_another(signal: Signal) -> Bool {
   kind = SignalKind.of_number(signal.number)
   is_ending = kind == :chld and 1 <= signal.code <= 3  // CLD_EXITED, CLD_KILLED or CLD_DUMPED

@@ -7,13 +7,12 @@
 // seccomp can ask a listener without ptrace, but any signal can interrupt that wait. A seek in the
 // command's own file would then fail with EINTR, and one in the pipe would go unseen.
 
-import io
 import system
-import unix
 import ./channel { Broken, Channel, Suspicion }
-import ./endings
 import ./mender { Mender }
+import ./proc/processes
 import ./ptrace { Ptrace, Stop }
+import ./reaping
 import ./seeks
 import ./statx { FileId, Statx }
 
@@ -32,9 +31,7 @@ pub fn run(launcher: Int, pipe_name: Str) {
   claim before Channel.send { Ptrace.attach returned _ }
 
   to_adapter = Channel.inherited()
-
-  // In a /proc from another namespace, a thread's number would name the wrong one.
-  if io.real_path("/proc/self") != "/proc/{Process.pid()}" { fail Broken {} }
+  if not processes.are_numbered_as_here() { fail Broken {} }
 
   pipe = Statx.identify(system.raw_name_bytes(pipe_name)) else fail Broken {}
   Ptrace.attach(launcher)
@@ -94,7 +91,7 @@ fn release(stop: Stop, mender: Mender) {
   if mender.has_sent_back(stop.thread) { return Ptrace.follow_call(stop.thread) }
   match stop.cause {
     :signaled(signal) => Ptrace.resume(stop.thread, signal.number)
-    :ended => endings.reap(stop.thread)
+    :ended => reaping.reap(stop.thread)
     else => Ptrace.resume(stop.thread, 0)
   }
 }

@@ -4,8 +4,8 @@
 // another, and the first would return without a stop. So each thread that may be writing is made to
 // stop. That also holds those that are running, so that they can't take the signal meanwhile.
 
-import io
 import unix { SignalKind }
+import ./proc/processes { Thread }
 import ./ptrace { Ptrace }
 import ./signals { Status }
 import ./writes
@@ -26,15 +26,12 @@ fn parent_at_risk(thread: Int) -> Int? {
 
 // The others are left alone, since a stop makes a few calls fail, such as epoll_wait.
 fn stop_writers(process: Int) {
-  names = io.list_names("/proc/{process}/task") catch _ { [] }
-  for thread in names.filter_map(name => name.to_int()) {
-    if may_be_writing(thread) { Ptrace.interrupt(thread) }
+  for thread in processes.threads_of(process) {
+    if may_be_writing(thread) { Ptrace.interrupt(thread.id) }
   }
 }
 
-// The file starts with the number of the call that the thread is waiting in, or says "running".
-fn may_be_writing(thread: Int) -> Bool {
-  line = io.read("/proc/{thread}/syscall") catch _ { return true }
-  number = line.words().first()?.to_int() else return true
-  writes.may_write(u32.wrap(number))
+fn may_be_writing(thread: Thread) -> Bool {
+  number = thread.current_call() else return true
+  writes.may_write(number)
 }
