@@ -1,10 +1,10 @@
 // Lets the work clean up after a signal, however many more arrive meanwhile. The standard library's
 // `until_signal` won't do, since it ends the program at a second Ctrl-C or after a set time.
 
-import io
 import sockets { Signals }
 import tasks
 import unix { SignalKind }
+import ./proc/status { Status }
 import ./raise { Raise }
 
 const stop_signals: List<SignalKind> = [:int, :term, :hup, :quit, :xcpu]
@@ -56,10 +56,8 @@ pub fn run<R: Owned, E>(work: fn() -> R fails E) -> R {
 
 fn not_ignored(signals: [SignalKind]) -> List<SignalKind> {
   // Without /proc there's no telling, and they keep their usual effect.
-  status = io.read_text("/proc/self/status") catch _ { return [] }
-  line = status.lines().first_where(line => line.starts_with("SigIgn:")) else return []
-  ignored = line.last_bytes(8).parse_digits(16) else return []  // a bit for each of the first 32
-  signals.filter(signal => ((ignored >> (signal.number - 1)) & 1) == 0)
+  status = Status.own() else return []
+  signals.filter(signal => not status.is_set_to_ignore(signal.number))
 }
 
 // Fails if a signal has been sent by now, even if it hasn't yet canceled the work.

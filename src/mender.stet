@@ -3,8 +3,9 @@
 // is sent back to write the rest, and then finds that its one call wrote it all.
 
 import ./calls { Call }
+import ./proc/status { Status }
 import ./ptrace { Ptrace, Registers, Signal, Stop }
-import ./signals { Status }
+import ./signals
 import ./writes
 
 // The size of x86-64's `syscall` instruction.
@@ -54,7 +55,7 @@ fn Mender.mend_after_signal(edit self, thread: Int, signal: Signal) -> WriteStat
   }
 
   status = Status.of(thread) else return :left_short
-  if not status.is_disturbed_by(signal) { return :unharmed }
+  if not signals.disturbs(signal, status) { return :unharmed }
   if can_wake_another and status.threads > 1 { return :left_short }
   @send_back_if_short(thread)
 }

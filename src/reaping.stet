@@ -6,8 +6,9 @@
 
 import unix { SignalKind }
 import ./proc/processes { Thread }
+import ./proc/status { Status }
 import ./ptrace { Ptrace }
-import ./signals { Status }
+import ./signals
 import ./writes
 
 pub fn reap(thread: Int) {
@@ -21,7 +22,11 @@ fn parent_at_risk(thread: Int) -> Int? {
   ended = try Status.of(thread)
   if ended.process != thread { return none }
   parent = try Status.of(ended.parent)
-  if parent.threads > 1 and parent.ignores(SignalKind.chld.number) { ended.parent } else { none }
+  if parent.threads > 1 and signals.is_ignored(SignalKind.chld.number, parent) {
+    ended.parent
+  } else {
+    none
+  }
 }
 
 // The others are left alone, since a stop makes a few calls fail, such as epoll_wait.

@@ -6,7 +6,7 @@ fn disturbing_signals(sender: Int) -> List<Int> {
   status = Status.parse(sample) else panic("the sample has every field")
   var found = List<Int>()
   for number in 1..=64 {
-    if status.is_disturbed_by(Signal { number, code: 0, sender }) { found.push(number) }
+    if disturbs(Signal { number, code: 0, sender }, status) { found.push(number) }
   }
 
   found
@@ -14,7 +14,6 @@ fn disturbing_signals(sender: Int) -> List<Int> {
 
 expect disturbing_signals(sender: 6) == [13, 17, 18, 23, 25, 64]
 expect disturbing_signals(sender: 5) == [17, 18, 23, 64]
-expect Status.parse("Name:\tsh\n") is none
 
 // A child that has been paused or continued sends its SIGCHLD by itself.
 expect can_wake_another(Signal { number: 17, code: each(0, 5, 6), sender: 6 })

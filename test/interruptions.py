@@ -7,18 +7,18 @@ import signal
 import time
 import unittest
 
-from harness import LARGE, SMALL, AdapterTest, shell
+from harness import LARGE, PROGRAM, SMALL, AdapterTest, shell
 
 # This reads nothing from a pipe, and hangs with a file, along with a process outside its group.
 HANGS_WITH_A_FILE = '[ -f "$1" ] || exit; setsid sleep 300 & touch ready; sleep 300'
 
 
 class Interruptions(AdapterTest):
-    def start_with_all_input(self, script):
+    def start_with_all_input(self, script, **options):
         (self.folder / "ready").unlink(missing_ok=True)
         (self.folder / "data").write_bytes(SMALL)
         with open(self.folder / "data") as data:
-            adapter = self.start(["--quiet", *shell(script)], stdin=data)
+            adapter = self.start(["--quiet", *shell(script)], stdin=data, **options)
         self.wait_for_file("ready")
         return adapter
 
@@ -30,6 +30,13 @@ class Interruptions(AdapterTest):
 
     def test_a_schedulers_warning_leaves_no_copy(self):
         adapter = self.start_with_all_input(HANGS_WITH_A_FILE)
+        adapter.send_signal(signal.SIGUSR1)
+        self.assertEqual(self.finish(adapter), (-signal.SIGUSR1, b"", b""))
+
+    def test_nor_does_it_if_the_adapters_own_name_is_not_text(self):
+        alias = self.folder / os.fsdecode(b"adapter\xff")
+        alias.symlink_to(PROGRAM)
+        adapter = self.start_with_all_input(HANGS_WITH_A_FILE, executable=alias)
         adapter.send_signal(signal.SIGUSR1)
         self.assertEqual(self.finish(adapter), (-signal.SIGUSR1, b"", b""))
 

@@ -1,0 +1,1 @@
+expect Status.parse("Name:\tsh\n") is none
