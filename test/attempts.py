@@ -8,40 +8,28 @@ import time
 import unittest
 from pathlib import Path
 
-from harness import LARGE, SMALL, AdapterTest, has_fanotify, python, shell
-
-EARLY = "quit without reading all of the input"
-COMPLAINED = "complained about seeking"
-WRITES = "opened the pipe for writing"
-REOPENED = "opened the pipe again"
-MOVED = "moved or linked its input"
+from harness import (
+    COMPLAINED, EARLY, LARGE, MOVED, REOPENED, SMALL, WANTS_TO_WRITE, AdapterTest, has_fanotify,
+    python, shell,
+)
 
 
 class Attempts(AdapterTest):
-    def expect_streamed(self, command, data, output, code=0):
-        self.assertEqual(self.adapt(command, data), (code, output, b""))
-        self.assertEqual(self.attempts(), ["pipe"])
-
-    def expect_rerun(self, command, data, output, reason, code=0):
-        notice = f"pipe-it-anyway: the command {reason}; rerunning with a file\n".encode()
-        self.assertEqual(self.adapt(command, data), (code, output, notice))
-        self.assertEqual(self.attempts(), ["pipe", "file"])
-
     def test_a_command_that_streams_is_run_once(self):
         scripts = ['cat "$1"', 'cat < "$1"', 'exec 3< "$1"; cat <&3', 'ls "${1%/*}" >&- 2>&-; cat "$1"']
         for script, data in itertools.product(scripts, [b"", SMALL, LARGE]):
-            self.expect_streamed(shell(script), data, data)
+            self.expect(shell(script), data, data)
 
     def test_a_command_that_opens_without_blocking_sees_no_false_end(self):
         packed = subprocess.run(["gzip"], input=LARGE, capture_output=True, check=True).stdout
-        self.expect_streamed(shell('gzip -dc "$1"'), packed, LARGE)
+        self.expect(shell('gzip -dc "$1"'), packed, LARGE)
 
     def test_a_slow_command_is_left_alone(self):
         script = 'sleep 2; { head -c 5; sleep 2; cat; } < "$1"; sleep 2'
-        self.expect_streamed(shell(script), LARGE, LARGE)
+        self.expect(shell(script), LARGE, LARGE)
 
     def test_a_failure_after_reading_everything_is_passed_on(self):
-        self.expect_streamed(shell('cat "$1"; exit 3'), LARGE, LARGE, code=3)
+        self.expect(shell('cat "$1"; exit 3'), LARGE, LARGE, code=3)
 
     def test_data_flows_before_the_input_ends_and_output_is_held(self):
         adapter = self.start(shell('{ head -c 3; touch ready; cat; } < "$1"'))
@@ -55,7 +43,7 @@ class Attempts(AdapterTest):
         for data in [SMALL, LARGE]:
             for size in [0, 1, len(data) - 1]:
                 script = f"os.dup2(os.open(path, os.O_RDONLY), 0)\nos.system('head -c {size}')"
-                self.expect_rerun(python(script), data, data[:size], EARLY)
+                self.expect(python(script), data, data[:size], EARLY)
 
     def test_all_that_has_arrived_is_not_all_of_the_input(self):
         for rest, attempts in [(b"", ["pipe"]), (b"d", ["pipe", "file"])]:
@@ -71,59 +59,59 @@ class Attempts(AdapterTest):
     def test_only_the_rerun_is_heard(self):
         script = '[ -f "$1" ] && exec cat "$1"; echo wrong; echo wrong >&2; exit 1'
         for data in [b"", SMALL, LARGE]:
-            self.expect_rerun(shell(script), data, data, EARLY)
+            self.expect(shell(script), data, data, EARLY)
 
     def test_a_rerun_that_fails_is_final(self):
-        self.expect_rerun(shell("echo usage; exit 64"), SMALL, b"usage\n", EARLY, code=64)
+        self.expect(shell("echo usage; exit 64"), SMALL, b"usage\n", EARLY, code=64)
 
     def test_a_complaint_stops_a_command_that_would_go_on(self):
         script = """
             [ -f "$1" ] && exec cat "$1"
             printf 'Illegal ' >&2; sleep 0.1; printf seek >&2; sleep 300
         """
-        self.expect_rerun(shell(script), LARGE, LARGE, COMPLAINED)
+        self.expect(shell(script), LARGE, LARGE, COMPLAINED)
 
     def test_a_complaint_outweighs_a_whole_read_and_success(self):
         script = 'cat "$1"; [ -f "$1" ] || echo "warning: cannot seek" >&2'
-        self.expect_rerun(shell(script), SMALL, SMALL, COMPLAINED)
+        self.expect(shell(script), SMALL, SMALL, COMPLAINED)
 
     def test_a_real_seek(self):
         script = "f = open(path, 'rb')\nf.seek(-9, 2)\nsys.stdout.buffer.write(f.read())"
-        self.expect_rerun(python(script), LARGE, LARGE[-9:], COMPLAINED)
+        self.expect(python(script), LARGE, LARGE[-9:], COMPLAINED)
 
     def test_data_that_looks_like_a_complaint(self):
-        self.expect_streamed(shell('cat "$1"'), b"Illegal seek\n", b"Illegal seek\n")
+        self.expect(shell('cat "$1"'), b"Illegal seek\n", b"Illegal seek\n")
 
     def test_a_second_open_after_the_end(self):
         for data in [b"", SMALL, LARGE]:
-            self.expect_rerun(shell('cat "$1"; cat "$1"'), data, data + data, REOPENED)
+            self.expect(shell('cat "$1"; cat "$1"'), data, data + data, REOPENED)
 
     def test_a_second_open_that_would_get_the_middle(self):
-        self.expect_rerun(shell('head -c 4 "$1"; cat "$1"'), LARGE, LARGE[:4] + LARGE, REOPENED)
+        self.expect(shell('head -c 4 "$1"; cat "$1"'), LARGE, LARGE[:4] + LARGE, REOPENED)
 
     def test_a_second_open_that_does_not_block(self):
         script = 'cat "$1"; dd if="$1" iflag=nonblock status=none'
-        self.expect_rerun(shell(script), SMALL, SMALL + SMALL, REOPENED)
+        self.expect(shell(script), SMALL, SMALL + SMALL, REOPENED)
 
     def test_two_readers_at_once(self):
         script = 'cat "$1" > a & cat "$1" > b; wait; cat a b'
         for _ in range(20):
-            self.expect_rerun(shell(script), SMALL, SMALL + SMALL, REOPENED)
+            self.expect(shell(script), SMALL, SMALL + SMALL, REOPENED)
 
     @unittest.skipUnless(has_fanotify(), "inotify alone can miss this, as README.md says")
     def test_two_readers_in_the_same_instant(self):
         source = Path(__file__).with_name("lockstep.c")
         subprocess.run(["cc", "-O2", "-o", self.folder / "lockstep", source], check=True)
         for _ in range(50):
-            self.expect_rerun(shell('./lockstep "$1"'), SMALL, b"%d\n" % (2 * len(SMALL)), REOPENED)
+            self.expect(shell('./lockstep "$1"'), SMALL, b"%d\n" % (2 * len(SMALL)), REOPENED)
 
     def test_a_command_that_opens_to_read_and_write(self):
         for data in [b"", SMALL, LARGE]:
-            self.expect_rerun(shell('cat <> "$1"'), data, data, WRITES)
+            self.expect(shell('cat <> "$1"'), data, data, WANTS_TO_WRITE)
 
     def test_a_command_that_opens_only_to_write(self):
         script = 'head -c 1000000 /dev/zero >> "$1" && wc -c < "$1"'
-        self.expect_rerun(shell(script), LARGE, b"%d\n" % (len(LARGE) + 1000000), WRITES)
+        self.expect(shell(script), LARGE, b"%d\n" % (len(LARGE) + 1000000), WANTS_TO_WRITE)
 
     def test_a_command_that_fails_to_write_and_then_opens_again(self):
         # Both are evidence, and which one the notice would name depends on when the adapter looks.
@@ -133,11 +121,11 @@ class Attempts(AdapterTest):
 
     def test_a_command_that_updates_its_input_while_the_pipe_is_full(self):
         script = 'exec 3<> "$1"; sleep 0.3; printf x >&3; cat <&3'
-        self.expect_rerun(shell(script), LARGE, LARGE[1:], WRITES)
+        self.expect(shell(script), LARGE, LARGE[1:], WANTS_TO_WRITE)
 
     def test_a_command_that_renames_its_input(self):
-        self.expect_rerun(shell('mv "$1" map; cat map; rm map'), LARGE, LARGE, MOVED)
-        self.expect_rerun(shell('ln -f "$1" map; cat map map'), SMALL, SMALL + SMALL, REOPENED)
+        self.expect(shell('mv "$1" map; cat map; rm map'), LARGE, LARGE, MOVED)
+        self.expect(shell('ln -f "$1" map; cat map map'), SMALL, SMALL + SMALL, REOPENED)
 
         # Both are evidence, and which one the notice would name depends on when the adapter looks.
         self.assertEqual(self.adapt(["-q", *shell('mv "$1" map; cat map map')], SMALL), (0, SMALL + SMALL, b""))
@@ -145,11 +133,11 @@ class Attempts(AdapterTest):
 
     def test_a_command_that_keeps_its_input(self):
         script = 'wc -l < "$1"; mv "$1" kept; if test -f kept; then cat kept; fi'
-        self.expect_rerun(shell(script), SMALL, b"2\n" + SMALL, MOVED)
+        self.expect(shell(script), SMALL, b"2\n" + SMALL, MOVED)
 
     def test_a_command_that_links_its_input(self):
         script = 'wc -l < "$1"; ln "$1" "$1.old"; if test -f "$1.old"; then cat "$1.old"; fi'
-        self.expect_rerun(shell(script), SMALL, b"2\n" + SMALL, MOVED)
+        self.expect(shell(script), SMALL, b"2\n" + SMALL, MOVED)
 
     def test_the_first_attempt_is_over_before_the_rerun(self):
         script = """
@@ -158,7 +146,7 @@ class Attempts(AdapterTest):
             exec 4> lock; flock 4; setsid sleep 300 &
             cat "$1" "$1"
         """
-        self.expect_rerun(shell(script), LARGE, LARGE, REOPENED)
+        self.expect(shell(script), LARGE, LARGE, REOPENED)
 
 
 unittest.main()

@@ -7,7 +7,7 @@ import signal
 import subprocess
 import unittest
 
-from harness import LARGE, PATIENCE, SMALL, AdapterTest, restore_signals, shell
+from harness import COMPLAINED, LARGE, PATIENCE, SMALL, AdapterTest, restore_signals, shell
 
 HEIGHTS = b"120\n340\n215\n"
 OVER_CAP = (
@@ -105,11 +105,10 @@ class Capped(AdapterTest):
             (self.folder / "ready").unlink()
 
     def test_the_notice_does_not_wait_to_see_whether_the_input_fits(self):
-        notice = b"pipe-it-anyway: the command complained about seeking; rerunning with a file\n"
         for rest, expected in [(b"c", (0, b"abc", b"")), (b"cd", (125, b"", OVER_CAP))]:
             adapter = self.start(capped(3, *shell('[ -f "$1" ] && exec cat "$1"; echo Illegal seek >&2')))
             adapter.stdin.write(b"ab")
-            self.assertEqual(adapter.stderr.readline(), notice)
+            self.assertEqual(adapter.stderr.readline(), COMPLAINED)
             self.assertEqual(self.finish(adapter, rest), expected)
 
     def test_an_endless_input_is_given_up_once_it_needs_a_file(self):

@@ -5,7 +5,7 @@ import itertools
 import os
 import unittest
 
-from harness import LARGE, SMALL, AdapterTest, shell
+from harness import KILLED, LARGE, SMALL, AdapterTest, shell
 
 
 class Commands(AdapterTest):
@@ -62,8 +62,7 @@ class Commands(AdapterTest):
 
     def test_leftover_processes_are_killed_and_reported(self):
         result = self.adapt(shell('cat "$1"; setsid sleep 300 > /dev/null 2>&1 &'), SMALL)
-        message = b"pipe-it-anyway: killed processes that the command left running\n"
-        self.assertEqual(result, (0, SMALL, message))
+        self.assertEqual(result, (0, SMALL, KILLED))
 
     def test_a_slow_process_substitution_is_waited_for(self):
         script = 'if test -p "$1"; then echo pipe; fi; tee >(sleep 2; wc -l) < "$1" > /dev/null'

@@ -24,6 +24,24 @@ CALLS = {
 
 SMALL = b"elevation 1\nelevation 2\n"  # This fits in a pipe's buffer.
 LARGE = random.Random(1).randbytes(3_000_017)  # This doesn't.
+POINTS = b"10\n20\n30\n"
+
+# A script that ends with this reads nothing from a pipe, and so is rerun.
+NEEDS_A_FILE = '; [ -f "$1" ] && cat "$1"'
+
+
+def rerun_notice(reason):
+    return f"pipe-it-anyway: {reason}; rerunning with a file\n".encode()
+
+
+EARLY = rerun_notice("the command quit without reading all of the input")
+COMPLAINED = rerun_notice("the command complained about seeking")
+SEEKED = rerun_notice("the command tried to seek in the pipe")
+REOPENED = rerun_notice("the command opened the pipe again")
+WANTS_TO_WRITE = rerun_notice("the command opened the pipe for writing")
+MOVED = rerun_notice("the command moved or linked its input")
+LOST = rerun_notice("the system lost track of how the pipe was used")
+KILLED = b"pipe-it-anyway: killed processes that the command left running\n"
 
 
 def shell(script):
@@ -129,6 +147,11 @@ class AdapterTest(unittest.TestCase):
 
     def attempts(self):
         return (self.folder / "attempts").read_text().split()
+
+    def expect(self, command, data, output, notice=b"", code=0, **options):
+        """Checks that a `shell` or `python` command streams, or else is rerun with this notice."""
+        self.assertEqual(self.adapt(command, data, **options), (code, output, notice))
+        self.assertEqual(self.attempts(), ["pipe", "file"] if notice else ["pipe"])
 
     def wait_until(self, condition):
         deadline = time.monotonic() + PATIENCE

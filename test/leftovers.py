@@ -8,9 +8,7 @@ import subprocess
 import unittest
 from concurrent.futures import ThreadPoolExecutor
 
-from harness import PATIENCE, PROGRAM, SMALL, AdapterTest, shell, without_the_right_to_trace
-
-KILLED = b"pipe-it-anyway: killed processes that the command left running\n"
+from harness import KILLED, PATIENCE, PROGRAM, SMALL, AdapterTest, shell, without_the_right_to_trace
 
 # How a command comes to be accepted in each attempt.
 ATTEMPTS = {

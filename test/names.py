@@ -5,9 +5,7 @@ import itertools
 import shutil
 import unittest
 
-from harness import LARGE, SMALL, AdapterTest, obey_permissions, shell
-
-MOVED = b"pipe-it-anyway: the command moved or linked its input; rerunning with a file\n"
+from harness import LARGE, MOVED, SMALL, AdapterTest, obey_permissions, shell
 
 # Each of these keeps its input as $OUT/input.
 KEEPS = [

@@ -4,9 +4,7 @@
 import itertools
 import unittest
 
-from harness import SMALL, AdapterTest, shell
-
-NEEDS_A_FILE = '; [ -f "$1" ] && cat "$1"'
+from harness import NEEDS_A_FILE, SMALL, AdapterTest, shell
 
 
 class Outputs(AdapterTest):

@@ -7,9 +7,7 @@ import stat
 import time
 import unittest
 
-from harness import SMALL, AdapterTest, obey_permissions, python, shell
-
-NEEDS_A_FILE = '; [ -f "$1" ] && cat "$1"'
+from harness import NEEDS_A_FILE, SMALL, AdapterTest, obey_permissions, python, shell
 
 # Each of these locks something in or above the input's folder.
 LOCKS = [

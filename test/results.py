@@ -10,7 +10,7 @@ import subprocess
 import time
 import unittest
 
-from harness import SMALL, AdapterTest, obey_permissions, python, shell
+from harness import POINTS, SMALL, AdapterTest, obey_permissions, python, shell
 
 # Things that a command can do in its input's folder, and the files that each leaves there.
 WORK = {
@@ -75,7 +75,7 @@ class Results(AdapterTest):
     def test_a_command_that_streams_into_a_folder_and_fails(self):
         script = """if test -p "$1"; then echo pipe; fi
             mkdir "$1.tiles"; sort -r "$1" > "$1.tiles/a"; cat "$1.tiles/a"; exit 3"""
-        result = self.adapt(["sh", "-c", script, "sh", "{}"], b"10\n20\n30\n")
+        result = self.adapt(["sh", "-c", script, "sh", "{}"], POINTS)
         notice, files = self.take_kept()
         self.assertEqual(result, (3, b"pipe\n30\n20\n10\n", notice))
         self.assertEqual(files, {"pipe/input.tiles/a": b"30\n20\n10\n"})

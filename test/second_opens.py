@@ -5,9 +5,8 @@ import itertools
 import random
 import unittest
 
-from harness import AdapterTest, has_fanotify, python, refuse
+from harness import POINTS, AdapterTest, has_fanotify, python, refuse
 
-POINTS = b"10\n20\n30\n"
 TWICE = b"10\t10\n20\t20\n30\t30\n"
 FLAGS = [[], ["--ignore-seeks"]]
 

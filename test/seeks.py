@@ -9,13 +9,11 @@ import unittest
 from concurrent.futures import ThreadPoolExecutor
 from pathlib import Path
 
-from harness import LARGE, PROGRAM, SMALL, AdapterTest, python, shell, without_the_right_to_trace
+from harness import (
+    COMPLAINED, LARGE, LOST, MOVED, POINTS, PROGRAM, SEEKED, SMALL, AdapterTest, python, shell,
+    without_the_right_to_trace,
+)
 
-SEEKED = b"pipe-it-anyway: the command tried to seek in the pipe; rerunning with a file\n"
-MOVED = b"pipe-it-anyway: the command moved or linked its input; rerunning with a file\n"
-LOST = b"pipe-it-anyway: the system lost track of how the pipe was used; rerunning with a file\n"
-
-POINTS = b"10\n20\n30\n"
 GRID = r'open F, "<", shift; $n = $m = 0; $n++ while <F>; seek F, 0, 0; $m++ while <F>; print "$n points, $m gridded\n";'
 STRICT = r'@a = <STDIN>; seek STDIN, 0, 0; @b = <STDIN>; @a == @b or die "unexpected end of file\n"; print @b;'
 
@@ -43,10 +41,6 @@ class Seeks(AdapterTest):
         (self.folder / "legend").write_text("land\nsea\n")
         (self.folder / "data").write_bytes(SMALL)
 
-    def expect(self, command, errors, output=b"", data=SMALL, code=0, **options):
-        self.assertEqual(self.adapt(command, data, **options), (code, output, errors))
-        self.assertEqual(self.attempts(), ["pipe", "file"] if errors else ["pipe"])
-
     def build_seeker(self, name="seeker.c"):
         source = Path(__file__).with_name(name)
         subprocess.run(["cc", "-O2", "-static", "-o", self.folder / "seeker", source], check=True)
@@ -57,11 +51,11 @@ class Seeks(AdapterTest):
     def check_requests(self, seeks, others):
         for name in seeks:
             with self.subTest(name=name):
-                self.expect(shell(f'./seeker {name} "$1"'), SEEKED, self.run_seeker(name, "data"))
-                self.expect(shell(f'./seeker {name} "$1" legend'), b"", self.run_seeker(name, "data", "legend"))
+                self.expect(shell(f'./seeker {name} "$1"'), SMALL, self.run_seeker(name, "data"), SEEKED)
+                self.expect(shell(f'./seeker {name} "$1" legend'), SMALL, self.run_seeker(name, "data", "legend"))
         for name in others:
             with self.subTest(name=name):
-                self.expect(shell(f'./seeker {name} "$1"'), b"", self.run_seeker(name, "/dev/stdin", input=SMALL))
+                self.expect(shell(f'./seeker {name} "$1"'), SMALL, self.run_seeker(name, "/dev/stdin", input=SMALL))
 
     def test_each_request_in_the_pipe_and_in_another_file(self):
         self.build_seeker()
@@ -85,7 +79,7 @@ class Seeks(AdapterTest):
             self.skipTest("this system has no io_uring")
         self.check_requests(["uring_read", "uring_readv"], ["uring_read_on", "uring_splice_on"])
         for name in ["uring_registered", "uring_polled", "uring_splice"]:
-            self.expect(shell(f'./seeker {name} "$1"'), LOST, b"2\n")
+            self.expect(shell(f'./seeker {name} "$1"'), SMALL, b"2\n", LOST)
 
     def test_a_child_that_escapes_the_tracer(self):
         script = """
@@ -93,37 +87,36 @@ clone, untraced = {'x86_64': 56, 'aarch64': 220}[os.uname().machine], 0x800000
 if libc.syscall(clone, untraced | signal.SIGCHLD, 0, 0, 0, 0): os.wait()
 else: print(rewind(fd))
 """
-        self.expect(python(READER + script), LOST, b"0\n")
+        self.expect(python(READER + script), SMALL, b"0\n", LOST)
 
     def test_a_gridder_that_rewinds_without_checking(self):
-        self.expect(shell('perl grid.pl "$1"'), SEEKED, b"3 points, 3 gridded\n", POINTS)
+        self.expect(shell('perl grid.pl "$1"'), POINTS, b"3 points, 3 gridded\n", SEEKED)
         self.assertEqual(self.adapt(["-q", "perl", "grid.pl", "{}"], POINTS), (0, b"3 points, 3 gridded\n", b""))
 
     def test_background_work_that_has_inherited_the_pipe(self):
-        self.expect(shell('exec 5< "$1"; (sleep 1.5; perl strict.pl <&5) & exit 4'), SEEKED, POINTS, POINTS, code=4)
+        self.expect(shell('exec 5< "$1"; (sleep 1.5; perl strict.pl <&5) & exit 4'), POINTS, POINTS, SEEKED, code=4)
 
     def test_an_output_is_removed_before_the_rerun(self):
         script = "os.mkdir('out')\ntry: os.write(1, os.pread(fd, 3, 3))\nexcept OSError: pass\nos._exit(0)"
-        self.expect(["-c", "out", *python(READER + script)], SEEKED, b"20\n", POINTS)
+        self.expect(["-c", "out", *python(READER + script)], POINTS, b"20\n", SEEKED)
 
     def test_tools_that_ask_for_the_position_still_stream(self):
-        self.expect(shell('sort -r "$1"'), b"", b"30\n20\n10\n", POINTS)
-        self.expect(shell('cut -c 1 "$1"'), b"", b"1\n2\n3\n", POINTS)
+        self.expect(shell('sort -r "$1"'), POINTS, b"30\n20\n10\n")
+        self.expect(shell('cut -c 1 "$1"'), POINTS, b"1\n2\n3\n")
 
     def test_a_tool_that_would_have_coped(self):
-        self.expect(shell('tac "$1"'), SEEKED, b"30\n20\n10\n", POINTS)
+        self.expect(shell('tac "$1"'), POINTS, b"30\n20\n10\n", SEEKED)
 
     def test_seeks_in_another_file_or_pipe(self):
         script = 'exec 5< "$1"; perl grid.pl legend; cat legend | perl grid.pl /dev/stdin; cat <&5'
-        self.expect(shell(script), b"", b"2 points, 2 gridded\n2 points, 0 gridded\n" + POINTS, POINTS)
+        self.expect(shell(script), POINTS, b"2 points, 2 gridded\n2 points, 0 gridded\n" + POINTS)
         script = 'mkfifo "$1.2"; cat "$1" > "$1.2" & perl grid.pl "$1.2"'
-        self.expect(shell(script), b"", b"3 points, 0 gridded\n", POINTS)
+        self.expect(shell(script), POINTS, b"3 points, 0 gridded\n")
 
     def test_ignored_seeks_leave_the_other_evidence(self):
-        self.expect(["--ignore-seeks", *shell('perl grid.pl "$1"')], b"", b"3 points, 0 gridded\n", POINTS)
+        self.expect(["--ignore-seeks", *shell('perl grid.pl "$1"')], POINTS, b"3 points, 0 gridded\n")
         script = r'open F, "<", shift; @a = <F>; seek F, 0, 0 or die "$!\n"; print scalar <F>'
-        notice = b"pipe-it-anyway: the command complained about seeking; rerunning with a file\n"
-        self.assertEqual(self.adapt(["--ignore-seeks", "perl", "-e", script, "{}"], POINTS), (0, b"10\n", notice))
+        self.assertEqual(self.adapt(["--ignore-seeks", "perl", "-e", script, "{}"], POINTS), (0, b"10\n", COMPLAINED))
 
     def test_any_thread_process_or_descriptor(self):
         for script in [
@@ -137,7 +130,7 @@ else: print(rewind(fd))
             "os.dup2(fd, 0); os.system('env -i perl -e \"seek STDIN, 0, 0\"')",
         ]:
             with self.subTest(script=script):
-                self.expect(python(READER + script), SEEKED)
+                self.expect(python(READER + script), SMALL, b"", SEEKED)
 
     def test_a_pipe_that_has_another_name_for_the_moment(self):
         # The move is evidence too, and on a few runs the adapter sees that first.
@@ -146,14 +139,14 @@ else: print(rewind(fd))
         self.assertEqual(results - {(0, b"", MOVED)}, {(0, b"", SEEKED)})
 
     def test_a_number_that_was_once_the_pipes(self):
-        self.expect(python(READER + "os.dup2(own, fd); print(rewind(fd))"), b"", b"0\n")
+        self.expect(python(READER + "os.dup2(own, fd); print(rewind(fd))"), SMALL, b"0\n")
 
     def test_the_command_is_stopped_at_the_seek_and_may_clean_up(self):
         script = """
 signal.signal(signal.SIGTERM, lambda *_: (rewind(own), os.mkdir('cleaned'), os._exit(1)))
 if rewind(fd) < 0: os.mkdir('went_on')
 """
-        self.expect(python(READER + script), SEEKED)
+        self.expect(python(READER + script), SMALL, b"", SEEKED)
         self.assertEqual([(self.folder / name).exists() for name in ["cleaned", "went_on"]], [True, False])
 
     def test_the_command_is_stopped_before_the_input_ends(self):
@@ -164,8 +157,8 @@ if rewind(fd) < 0: os.mkdir('went_on')
     def test_signals_neither_disturb_nor_hide_a_seek(self):
         storm = READER + "signal.signal(signal.SIGALRM, lambda *_: 0); signal.setitimer(0, 0.0005, 0.0005)\n"
         calm = "\nsignal.setitimer(0, 0)"
-        self.expect(python(storm + "print({rewind(own) for _ in range(20_000)})" + calm), b"", b"{0}\n")
-        self.expect(python(storm + "rewind(fd)" + calm), SEEKED)
+        self.expect(python(storm + "print({rewind(own) for _ in range(20_000)})" + calm), SMALL, b"{0}\n")
+        self.expect(python(storm + "rewind(fd)" + calm), SMALL, b"", SEEKED)
 
     def test_many_commands_that_seek_as_their_last_act(self):
         self.build_seeker()
@@ -203,19 +196,19 @@ for _ in range(4): threading.Thread(target=lambda: any(rewind(own) for _ in iter
 time.sleep(0.02); os._exit(0)
 """
         for _ in range(20):
-            self.expect(python(READER + script), b"")
+            self.expect(python(READER + script), SMALL, b"")
 
     def test_a_hidden_process_is_rerun_only_if_it_seeks(self):
         hidden = READER + "libc.prctl(4, 0, 0, 0, 0)\n"
         for script, errors in [("rewind(fd)", LOST), ("rewind(own)", LOST), ("os.lseek(own, 0, 1)", b"")]:
-            self.expect(python(hidden + script), errors, preexec_fn=without_the_right_to_trace)
+            self.expect(python(hidden + script), SMALL, b"", errors, preexec_fn=without_the_right_to_trace)
 
     def test_a_tracer_that_is_killed(self):
         script = """
             cat "$1"; [ -f "$1" ] && exit
             kill -9 $(awk '/TracerPid/ && $2 { print $2 }' /proc/$$/status); sleep 300
         """
-        self.expect(shell(script), LOST, SMALL)
+        self.expect(shell(script), SMALL, SMALL, LOST)
 
     def test_one_adapter_inside_another(self):
         for script in ['cat "$1" | "$2" -q -m @ perl grid.pl @', 'echo | "$2" -q -m @ perl grid.pl "$1" @']:

@@ -11,7 +11,7 @@ import time
 import unittest
 from concurrent.futures import ThreadPoolExecutor
 
-from harness import SMALL, AdapterTest, shell
+from harness import KILLED, SMALL, AdapterTest, shell
 
 # The process that runs this can't finish dying while the test holds the brake.
 VICTIM = "exec 7< brake; echo $$ > victim; touch ready; until [ -e braked ]; do sleep 0.01 7<&-; done"
@@ -75,14 +75,13 @@ class SlowDeaths(AdapterTest):
         self.assertFalse(os.path.exists(f"/proc/{int((folder / 'victim').read_text())}"))
 
     def test_each_process_is_waited_for_whatever_stops_it(self):
-        killed = b"pipe-it-anyway: killed processes that the command left running\n"
         first, either = [[], ["--ignore-seeks"]], [[], ["--ignore-seeks"], ["--file"]]
         cases = [
             (flags, start + command.replace("ACT", act), is_interrupted, expected)
             for choices, start, commands, act, is_interrupted, expected in [
                 (first, RERUN, COMMANDS, "echo Illegal seek >&2; exec sleep 300", False, (0, SMALL, b"")),
                 (first, RERUN, LEFTOVERS, "exit", False, (0, SMALL, b"")),
-                (either, "", LEFTOVERS, 'cat "$1"', False, (0, SMALL, killed)),
+                (either, "", LEFTOVERS, 'cat "$1"', False, (0, SMALL, KILLED)),
                 (either, "", COMMANDS, "exec sleep 300", True, (-signal.SIGTERM, b"", b"")),
             ]
             for flags, command in itertools.product(choices, commands)

@@ -10,10 +10,7 @@ import unittest
 from concurrent.futures import ThreadPoolExecutor
 from pathlib import Path
 
-from harness import LARGE, PATIENCE, AdapterTest, shell
-
-POINTS = b"10\n20\n30\n"
-MOVED = b"pipe-it-anyway: the command moved or linked its input; rerunning with a file\n"
+from harness import LARGE, MOVED, PATIENCE, POINTS, AdapterTest, shell
 
 # mv does the same across file systems.
 COPY_AND_REMOVE = 'cp -r "$1" m.xyz && rm "$1" && wc -l m.xyz'

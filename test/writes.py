@@ -8,10 +8,8 @@ import unittest
 from concurrent.futures import ThreadPoolExecutor
 from pathlib import Path
 
-from harness import AdapterTest, python, shell
+from harness import LOST, POINTS, AdapterTest, python, shell
 
-POINTS = b"10\n20\n30\n"
-LOST = b"pipe-it-anyway: the system lost track of how the pipe was used; rerunning with a file\n"
 NO_RERUN = ["--max-copy", "0"]
 
 # Its child ends while the write is waiting for room.
@@ -59,8 +57,8 @@ class Writes(AdapterTest):
         self.check_each([("write", "pipe"), ("writev", "pipe")], ["both", "quit"], ["writer"] * 5, b"short\n", NO_RERUN)
 
     def test_any_other_write_is_rerun(self):
-        result = self.adapt(shell('cat "$1"; ./writer sendmsg socket resize writer 0'), POINTS)
-        self.assertEqual((result, self.attempts()), ((0, POINTS + b"whole\n", LOST), ["pipe", "file"]))
+        command = shell('cat "$1"; ./writer sendmsg socket resize writer 0')
+        self.expect(command, POINTS, POINTS + b"whole\n", LOST)
 
     def test_a_write_is_whole_whichever_thread_takes_the_signal(self):
         self.check_each([("write", "pipe"), ("sendmsg", "socket")], EVENTS, THREADS, b"whole\n")
