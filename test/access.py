@@ -1,10 +1,8 @@
 #!/usr/bin/env python3
 """However a command opens, reads and writes its input, it ends, and answers as it does for a file."""
 
-import itertools
 import subprocess
 import unittest
-from concurrent.futures import ThreadPoolExecutor
 
 from harness import LARGE, SMALL, AdapterTest, python
 
@@ -25,14 +23,13 @@ USES = {"O_RDONLY": READS, "O_WRONLY": WRITES, "O_RDWR": READS + WRITES + UPDATE
 
 
 class Access(AdapterTest):
-    def compare_with_a_file(self, number, mode, steps, data):
-        folder = self.folder / str(number)
-        folder.mkdir()
+    def compare_with_a_file(self, mode, steps, data):
+        folder = self.new_folder()
         opening = f"file = open(os.open(path, os.{mode}), 'r+b', buffering=0)\n"
         command = python(PRELUDE + opening + steps)
         adapter = self.start(["-q", *command], cwd=folder)
         result = self.finish(adapter, data)
-        attempts = (folder / "attempts").read_text().split()
+        attempts = self.attempts(folder)
 
         (folder / "data").write_bytes(data)
         direct = [word.replace("{}", "data") for word in command]
@@ -42,16 +39,8 @@ class Access(AdapterTest):
         self.assertEqual(attempts, ["pipe"] if is_streamed else ["pipe", "file"])
 
     def test_each_use_of_each_mode(self):
-        uses = [(mode, steps) for mode in USES for steps in USES[mode]]
-        cases = itertools.product(uses, [b"", SMALL, LARGE])
-        with ThreadPoolExecutor(8) as pool:
-            runs = [
-                (pool.submit(self.compare_with_a_file, number, *use, data), use, len(data))
-                for number, (use, data) in enumerate(cases)
-            ]
-        for run, use, size in runs:
-            with self.subTest(use=use, size=size):
-                run.result()
+        cases = [(mode, steps, data) for mode in USES for steps in USES[mode] for data in [b"", SMALL, LARGE]]
+        self.check_in_parallel(self.compare_with_a_file, cases, at_once=8)
 
 
 unittest.main()

@@ -6,7 +6,6 @@ import select
 import subprocess
 import time
 import unittest
-from pathlib import Path
 
 from harness import (
     COMPLAINED, EARLY, LARGE, MOVED, REOPENED, SMALL, WANTS_TO_WRITE, AdapterTest, has_fanotify,
@@ -100,8 +99,7 @@ class Attempts(AdapterTest):
 
     @unittest.skipUnless(has_fanotify(), "inotify alone can miss this, as README.md says")
     def test_two_readers_in_the_same_instant(self):
-        source = Path(__file__).with_name("lockstep.c")
-        subprocess.run(["cc", "-O2", "-o", self.folder / "lockstep", source], check=True)
+        self.compile("lockstep.c", "lockstep")
         for _ in range(50):
             self.expect(shell('./lockstep "$1"'), SMALL, b"%d\n" % (2 * len(SMALL)), REOPENED)
 

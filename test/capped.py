@@ -2,12 +2,11 @@
 """--max-copy: how large the copy gets, what still streams, and what can no longer have a file."""
 
 import itertools
-import resource
 import signal
 import subprocess
 import unittest
 
-from harness import COMPLAINED, LARGE, PATIENCE, SMALL, AdapterTest, restore_signals, shell
+from harness import COMPLAINED, LARGE, PATIENCE, SMALL, AdapterTest, limit_files, peak_memory_kb, shell
 
 HEIGHTS = b"120\n340\n215\n"
 OVER_CAP = (
@@ -21,16 +20,6 @@ def capped(size, *arguments):
 
 def lines(numbers):
     return b"".join(b"%d\n" % number for number in numbers)
-
-
-def limit_files(size):
-    """The system then refuses any write that would make a file larger, however briefly."""
-
-    def prepare():
-        restore_signals()
-        resource.setrlimit(resource.RLIMIT_FSIZE, (size, size))
-
-    return prepare
 
 
 class Capped(AdapterTest):
@@ -141,8 +130,7 @@ class Capped(AdapterTest):
         adapter = self.start(capped("1M", *shell(script)), stdin=source.stdout, preexec_fn=limit_files(1 << 20))
         source.stdout.close()
         self.assertEqual(adapter.stdout.readline(), b"%d\n" % size)
-        with open(f"/proc/{adapter.pid}/status") as status:
-            peak_kb = next(int(line.split()[1]) for line in status if line.startswith("VmHWM"))
+        peak_kb = peak_memory_kb(adapter)
         self.assertEqual(self.finish(adapter), (0, bytes(200_000), b""))
         self.assertLess(peak_kb, 64_000)
         source.wait(PATIENCE)

@@ -5,6 +5,7 @@ import errno
 import os
 import platform
 import random
+import reprlib
 import resource
 import signal
 import struct
@@ -12,6 +13,7 @@ import subprocess
 import tempfile
 import time
 import unittest
+from concurrent.futures import ThreadPoolExecutor
 from pathlib import Path
 
 PROGRAM = os.environ["PROGRAM"]
@@ -42,6 +44,14 @@ WANTS_TO_WRITE = rerun_notice("the command opened the pipe for writing")
 MOVED = rerun_notice("the command moved or linked its input")
 LOST = rerun_notice("the system lost track of how the pipe was used")
 KILLED = b"pipe-it-anyway: killed processes that the command left running\n"
+
+# What a path can have that gets it set aside.
+OLDER = "something older than the command"
+RESULT = "a result of the command"
+
+
+def kept_notice(path, valuable, kept):
+    return f"pipe-it-anyway: {path} has {valuable}; moved it to {kept}\n".encode()
 
 
 def shell(script):
@@ -89,6 +99,33 @@ def refuse(name):
     libc, no_new_privileges, set_seccomp = ctypes.CDLL(None), 38, 22
     assert libc.prctl(no_new_privileges, 1, 0, 0, 0) == 0
     assert libc.prctl(set_seccomp, 2, struct.pack("HP", len(steps), ctypes.addressof(code)), 0, 0) == 0
+
+
+def limit_files(size):
+    """Returns a `preexec_fn` under which no write can make a file larger, however briefly."""
+
+    def prepare():
+        restore_signals()
+        resource.setrlimit(resource.RLIMIT_FSIZE, (size, size))
+
+    return prepare
+
+
+def peak_memory_kb(process):
+    with open(f"/proc/{process.pid}/status") as status:
+        return next(int(line.split()[1]) for line in status if line.startswith("VmHWM"))
+
+
+def wait_for_file_clock():
+    """A file that's made in the same tick of that clock as another doesn't show as older."""
+    time.sleep(0.03)
+
+
+def describe(case):
+    """A case as it's shown when it fails, without the middle of a large input."""
+    brief = reprlib.Repr()
+    brief.maxstring = 400
+    return brief.repr(case)
 
 
 def has_fanotify():
@@ -145,8 +182,8 @@ class AdapterTest(unittest.TestCase):
         (self.folder / "attempts").unlink(missing_ok=True)
         return self.finish(self.start(arguments, **options), data)
 
-    def attempts(self):
-        return (self.folder / "attempts").read_text().split()
+    def attempts(self, folder=None):
+        return ((folder or self.folder) / "attempts").read_text().split()
 
     def expect(self, command, data, output, notice=b"", code=0, **options):
         """Checks that a `shell` or `python` command streams, or else is rerun with this notice."""
@@ -161,3 +198,32 @@ class AdapterTest(unittest.TestCase):
 
     def wait_for_file(self, name):
         self.wait_until((self.folder / name).exists)
+
+    def new_folder(self):
+        """A working folder for a case that runs beside others."""
+        return Path(tempfile.mkdtemp(dir=self.folder))
+
+    def check_in_parallel(self, check, cases, at_once):
+        """Calls `check(*case)` for each of the cases, and reports each as a subtest."""
+        with ThreadPoolExecutor(at_once) as pool:
+            runs = [(case, pool.submit(check, *case)) for case in cases]
+        for case, run in runs:
+            with self.subTest(case=describe(case)):
+                run.result()
+
+    def compile(self, source, program):
+        """Builds one of the C files in test/ as `program`, in the working folder."""
+        flags = ["-O2", "-static", "-pthread", "-o", self.folder / program]
+        subprocess.run(["cc", *flags, Path(__file__).with_name(source)], check=True)
+
+    def need_creation_times(self):
+        if subprocess.check_output(["stat", "-c", "%W", self.folder]) == b"0\n":
+            self.skipTest("this file system has no creation times")
+
+    def take_kept_folder(self, valuable):
+        """Moves the folder that the adapter set aside out of $TMPDIR. Returns the notice that it
+        should have given, and where the folder is now."""
+        [kept] = self.scratch.iterdir()
+        self.assertEqual(kept.suffix, ".kept")
+        notice = kept_notice(f'"{kept.with_suffix("")}"', valuable, f'"{kept}"')  # Its ~ gets it quoted.
+        return notice, kept.rename(self.folder / kept.name)

@@ -6,7 +6,6 @@ import itertools
 import os
 import subprocess
 import unittest
-from concurrent.futures import ThreadPoolExecutor
 
 from harness import KILLED, PATIENCE, PROGRAM, SMALL, AdapterTest, shell, without_the_right_to_trace
 
@@ -59,9 +58,9 @@ DAEMONS = [
 
 
 class Leftovers(AdapterTest):
-    def run_with(self, folder, attempt, streams, script):
+    def run_with(self, attempt, streams, script):
         """Returns the exit code, the errors if they went to a pipe, and whether `done` was made."""
-        folder.mkdir()
+        folder = self.new_folder()
         master, terminal = os.openpty()
         with open(folder / "log", "wb") as log:
             places = {"pipe": subprocess.PIPE, "file": log, "tty": terminal, "null": subprocess.DEVNULL}
@@ -75,16 +74,15 @@ class Leftovers(AdapterTest):
             code, _, errors = self.finish(adapter, SMALL)
         os.close(master)
         os.close(terminal)
-        self.assertEqual((folder / "attempts").read_text().split()[-1], attempt)
+        self.assertEqual(self.attempts(folder)[-1], attempt)
         return code, errors, (folder / "done").exists()
 
     def check_each(self, scripts, errors, is_done):
-        cases = list(itertools.product(ATTEMPTS, STREAMS, scripts))
-        with ThreadPoolExecutor(24) as pool:
-            runs = [pool.submit(self.run_with, self.folder / str(at), *case) for at, case in enumerate(cases)]
-        for (attempt, streams, script), run in zip(cases, runs):
-            with self.subTest(attempt=attempt, streams=streams, script=script):
-                self.assertEqual(run.result(), (3, errors if streams[1] == "pipe" else None, is_done))
+        def check(attempt, streams, script):
+            expected = (3, errors if streams[1] == "pipe" else None, is_done)
+            self.assertEqual(self.run_with(attempt, streams, script), expected)
+
+        self.check_in_parallel(check, itertools.product(ATTEMPTS, STREAMS, scripts), at_once=24)
 
     def test_a_process_that_has_a_stream_is_waited_for(self):
         self.check_each(WORKERS, b"", is_done=True)

@@ -5,10 +5,11 @@ import itertools
 import os
 import random
 import subprocess
-import time
 import unittest
 
-from harness import SMALL, AdapterTest, obey_permissions, python, shell
+from harness import (
+    OLDER, SMALL, AdapterTest, kept_notice, obey_permissions, python, shell, wait_for_file_clock,
+)
 
 # Each kind of thing that can be called `mine`.
 KINDS = [
@@ -38,10 +39,6 @@ def first_attempt(script):
     return shell(f'[ -p "$1" ] && {{ {script}; exit; }}; ls | grep -x out; cat "$1"')
 
 
-def notice(path, kept):
-    return f"pipe-it-anyway: {path} has something older than the command; moved it to {kept}\n".encode()
-
-
 def identity(path):
     found = os.lstat(path)
     return found.st_ino, found.st_mode, found.st_size, found.st_mtime_ns
@@ -50,8 +47,7 @@ def identity(path):
 class OlderFiles(AdapterTest):
     def setUp(self):
         super().setUp()
-        if self.sh("stat -c %W .") == b"0\n":
-            self.skipTest("this file system has no creation times")
+        self.need_creation_times()
 
     def start(self, arguments, **options):
         return super().start(["--quiet", *arguments], preexec_fn=obey_permissions, **options)
@@ -73,7 +69,7 @@ class OlderFiles(AdapterTest):
                 self.sh(kind)
                 before = identity(self.folder / "mine")
                 result = self.adapt(["-c", "out/", *first_attempt(move)], SMALL)
-                self.assertEqual(result, (0, SMALL, notice("./out", "./out.kept")))
+                self.assertEqual(result, (0, SMALL, kept_notice("./out", OLDER, "./out.kept")))
                 self.assertEqual(identity(self.folder / f"out.kept{place}"), before)
 
     def test_anything_new_is_removed_wherever_it_is_put(self):
@@ -123,7 +119,7 @@ class OlderFiles(AdapterTest):
             free = next(name for name in names if name not in taken)
             before[free] = identity(self.folder / "mine")
             result = self.adapt(["-c", "out", *first_attempt("mv mine out")], SMALL)
-            self.assertEqual(result, (0, SMALL, notice("./out", f"./{free}")))
+            self.assertEqual(result, (0, SMALL, kept_notice("./out", OLDER, f"./{free}")))
             self.assertEqual({name: identity(self.folder / name) for name in self.outputs()}, before)
 
     def test_what_cannot_be_renamed_is_left(self):
@@ -134,13 +130,6 @@ class OlderFiles(AdapterTest):
             self.assertEqual((result[:2], self.attempts()), ((125, b""), ["pipe"]))
             self.assertEqual((self.folder / path).read_text(), "x\n")
 
-    def take_kept_folder(self):
-        """Moves what the adapter set aside in $TMPDIR to `out`, and returns its notice."""
-        [kept] = self.scratch.iterdir()
-        kept.rename(self.folder / "out")
-        self.assertEqual(kept.suffix, ".kept")
-        return notice(f'"{kept.with_suffix("")}"', f'"{kept}"')  # The ~ in its name gets it quoted.
-
     def test_anything_old_that_is_moved_beside_the_input_or_over_it(self):
         stages = [("pipe", 'cat "$1"; MOVE'), ("file", '[ -p "$1" ] || { cat "$1"; MOVE; }')]
         for kind, (stage, script), ending in itertools.product(KINDS, stages, ["", ".prj"]):
@@ -148,28 +137,33 @@ class OlderFiles(AdapterTest):
                 self.clear()
                 self.sh(kind)
                 before = identity(self.folder / "mine")
-                time.sleep(0.03)  # In the same tick of the file clock, it wouldn't show as older.
+                wait_for_file_clock()
                 move = f'[ ! -e mine -a ! -L mine ] || {{ rm -f "$1{ending}"; mv mine "$1{ending}"; }}'
                 move = "trap '' TERM; " + move  # It may be stopped as soon as it has removed the pipe.
                 result = self.adapt(shell(script.replace("MOVE", move)), SMALL)
-                self.assertEqual(result, (0, SMALL, self.take_kept_folder()))
+                notice, kept = self.take_kept_folder(OLDER)
+                self.assertEqual(result, (0, SMALL, notice))
 
                 # No pipe or copy is left with it.
-                mine = self.folder / f"out/{stage}/input{ending}"
-                self.assertEqual(list(self.folder.glob("out/*/*")), [mine])
+                mine = kept / f"{stage}/input{ending}"
+                self.assertEqual(list(kept.glob("*/*")), [mine])
                 self.assertEqual(identity(mine), before)
 
     def test_an_interruption_keeps_what_was_moved_beside_the_input(self):
-        self.sh("echo x > mine; sleep 0.03")
+        self.sh("echo x > mine")
+        wait_for_file_clock()
         adapter = self.start(shell('mv mine "$1.prj"; touch ready; sleep 300'))
         self.wait_for_file("ready")
         adapter.terminate()
         adapter.wait()
-        self.assertEqual(self.finish(adapter)[2], self.take_kept_folder())
-        self.assertEqual((self.folder / "out/pipe/input.prj").read_text(), "x\n")
+        errors = self.finish(adapter)[2]
+        notice, kept = self.take_kept_folder(OLDER)
+        self.assertEqual(errors, notice)
+        self.assertEqual((kept / "pipe/input.prj").read_text(), "x\n")
 
     def test_a_link_beside_the_input_keeps_nothing(self):
-        self.sh("echo x > mine; sleep 0.03")
+        self.sh("echo x > mine")
+        wait_for_file_clock()
         script = 'ln mine "$1.hard"; ln -s "$PWD/mine" "$1.soft"; cat "$1"'
         self.assertEqual(self.adapt(shell(script), SMALL), (0, SMALL, b""))
 

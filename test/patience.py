@@ -4,7 +4,6 @@
 import os
 import time
 import unittest
-from concurrent.futures import ThreadPoolExecutor
 
 from harness import LARGE, PATIENCE, AdapterTest, shell
 
@@ -30,8 +29,7 @@ STAGES = [
 class Patience(AdapterTest):
     def run_slowly(self, name, script, pieces, attempts):
         """`script` pauses where it says `at NAME`, and the input pauses between its pieces."""
-        folder = self.folder / name
-        folder.mkdir()
+        folder = self.new_folder()
         at = f'at() {{ [ "$1" != {name} ] || sleep {PAUSE}; }}\n'
         began = time.monotonic()
         adapter = self.start(["-q", *shell(at + script)], cwd=folder)
@@ -39,9 +37,9 @@ class Patience(AdapterTest):
             adapter.stdin.write(piece)
             time.sleep(PAUSE)
         result = adapter.communicate(pieces[-1], timeout=PAUSE + PATIENCE)
-        self.assertTrue((adapter.returncode, *result) == (0, b"".join(pieces), b""), name)
-        self.assertEqual((folder / "attempts").read_text().split(), attempts, name)
-        self.assertGreaterEqual(time.monotonic() - began, PAUSE, name)
+        self.assertTrue((adapter.returncode, *result) == (0, b"".join(pieces), b""))
+        self.assertEqual(self.attempts(folder), attempts)
+        self.assertGreaterEqual(time.monotonic() - began, PAUSE)
 
     def test_a_pause_in_any_stage_changes_nothing(self):
         needs_a_file = '[ -f "$1" ] || exit; at in_the_rerun; cat "$1"'
@@ -53,8 +51,7 @@ class Patience(AdapterTest):
             ("input_outlasts_the_command", 'head -c 2 "$1"', [b"ab", b""], ["pipe"]),
             ("input_holds_up_the_rerun", complains, [b"a", b"b"], ["pipe", "file"]),
         ]
-        with ThreadPoolExecutor(len(runs)) as pool:
-            list(pool.map(lambda run: self.run_slowly(*run), runs))
+        self.check_in_parallel(self.run_slowly, runs, at_once=len(runs))
 
 
 unittest.main()

@@ -4,10 +4,9 @@ rights. After each test, the harness checks that no file is left."""
 
 import signal
 import stat
-import time
 import unittest
 
-from harness import NEEDS_A_FILE, SMALL, AdapterTest, obey_permissions, python, shell
+from harness import NEEDS_A_FILE, SMALL, AdapterTest, obey_permissions, python, shell, wait_for_file_clock
 
 # Each of these locks something in or above the input's folder.
 LOCKS = [
@@ -66,7 +65,7 @@ class Permissions(AdapterTest):
         (self.folder / "old/map").write_text("mine")
         (self.folder / "old/map").chmod(0o444)
         (self.folder / "old").chmod(0o555)
-        time.sleep(0.03)  # In the same tick of the file clock, the map would be taken for a result.
+        wait_for_file_clock()  # Otherwise the map could be taken for a result.
         script = "mkdir $1.d; ln -s $PWD/old $1.d/soft; ln old/map $1.d/hard; chmod 555 $1.d; cat $1"
         self.assertEqual(self.adapt(shell(script), SMALL), (0, SMALL, b""))
         self.assertEqual((self.mode_of("old"), self.mode_of("old/map")), (0o555, 0o444))

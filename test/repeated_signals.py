@@ -4,13 +4,12 @@
 import fcntl
 import glob
 import os
-import resource
 import signal
 import subprocess
 import time
 import unittest
 
-from harness import PATIENCE, SMALL, STOP_SIGNALS, AdapterTest, python, restore_signals, shell
+from harness import PATIENCE, SMALL, STOP_SIGNALS, AdapterTest, limit_files, python, shell
 
 # This takes a second to stop, so that there's time for more signals.
 STUBBORN = "trap '' TERM; "
@@ -67,12 +66,8 @@ class RepeatedSignals(AdapterTest):
         self.interrupt_when_ready(shell("touch ready"), ["pipe"], ends_input=False)
 
     def test_while_an_input_that_never_pauses_is_copied(self):
-        def start_with_a_limit():
-            restore_signals()
-            resource.setrlimit(resource.RLIMIT_FSIZE, (4 << 30, 4 << 30))
-
         with open("/dev/zero") as zeros:
-            options = {"stdin": zeros, "preexec_fn": start_with_a_limit}
+            options = {"stdin": zeros, "preexec_fn": limit_files(4 << 30)}
             self.interrupt_when_ready(shell("touch ready"), ["pipe"], **options)
 
     def test_during_the_rerun(self):

@@ -7,10 +7,11 @@ import os
 import random
 import signal
 import subprocess
-import time
 import unittest
 
-from harness import POINTS, SMALL, AdapterTest, obey_permissions, python, shell
+from harness import (
+    OLDER, POINTS, RESULT, SMALL, AdapterTest, obey_permissions, python, shell, wait_for_file_clock,
+)
 
 # Things that a command can do in its input's folder, and the files that each leaves there.
 WORK = {
@@ -59,16 +60,10 @@ class Results(AdapterTest):
     def start(self, arguments, **options):
         return super().start(arguments, preexec_fn=obey_permissions, **options)
 
-    def take_kept(self):
-        """Moves what the adapter set aside out of $TMPDIR, and returns its notice and its files."""
-        [kept] = self.scratch.iterdir()
-        self.assertEqual(kept.suffix, ".kept")
-        notice = f'pipe-it-anyway: "{kept.with_suffix("")}" has a result of the command; moved it to "{kept}"\n'
-        return notice.encode(), files_in(kept.rename(self.folder / kept.name))
-
     def test_a_compressor_that_replaces_its_input(self):
         result = self.adapt(["-q", "gzip", "{}"], SMALL)
-        notice, files = self.take_kept()
+        notice, kept = self.take_kept_folder(RESULT)
+        files = files_in(kept)
         self.assertEqual((result, list(files)), ((0, b"", notice), ["file/input.gz"]))
         self.assertEqual(gzip.decompress(files["file/input.gz"]), SMALL)
 
@@ -76,9 +71,9 @@ class Results(AdapterTest):
         script = """if test -p "$1"; then echo pipe; fi
             mkdir "$1.tiles"; sort -r "$1" > "$1.tiles/a"; cat "$1.tiles/a"; exit 3"""
         result = self.adapt(["sh", "-c", script, "sh", "{}"], POINTS)
-        notice, files = self.take_kept()
+        notice, kept = self.take_kept_folder(RESULT)
         self.assertEqual(result, (3, b"pipe\n30\n20\n10\n", notice))
-        self.assertEqual(files, {"pipe/input.tiles/a": b"30\n20\n10\n"})
+        self.assertEqual(files_in(kept), {"pipe/input.tiles/a": b"30\n20\n10\n"})
 
     def check_drawn_work(self, attempt, flags, before, files_before, rng):
         steps = rng.sample(list(WORK), rng.randint(0, 3))
@@ -86,9 +81,9 @@ class Results(AdapterTest):
         left = {**files_before, **{name: data for step in steps for name, data in WORK[step].items()}}
         with self.subTest(flags=flags, script=script):
             result = self.adapt(["-q", *flags, *beside_input(script)], SMALL)
-            notice, files = self.take_kept() if any(self.scratch.iterdir()) else (b"", None)
+            notice, kept = self.take_kept_folder(RESULT) if any(self.scratch.iterdir()) else (b"", None)
             expected = {f"{attempt}/{name}": data for name, data in left.items()}
-            self.assertEqual(files, expected if any(left.values()) else None)
+            self.assertEqual(kept and files_in(kept), expected if any(left.values()) else None)
             self.assertEqual((result, self.attempts()[-1]), ((3, b"", notice), attempt))
 
     def test_any_work_of_a_command_that_streams(self):
@@ -111,7 +106,8 @@ class Results(AdapterTest):
 
     def test_a_result_whose_folder_was_renamed(self):
         result = self.adapt(["-f", *beside_input("echo x > a; mv ../file ../done")], SMALL)
-        self.assertEqual(self.take_kept(), (result[2], {"done/a": b"x\n"}))
+        notice, kept = self.take_kept_folder(RESULT)
+        self.assertEqual((result[2], files_in(kept)), (notice, {"done/a": b"x\n"}))
 
     def test_a_result_that_is_deeper_than_a_path_can_name(self):
         script = "os.chdir(os.path.dirname(path))\nfor _ in range(50): os.mkdir('d' * 200); os.chdir('d' * 200)\n"
@@ -140,14 +136,14 @@ class Results(AdapterTest):
             (self.folder / "ready").unlink()
 
     def test_a_file_of_mine_does_not_save_the_rest_of_a_rejected_attempt(self):
-        if subprocess.check_output(["stat", "-c", "%W", self.folder]) == b"0\n":
-            self.skipTest("this file system has no creation times")
+        self.need_creation_times()
         script = f'[ -f input ] || {{ mv "$TOP/mine" .; {LITTER}; exec cat input; }}; echo x > a'
         for cap, results in [("1K", {"file/a": b"x\n"}), ("0", {})]:
             (self.folder / "mine").write_bytes(b"mine")
-            time.sleep(0.03)  # In the same tick of the file clock, it wouldn't show as older.
+            wait_for_file_clock()
             self.adapt(["--max-copy", cap, *beside_input(script)], SMALL)
-            self.assertEqual(self.take_kept()[1], {"pipe/mine": b"mine", **results})
+            _, kept = self.take_kept_folder(OLDER)
+            self.assertEqual(files_in(kept), {"pipe/mine": b"mine", **results})
 
 
 unittest.main()

@@ -6,8 +6,6 @@ import signal
 import subprocess
 import time
 import unittest
-from concurrent.futures import ThreadPoolExecutor
-from pathlib import Path
 
 from harness import (
     COMPLAINED, LARGE, LOST, MOVED, POINTS, PROGRAM, SEEKED, SMALL, AdapterTest, python, shell,
@@ -41,10 +39,6 @@ class Seeks(AdapterTest):
         (self.folder / "legend").write_text("land\nsea\n")
         (self.folder / "data").write_bytes(SMALL)
 
-    def build_seeker(self, name="seeker.c"):
-        source = Path(__file__).with_name(name)
-        subprocess.run(["cc", "-O2", "-static", "-o", self.folder / "seeker", source], check=True)
-
     def run_seeker(self, *words, **options):
         return subprocess.run(["./seeker", *words], cwd=self.folder, capture_output=True, **options).stdout
 
@@ -58,23 +52,23 @@ class Seeks(AdapterTest):
                 self.expect(shell(f'./seeker {name} "$1"'), SMALL, self.run_seeker(name, "/dev/stdin", input=SMALL))
 
     def test_each_request_in_the_pipe_and_in_another_file(self):
-        self.build_seeker()
+        self.compile("seeker.c", "seeker")
         self.check_requests(SEEKS, OTHERS)
 
     def test_each_request_of_a_32_bit_program(self):
-        self.build_seeker()
+        self.compile("seeker.c", "seeker")
         if self.run_seeker("32_lseek", "data") != b"1\n":
             self.skipTest("this system has no 32-bit x86 calls")
         self.check_requests(SEEKS_32, OTHERS_32)
 
     def test_each_request_in_a_batch(self):
-        self.build_seeker("queuer.c")
+        self.compile("queuer.c", "seeker")
         if not self.run_seeker("aio_read", "data"):
             self.skipTest("this system has no AIO")
         self.check_requests(["aio_read", "aio_readv"], ["aio_sync"])
 
     def test_each_request_in_a_ring(self):
-        self.build_seeker("queuer.c")
+        self.compile("queuer.c", "seeker")
         if not self.run_seeker("uring_read", "data"):
             self.skipTest("this system has no io_uring")
         self.check_requests(["uring_read", "uring_readv"], ["uring_read_on", "uring_splice_on"])
@@ -161,10 +155,12 @@ if rewind(fd) < 0: os.mkdir('went_on')
         self.expect(python(storm + "rewind(fd)" + calm), SMALL, b"", SEEKED)
 
     def test_many_commands_that_seek_as_their_last_act(self):
-        self.build_seeker()
-        with ThreadPoolExecutor(8) as pool:
-            results = pool.map(lambda _: self.finish(self.start(["./seeker", "rewind", "{}"]), SMALL), range(100))
-        self.assertEqual(set(results), {(0, b"0\n", SEEKED)})
+        def check():
+            adapter = self.start(["./seeker", "rewind", "{}"])
+            self.assertEqual(self.finish(adapter, SMALL), (0, b"0\n", SEEKED))
+
+        self.compile("seeker.c", "seeker")
+        self.check_in_parallel(check, [()] * 100, at_once=8)
 
     def test_a_thread_that_is_killed_before_its_seek_is_looked_at(self):
         script = """

@@ -9,7 +9,6 @@ import socket
 import threading
 import time
 import unittest
-from concurrent.futures import ThreadPoolExecutor
 
 from harness import KILLED, SMALL, AdapterTest, shell
 
@@ -37,7 +36,6 @@ class SlowDeaths(AdapterTest):
         """Starts the adapter. Until the block ends, no process can close the named pipe `brake`, even
         after SIGKILL, since a splice from it to a full socket holds its lock. That stands in for
         freeing a huge file."""
-        folder.mkdir()
         os.mkfifo(folder / "brake")
         (folder / "data").write_bytes(SMALL)
         full, reader = socket.socketpair()
@@ -59,12 +57,12 @@ class SlowDeaths(AdapterTest):
                 holder.join()
 
     def test_a_rejected_attempt_that_takes_seconds_to_die_is_rerun(self):
-        with self.braked(self.folder / "run", shell(f'{RERUN}{VICTIM}; : < "$1"; : < "$1"; exec sleep 300')) as adapter:
+        with self.braked(self.new_folder(), shell(f'{RERUN}{VICTIM}; : < "$1"; : < "$1"; exec sleep 300')) as adapter:
             time.sleep(4)
         self.assertEqual(self.finish(adapter), (0, SMALL, b""))
 
-    def check_waiting(self, number, flags, script, is_interrupted, expected):
-        folder = self.folder / str(number)
+    def check_waiting(self, flags, script, is_interrupted, expected):
+        folder = self.new_folder()
         with self.braked(folder, [*flags, *shell(script)]) as adapter:
             for _ in range(DYING):
                 time.sleep(1)
@@ -86,11 +84,7 @@ class SlowDeaths(AdapterTest):
             ]
             for flags, command in itertools.product(choices, commands)
         ]
-        with ThreadPoolExecutor(len(cases)) as pool:
-            runs = [pool.submit(self.check_waiting, number, *case) for number, case in enumerate(cases)]
-        for case, run in zip(cases, runs):
-            with self.subTest(case=case):
-                run.result()
+        self.check_in_parallel(self.check_waiting, cases, at_once=len(cases))
 
 
 unittest.main()

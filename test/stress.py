@@ -3,14 +3,12 @@
 
 import os
 import random
-import resource
 import subprocess
 import time
 import unittest
 import zipfile
-from concurrent.futures import ThreadPoolExecutor
 
-from harness import LARGE, PATIENCE, SMALL, AdapterTest, python, shell
+from harness import LARGE, PATIENCE, SMALL, AdapterTest, limit_files, peak_memory_kb, python, shell
 
 # Reads `limit` bytes or to the end, at an uneven pace, and prints them.
 UNEVEN_READER = """
@@ -34,12 +32,11 @@ class Stress(AdapterTest):
             sent += adapter.stdin.write(data[sent : sent + rng.randint(1, 150_000)])
             time.sleep(rng.choice([0, 0, 0.001, 0.025]))
         code, output, errors = self.finish(adapter)
-        self.assertTrue((code, output) == (0, data), f"seed {seed}")
-        self.assertEqual(b"rerunning" in errors, limit < len(data), f"seed {seed}")
+        self.assertTrue((code, output) == (0, data))
+        self.assertEqual(b"rerunning" in errors, limit < len(data))
 
     def test_every_byte_arrives_wherever_the_first_attempt_stops(self):
-        with ThreadPoolExecutor(6) as pool:
-            list(pool.map(self.run_unevenly, range(60)))
+        self.check_in_parallel(self.run_unevenly, [(seed,) for seed in range(60)], at_once=6)
 
     def test_memory_does_not_grow_with_the_data(self):
         size = 500_000_000
@@ -48,8 +45,7 @@ class Stress(AdapterTest):
             adapter = self.start(["-q", *shell(script)], stdin=source.stdout)
             source.stdout.close()
             received = len(adapter.stdout.read(1))
-            with open(f"/proc/{adapter.pid}/status") as status:
-                peak_kb = next(int(line.split()[1]) for line in status if line.startswith("VmHWM"))
+            peak_kb = peak_memory_kb(adapter)
             while chunk := adapter.stdout.read(1 << 20):
                 received += len(chunk)
             self.assertEqual((self.finish(adapter), received), ((0, b"", b""), size))
@@ -57,11 +53,8 @@ class Stress(AdapterTest):
             source.wait(PATIENCE)
 
     def test_a_copy_that_cannot_be_saved_stops_everything(self):
-        def limit_files():
-            resource.setrlimit(resource.RLIMIT_FSIZE, (100_000, 100_000))
-
         for script in ["trap '' TERM; wc -c $1 && touch saw_end", '[ -f "$1" ] && touch saw_end']:
-            code, output, errors = self.adapt(shell(script), LARGE, preexec_fn=limit_files)
+            code, output, errors = self.adapt(shell(script), LARGE, preexec_fn=limit_files(100_000))
             self.assertEqual((code, output, self.attempts()), (125, b"", ["pipe"]))
             self.assertIn(b"too large", errors)
             self.assertFalse((self.folder / "saw_end").exists())

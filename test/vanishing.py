@@ -7,7 +7,6 @@ import select
 import shutil
 import tempfile
 import unittest
-from concurrent.futures import ThreadPoolExecutor
 from pathlib import Path
 
 from harness import LARGE, MOVED, PATIENCE, POINTS, AdapterTest, shell
@@ -38,9 +37,8 @@ STAGES = [
 
 
 class Vanishing(AdapterTest):
-    def check_removal(self, number, removal, stage, flags):
-        folder = self.folder / str(number)
-        folder.mkdir()
+    def check_removal(self, removal, stage, flags):
+        folder = self.new_folder()
         start, data, is_all = stage
         (folder / "data").write_bytes(data)
         command = [*flags, *shell(f"IFS=; [ -f $1 ] && exec cat $1; {start}; {removal}; sleep 300")]
@@ -53,12 +51,8 @@ class Vanishing(AdapterTest):
         self.assertTrue(self.finish(adapter) == (0, data, MOVED))
 
     def test_any_way_of_going_at_any_stage(self):
-        cases = list(itertools.product(REMOVALS, STAGES, [[], ["--ignore-seeks"]]))
-        with ThreadPoolExecutor(8) as pool:
-            runs = [pool.submit(self.check_removal, number, *case) for number, case in enumerate(cases)]
-        for (removal, stage, flags), run in zip(cases, runs):
-            with self.subTest(removal=removal, stage=stage[0], flags=flags):
-                run.result()
+        cases = itertools.product(REMOVALS, STAGES, [[], ["--ignore-seeks"]])
+        self.check_in_parallel(self.check_removal, cases, at_once=8)
 
     def test_a_move_to_another_file_system(self):
         if not os.access("/dev/shm", os.W_OK) or os.stat("/dev/shm").st_dev == self.folder.stat().st_dev:

@@ -5,8 +5,6 @@ import itertools
 import platform
 import subprocess
 import unittest
-from concurrent.futures import ThreadPoolExecutor
-from pathlib import Path
 
 from harness import LOST, POINTS, AdapterTest, python, shell
 
@@ -34,19 +32,16 @@ THREADS = [pair for other in ["sleeper", "seeker", "masker"] for pair in ["write
 class Writes(AdapterTest):
     def setUp(self):
         super().setUp()
-        source = Path(__file__).with_name("writer.c")
-        subprocess.run(["cc", "-O2", "-static", "-pthread", "-o", self.folder / "writer", source], check=True)
+        self.compile("writer.c", "writer")
 
     def check_each(self, writes, events, threads, output, flags=()):
-        def run(seed, case):
+        def check(seed, case):
             command = ["sh", "-c", f'cat "$1" > /dev/null; exec ./writer {case} {seed}', "sh", "{}"]
-            return self.finish(self.start(["-q", *flags, *command]), POINTS)
+            adapter = self.start(["-q", *flags, *command])
+            self.assertEqual(self.finish(adapter, POINTS), (0, output, b""))
 
         cases = [" ".join([*write, *rest]) for write, *rest in itertools.product(writes, events, threads)]
-        with ThreadPoolExecutor(6) as pool:
-            for case, result in zip(cases, pool.map(run, itertools.count(), cases)):
-                with self.subTest(case=case):
-                    self.assertEqual(result, (0, output, b""))
+        self.check_in_parallel(check, enumerate(cases), at_once=6)
 
     def test_any_write_is_whole_whatever_ignored_signal_comes(self):
         self.check_each(PLAIN_WRITES + OTHER_WRITES, EVENTS, ["writer"], b"whole\n")
