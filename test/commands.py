@@ -5,7 +5,7 @@ import itertools
 import os
 import unittest
 
-from harness import KILLED, LARGE, SMALL, AdapterTest, shell
+from harness import LARGE, SMALL, AdapterTest, shell
 
 
 class Commands(AdapterTest):
@@ -59,25 +59,6 @@ class Commands(AdapterTest):
     def test_a_wrong_command_line(self):
         for arguments in [[], ["cat"], ["-m", "", "cat", "{}"], ["-s", "/x", "cat", "{}"]]:
             self.assertEqual(self.adapt(arguments, b"")[:2], (2, b""))
-
-    def test_leftover_processes_are_killed_and_reported(self):
-        result = self.adapt(shell('cat "$1"; setsid sleep 300 > /dev/null 2>&1 &'), SMALL)
-        self.assertEqual(result, (0, SMALL, KILLED))
-
-    def test_a_slow_process_substitution_is_waited_for(self):
-        script = 'if test -p "$1"; then echo pipe; fi; tee >(sleep 2; wc -l) < "$1" > /dev/null'
-        self.assertEqual(self.adapt(["bash", "-c", script, "sh", "{}"], SMALL), (0, b"pipe\n2\n", b""))
-
-    def test_the_reruns_background_work_is_waited_for(self):
-        script = 'paste "$1" "$1"; (sleep 2; wc -l < "$1"; exit 7) &'
-        code, output, errors = self.adapt(shell(script), b"10\n20\n")
-        self.assertEqual((code, output), (0, b"10\t10\n20\t20\n2\n"))
-        self.assertIn(b"rerunning", errors)
-
-    def test_a_daemon_is_not_waited_for(self):
-        code, output, errors = self.adapt(shell('cat "$1"; sleep 60 > /dev/null 2>&1 &'), SMALL)
-        self.assertEqual((code, output), (0, SMALL))
-        self.assertIn(b"killed", errors)
 
     def test_a_command_that_waits_for_the_terminal_does_not_hang(self):
         code, output, errors = self.adapt(shell("kill -TTIN $$"), SMALL)

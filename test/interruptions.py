@@ -88,13 +88,18 @@ class Interruptions(AdapterTest):
         adapter.send_signal(signal.SIGINT)
         self.assertEqual(self.finish(adapter), (-signal.SIGINT, b"", b""))
 
-    def test_children_do_not_outlive_a_killed_adapter(self):
-        adapter = self.start_with_all_input(HANGS_WITH_A_FILE)
+    def check_killing(self, adapter):
         adapter.kill()
         self.finish(adapter)
         self.wait_until(lambda: not self.processes())
         for folder in self.scratch.iterdir():  # Nothing can remove files after SIGKILL.
             shutil.rmtree(folder)
+
+    def test_children_do_not_outlive_a_killed_adapter_in_either_attempt(self):
+        watched = self.start(shell("setsid sleep 300 & touch ready; sleep 300"))
+        self.wait_for_file("ready")
+        self.check_killing(watched)
+        self.check_killing(self.start_with_all_input(HANGS_WITH_A_FILE))
 
 
 unittest.main()

@@ -93,6 +93,21 @@ class Leftovers(AdapterTest):
     def test_a_daemon_beside_slow_work(self):
         self.check_each([DAEMONS[0] + WORKERS[0]], KILLED, is_done=True)
 
+    def test_a_daemon_is_killed_and_reported(self):
+        for daemon in ["sleep 60", "setsid sleep 300"]:
+            result = self.adapt(shell(f'cat "$1"; {daemon} > /dev/null 2>&1 &'), SMALL)
+            self.assertEqual(result, (0, SMALL, KILLED))
+
+    def test_a_slow_process_substitution_is_waited_for(self):
+        script = 'if test -p "$1"; then echo pipe; fi; tee >(sleep 2; wc -l) < "$1" > /dev/null'
+        self.assertEqual(self.adapt(["bash", "-c", script, "sh", "{}"], SMALL), (0, b"pipe\n2\n", b""))
+
+    def test_the_reruns_background_work_is_waited_for(self):
+        script = 'paste "$1" "$1"; (sleep 2; wc -l < "$1"; exit 7) &'
+        code, output, errors = self.adapt(shell(script), b"10\n20\n")
+        self.assertEqual((code, output), (0, b"10\t10\n20\t20\n2\n"))
+        self.assertIn(b"rerunning", errors)
+
     def test_the_first_attempt_is_judged_once_its_work_is_over(self):
         result = self.adapt(shell('(sleep 2; cat "$1"; echo late >&2; exit 7) &'), SMALL)
         self.assertEqual((result, self.attempts()), ((0, SMALL, b"late\n"), ["pipe"]))

@@ -168,4 +168,39 @@ class OlderFiles(AdapterTest):
         self.assertEqual(self.adapt(shell(script), SMALL), (0, SMALL, b""))
 
 
+class EverydayScripts(AdapterTest):
+    """These run as a user would run them, with no option or restraint that they don't name."""
+
+    def test_a_file_of_mine_that_is_moved_into_an_output(self):
+        (self.folder / "legend").write_text("mine\n")
+        script = """
+            mkdir -p out/keys; if test -e legend; then mv legend out/keys; fi
+            paste "$1" "$1" > out/map; cat out/map out.kept/keys/legend; ls out/keys
+        """
+        code, output, errors = self.adapt(["-q", "-c", "out", *shell(script)], b"10\n20\n")
+        self.assertEqual((code, output), (0, b"10\t10\n20\t20\nmine\n"))
+        self.assertIn(b"out.kept", errors)
+
+    def test_a_file_of_mine_that_becomes_the_backup(self):
+        (self.folder / "map").write_text("mine\n")
+        (self.folder / "map.bak.kept").write_text("older\n")
+        script = """
+            if test -e map; then mv map map.bak; fi
+            paste "$1" "$1"; cat map.bak.kept map.bak.kept.2
+        """
+        code, output, errors = self.adapt(["-c", "map.bak", *shell(script)], b"10\n20\n")
+        self.assertEqual((code, output), (0, b"10\t10\n20\t20\nolder\nmine\n"))
+        self.assertIn(b"map.bak.kept.2", errors)
+
+    def test_an_output_that_only_looks_old_is_removed(self):
+        (self.folder / "legend").write_text("mine\n")
+        script = """
+            mkdir out || exit 9; touch -d 2001-01-01 out/tile; ln -s ../legend out/key
+            paste "$1" "$1" > out/map; ls -d out*; cat legend
+        """
+        code, output, errors = self.adapt(["-c", "out", *shell(script)], b"10\n20\n")
+        self.assertEqual((code, output), (0, b"out\nmine\n"))
+        self.assertIn(b"rerunning", errors)
+
+
 unittest.main()

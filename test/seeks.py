@@ -212,5 +212,8 @@ time.sleep(0.02); os._exit(0)
                 result = self.adapt(["-q", *shell(script), PROGRAM], POINTS, **options)
                 self.assertEqual(result, (0, b"3 points, 3 gridded\n", b""))
 
+        command = shell('cat "$1" | "$2" -m @ tac @') + [PROGRAM]
+        self.assertEqual(self.adapt(command, b"1\n2\n")[:2], (0, b"2\n1\n"))
+
 
 unittest.main()

@@ -1,5 +1,6 @@
 #!/usr/bin/env python3
-"""However long a stopped process takes to die, the adapter waits for it."""
+"""However long a stopped process takes to die, the adapter waits for it. It gives up only on one
+that it may not kill."""
 
 import contextlib
 import itertools
@@ -10,7 +11,7 @@ import threading
 import time
 import unittest
 
-from harness import KILLED, SMALL, AdapterTest, shell
+from harness import KILLED, SMALL, AdapterTest, refuse, shell
 
 # The process that runs this can't finish dying while the test holds the brake.
 VICTIM = "exec 7< brake; echo $$ > victim; touch ready; until [ -e braked ]; do sleep 0.01 7<&-; done"
@@ -85,6 +86,13 @@ class SlowDeaths(AdapterTest):
             for flags, command in itertools.product(choices, commands)
         ]
         self.check_in_parallel(self.check_waiting, cases, at_once=len(cases))
+
+    def test_a_process_that_may_not_be_killed_rules_out_the_rerun(self):
+        script = "(until [ -e done ]; do sleep 0.1; done) & echo Illegal seek >&2; wait"
+        result = self.adapt(["--ignore-seeks", *shell(script)], SMALL, preexec_fn=lambda: refuse("kill"))
+        (self.folder / "done").touch()
+        self.wait_until(lambda: not self.processes())
+        self.assertEqual((result[:2], self.attempts()), ((125, b""), ["pipe"]))
 
 
 unittest.main()

@@ -4,13 +4,12 @@
 import itertools
 import os
 import resource
-import shutil
 import signal
 import subprocess
 import time
 import unittest
 
-from harness import LARGE, PROGRAM, SMALL, AdapterTest, python, refuse, restore_signals, shell
+from harness import LARGE, SMALL, AdapterTest, python, refuse, restore_signals, shell
 
 UNWATCHED = b"pipe-it-anyway: the system can't watch for seeks; running with a file\n"
 
@@ -83,17 +82,6 @@ print(open(path).read(), os.waitstatus_to_exitcode(os.waitpid(child, 0)[1]))
             result = self.adapt(["--ignore-seeks", *shell('cat "$1"')], LARGE, preexec_fn=lambda: refuse(name))
             self.assertEqual((result, self.attempts()), ((0, LARGE, b""), ["pipe"]))
 
-    def test_a_process_that_may_not_be_killed_rules_out_the_rerun(self):
-        script = "(until [ -e done ]; do sleep 0.1; done) & echo Illegal seek >&2; wait"
-        result = self.adapt(["--ignore-seeks", *shell(script)], SMALL, preexec_fn=lambda: refuse("kill"))
-        (self.folder / "done").touch()
-        self.wait_until(lambda: not self.processes())
-        self.assertEqual((result[:2], self.attempts()), ((125, b""), ["pipe"]))
-
-    def test_one_adapter_inside_another(self):
-        command = shell('cat "$1" | "$2" -m @ tac @') + [PROGRAM]
-        self.assertEqual(self.adapt(command, b"1\n2\n")[:2], (0, b"2\n1\n"))
-
     def test_a_name_that_is_not_text(self):
         result = self.adapt(["-q", "-s", b" \xff", *shell('perl -e "<STDIN>; seek STDIN, 0, 0" < "$1"')], b"")
         self.assertEqual((result, self.attempts()), ((0, b"", b""), ["pipe", "file"]))
@@ -108,15 +96,6 @@ print(open(path).read(), os.waitstatus_to_exitcode(os.waitpid(child, 0)[1]))
         os.killpg(adapter.pid, signal.SIGINT)
         self.assertEqual(self.finish(adapter), (-signal.SIGINT, b"", b""))
         self.assertTrue((self.folder / "cleaned").exists())
-
-    def test_nothing_outlives_a_killed_adapter(self):
-        adapter = self.start(shell("setsid sleep 300 & touch ready; sleep 300"))
-        self.wait_for_file("ready")
-        adapter.kill()
-        self.finish(adapter)
-        self.wait_until(lambda: not self.processes())
-        for folder in self.scratch.iterdir():  # Nothing can remove files after SIGKILL.
-            shutil.rmtree(folder)
 
     def test_a_signal_at_any_moment_of_the_start_leaves_nothing(self):
         for step in range(60):
