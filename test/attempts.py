@@ -8,8 +8,8 @@ import time
 import unittest
 
 from harness import (
-    COMPLAINED, EARLY, LARGE, MOVED, REOPENED, SMALL, WANTS_TO_WRITE, AdapterTest, has_fanotify,
-    python, shell,
+    COMPLAINED, EARLY, LARGE, MOVED, POINTS, REOPENED, SMALL, WANTS_TO_WRITE, AdapterTest,
+    has_fanotify, python, shell,
 )
 
 
@@ -62,6 +62,13 @@ class Attempts(AdapterTest):
 
     def test_a_rerun_that_fails_is_final(self):
         self.expect(shell("echo usage; exit 64"), SMALL, b"usage\n", EARLY, code=64)
+
+    def test_a_rerun_that_fails_outweighs_a_first_attempt_that_succeeded(self):
+        script = 'head -c 3 "$1"; test -p "$1" || exit 5'
+        self.expect(shell(script), POINTS, b"10\n", EARLY, code=5)
+
+    def test_a_command_that_never_opens_an_empty_input(self):
+        self.expect(shell('if test -f "$1"; then echo file; fi'), b"", b"file\n", EARLY)
 
     def test_a_complaint_stops_a_command_that_would_go_on(self):
         script = """

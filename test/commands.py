@@ -5,7 +5,7 @@ import itertools
 import os
 import unittest
 
-from harness import LARGE, SMALL, AdapterTest, shell
+from harness import LARGE, POINTS, SMALL, AdapterTest, shell
 
 
 class Commands(AdapterTest):
@@ -20,6 +20,11 @@ class Commands(AdapterTest):
     def test_the_name_has_the_suffix(self):
         result = self.adapt(["--suffix", ".tif", *shell('basename "$1"; cat "$1"')], SMALL)
         self.assertEqual(result, (0, b"input.tif\n" + SMALL, b""))
+
+    def test_another_marker_leaves_braces_alone(self):
+        script = 'echo "${1%%:*} ${1##*/} $2"; cat "${1#NETCDF:}"'
+        result = self.adapt(["-m", "@", "-s", ".tif", "sh", "-c", script, "sh", "NETCDF:@", "{}"], POINTS)
+        self.assertEqual(result, (0, b"NETCDF input.tif {}\n" + POINTS, b""))
 
     def test_the_name_works_from_another_folder(self):
         relative = {**os.environ, "TMPDIR": "scratch"}

@@ -5,7 +5,7 @@ import itertools
 import shutil
 import unittest
 
-from harness import LARGE, MOVED, SMALL, AdapterTest, obey_permissions, shell
+from harness import LARGE, MOVED, POINTS, SMALL, AdapterTest, obey_permissions, shell
 
 # Each of these keeps its input as $OUT/input.
 KEEPS = [
@@ -65,6 +65,10 @@ class Names(AdapterTest):
 
     def test_an_input_that_is_left_in_place_is_streamed(self):
         self.check_each(LEAVES, b"", ["pipe"])
+
+    def test_so_is_one_that_is_read_through_a_symbolic_link(self):
+        script = 'chmod 600 "$1"; ln -s "$1" link; cat link; kill -9 $$'
+        self.expect(shell(script), POINTS, POINTS, code=137)
 
     def test_another_reason_comes_first(self):
         for script, reason in [

@@ -4,7 +4,7 @@
 import itertools
 import unittest
 
-from harness import NEEDS_A_FILE, SMALL, AdapterTest, shell
+from harness import NEEDS_A_FILE, POINTS, REOPENED, SMALL, AdapterTest, shell
 
 
 class Outputs(AdapterTest):
@@ -33,7 +33,9 @@ class Outputs(AdapterTest):
                 self.assertEqual(self.text_of("old/map"), "mine")
 
     def test_an_output_in_a_missing_folder_is_refused(self):
-        self.assertEqual(self.adapt(["-c", "out/map", *shell("mkdir out")], b"")[:2], (2, b""))
+        code, output, errors = self.adapt(["-c", "out/map", *shell("mkdir out")], b"")
+        self.assertEqual((code, output), (2, b""))
+        self.assertIn(b"no folder", errors)
         self.assertFalse((self.folder / "attempts").exists())
 
     def test_a_path_that_is_led_into_another_folder(self):
@@ -58,6 +60,11 @@ class Outputs(AdapterTest):
         self.run_quietly(["-c", "old", "-c", "old/map", "-c", "dangling"], ":" + NEEDS_A_FILE)
         self.assertEqual(self.text_of("old/map"), "mine")
         self.assertTrue((self.folder / "dangling").is_symlink())
+
+    def test_what_was_already_there_keeps_both_attempts_additions(self):
+        (self.folder / "log").write_text("mine\n")
+        script = 'echo a >> log; echo b >> map; paste "$1" "$1" > /dev/null; cat log map'
+        self.expect(["-c", "log", "-c", "map", *shell(script)], POINTS, b"mine\na\na\nb\n", REOPENED)
 
     def test_a_slash_does_not_make_a_taken_name_look_free(self):
         (self.folder / "map").write_text("mine")
