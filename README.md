@@ -1,247 +1,177 @@
 # Pipe It Anyway
 
-Lets a command that insists on a filename read piped data, on Linux. It offers the data through a
-named pipe, keeps a copy on disk and holds back the command's output. If streaming fails, it stops
-the command and reruns it with an ordinary temporary file.
+Some commands insist on a file name. Pipe It Anyway is an adapter for Linux that lets them read your
+piped data. Build it with `stet release -o out/pipe-it-anyway`, and then write `{}` where the file
+name goes:
 
-## Running it
+    $ seq 3 | out/pipe-it-anyway sort -r {}
+    3
+    2
+    1
+    $ seq 3 | out/pipe-it-anyway paste -d , {} {}
+    pipe-it-anyway: the command opened the pipe again; rerunning with a file
+    1,1
+    2,2
+    3,3
+
+The *first attempt* gives the command a named pipe, while the adapter keeps a copy of the data and
+holds back the output. That was enough for `sort`. But `paste` opened its input twice, so the adapter
+stopped it and *reran* it with the copy, an ordinary file. You only see the output of the attempt
+that's accepted.
+
 Building needs a C compiler. Keep the folder `out/pipe-it-anyway.foreign` beside the program.
+`$TMPDIR` needs room for the copy and the held output.
 
-    stet release -o out/pipe-it-anyway
+## Options
+Options go before the command.
 
-Write `{}` where the file name goes. The first of these streams, and the others are rerun.
-
-    seq 3 | out/pipe-it-anyway sort -r {}
-    seq 3 | out/pipe-it-anyway paste {} {}
-    seq 3 | out/pipe-it-anyway --suffix .xyz stat -c '%s bytes' {}
-
-| Option, before the command | What it does |
+| Option | What it does |
 |-|-|
-| `-s`, `--suffix TEXT` | Ends the file name with this, for tools that go by an extension such as `.tif` |
-| `-m`, `--marker TEXT` | Uses this in place of `{}`. A marker can be part of a word, as in `NETCDF:{}:z` |
-| `-c`, `--creates PATH` | Names a file or folder that the command makes. It's removed before a rerun, unless it existed before the first attempt or has to be set aside (below). Repeat it for several. Other files are left as they are |
-| `--max-copy SIZE` | Caps the copy on disk, as described below. Without it there's no cap |
-| `-f`, `--file` | Skips the pipe. The whole input is collected, and the command is run once, with a file. There's no notice, and `--creates` removes nothing |
-| `--ignore-seeks` | Doesn't watch for seeks, which saves all of the costs below. The other evidence still counts. `--file` wins over it |
-| `-q`, `--quiet` | Doesn't say why the command is rerun, or is run only with a file |
+| `-s`, `--suffix TEXT` | Ends the file name with this, for tools that go by an extension such as `.tif`. |
+| `-m`, `--marker TEXT` | Uses this in place of `{}`. A marker can be part of a word, as in `NETCDF:{}:z`. |
+| `-c`, `--creates PATH` | Names a file or folder that the command makes, to be removed before a rerun. You can repeat it. |
+| `-f`, `--file` | Skips the pipe, and runs the command once with a file. `--creates` is then ignored. |
+| `--max-copy SIZE` | Caps the copy. SIZE is a whole number of bytes, which may end in `K`, `M`, `G` or `T`. |
+| `--ignore-seeks` | Doesn't watch for seeks. The other reasons for a rerun still count. |
+| `-q`, `--quiet` | Doesn't say why the command is given a file. |
 
 The exit code is the accepted attempt's, or 128 plus the signal that killed it. The adapter's own
-are 2 for a wrong command line, 126 or 127 if the command can't be started, and 125 for any other
-failure. `$TMPDIR` needs room for the input, or as much as `--max-copy` allows, and for the held
-output. If it can't hold a named pipe, as on exFAT, the command is run once, with a file. The notice
-then ends "running with a file".
+codes are 2 for a wrong command line, 126 or 127 if the command can't be started, and 125 for any
+other failure.
+
+## Ways to lose data
+- **The command may run twice.** Anything else that it does, such as an upload, may happen twice,
+  and the first time with the wrong data. Name its outputs with `--creates`, or the rerun finds what
+  the first attempt left. An output that existed before is never removed, so it keeps both attempts'
+  additions.
+- **`--creates` removes all that's new at its path.** That includes another run's output in a shared
+  folder, and a file of yours that was moved there and then rewritten, as by `sed -i`. If the path
+  holds anything older than the command, it's renamed to `PATH.kept` instead, and the adapter says so.
+  A file that was moved there counts as new if it came from another file system, or if the disk
+  records no creation times.
+- **An edit in place is lost** without a notice, as with `sed -i s/a/b/ {}`. A result that the accepted
+  attempt writes *beside* its input is kept, as with `gzip {}`: the temporary folder is renamed to
+  `FOLDER.kept`, and the adapter says where. The same happens if the command moves a file of yours
+  into that folder.
+- **Some tools silently answer differently for a pipe,** and they're believed. They may only ask for
+  its size, ignore a failed `mmap`, or pad short reads as `dd conv=sync` does. Use `--file` for them.
+- **The first attempt's output is a pipe,** even after `> file`. A tool that seeks in its output needs
+  `--file`.
+- **A copy of the pipe holds no data.** A command that copies its input with `cp -r` or `cp -a` keeps
+  an empty named pipe, or hangs on it. Use `--file`.
+- **Your input can't be read again.** Damage to the copy isn't survived, as when a script empties
+  `$TMPDIR`. An input that's over `--max-copy` is lost if the command needs a file. And if the program
+  that feeds the adapter dies by itself, what it sent looks like the whole.
 
 ## When it reruns
-There's no timeout. The command is rerun, once, if it:
+There's no timeout, so a slow command is left alone. The command is rerun, once, if it:
 - ends without having read every byte, whatever its exit code,
-- tries to seek in the pipe, even if it keeps quiet about it,
-- complains about seeking on standard error, as in "Illegal seek",
-- opens the pipe a second time under any name, where it would stall or get the middle of the data,
-- opens the pipe for writing, or
-- moves, deletes or replaces its input, or makes a hard link to it, since what it kept would be an
-  empty pipe.
+- tries to seek in the pipe or read it at an offset, even if it would have coped,
+- complains in English about seeking on standard error, as in "Illegal seek",
+- opens the pipe a second time under any name, or opens it for writing, or
+- moves, deletes, replaces or hard-links its input, even if it undoes that.
 
-Every move of the input or of its folder counts, and so does every hard link, even one that's undone,
-since a second open through it can't be counted. A symbolic link doesn't, and nor does changing the
-input's mode or times. Once the input is gone from its name, the command is stopped without waiting
-for it to end.
+It's also rerun if the system loses track of what it did. If the pipe can't be made, as on exFAT, or
+can't be watched, as under `strace -f` or inside another adapter's first attempt, the command is run
+just once. The notice then ends "running with a file".
 
-The command may run twice, so anything else that it does, such as an upload, may happen twice, and
-the first time with the wrong data. Name its outputs with `--creates`, or the rerun finds what the
-first attempt left. Without that, `ln {} out` fails in the rerun because `out` exists, and
-`cp -a {} out` makes `out` a named pipe, which the rerun hangs on.
+Seeks are watched with ptrace and seccomp, which takes Linux 5.3. So **the first attempt can't gain
+privileges, as with `sudo`, and can't be debugged.** Reading and writing are about as fast as ever,
+but each process that the command starts takes about 0.4 ms more, and each seek in its own files
+about 23 microseconds. `--ignore-seeks` avoids all of that.
 
-If a `--creates` path is or holds anything that was created before the first attempt, such as a file
-of yours that the command moved there, it isn't removed. The whole of it is renamed to `PATH.kept`,
-or to the first free one of `PATH.kept.2`, `PATH.kept.3` and so on. The adapter says so even with
-`--quiet`. If it can't be renamed, it's left where it is, and the exit code is 125.
+## Inputs that are too large to copy
+    $ seq 1000000 | out/pipe-it-anyway --max-copy 1M grep -c 999 {}
+    3700
 
-## Results beside the input
-    seq 3 | out/pipe-it-anyway gzip {}
+Once the input passes the cap, the copy is emptied. A command that streams still gets all of the
+data. If the command needs a file, you get the reason, no output and exit code 125. **Its own error
+isn't shown,** so a mistyped option looks like a problem with the cap. The held output doesn't count
+toward the cap.
 
-If the accepted attempt leaves a nonempty ordinary file beside its input, or in a folder there, the
-temporary folder is set aside as `FOLDER.kept`. The adapter says where, even with `--quiet`, and the
-exit code is still the command's. It's also set aside if either attempt moved a file of yours into
-it, unless that file has a second hard link.
+A tool that can stream may still be rejected, and so fail over the cap. `bzip2` opens its file twice.
+`tar` fails at random, since it may leave its padding unread, but `tar -B` worked in 30 of 30 runs.
+If your tool only tries a seek and copes without it, use `--ignore-seeks`.
 
-The pipe, the copy under any name there, a new file under the input's own name, and what a rejected
-or interrupted attempt made there don't count, and are removed. So **an edit in place is lost,** as
-with `sed -i s/a/b/ {}`, and there's no notice. Have the command print the edited file, or copy it
-somewhere else.
-
-## Capping the copy
-    seq 1000000 | out/pipe-it-anyway --max-copy 1M grep -c 999 {}
-
-SIZE is a whole number of bytes, and may be 0. It may end in `K`, `M`, `G` or `T`, in either case,
-which are powers of 1024. Anything else, such as `1.5G`, `2GB` or a size of 2^63 bytes or more, is a
-wrong command line. The held output doesn't count toward SIZE, so choose less than the disk has free.
-
-An input of SIZE bytes or fewer is handled as usual. For a larger one the copy is emptied, and
-nothing more is kept anywhere. A command that streams still gets all of it, with no notice. On the
-machine below, 40 GB went through `wc -c` in 31 s with a cap of 2G.
-
-**A larger input can't be given to the command as a file, and can't be read again.** So if the
-command would be rerun, or run only with a file, as with `--file`, the adapter says that the input is
-larger than `--max-copy` and exits with 125. The first attempt's output is dropped, its `--creates`
-paths are cleared as for a rerun, and the rest of the input isn't read. If your tool only tries a
-seek and copes without it, `--ignore-seeks` lets it stream.
-
-## Watching for seeks
-A seek is any request to set the position in the pipe, or to read it at an offset, by any process or
-thread that the command started. The command is stopped right there, even if it would have coped, as
-`tac` would. Asking for the position isn't a seek, and seeks in other files don't count. If the
-adapter can't tell what a seek was aimed at, as in a process that /proc hides, it reruns the command
-and says that the system lost track.
-
-The first attempt is watched with ptrace and seccomp, which takes Linux 5.3. If the system refuses,
-as it does inside another adapter's first attempt or under `strace -f`, the command is run once,
-with a file. The rerun is never watched. Watching has these costs:
-- **The first attempt can't gain privileges, as with `sudo`, and can't be debugged.**
-- A signal that the command ignores, such as SIGCHLD, can interrupt an `epoll_wait`, as it does
-  under a debugger. The same goes for `sigtimedwait`, a wait on a socket that has a time limit, and a
-  long read of `/dev/urandom` or with `MSG_WAITALL`. That only matters to a tool that doesn't check.
-- If such a signal interrupts a `write`, `writev` or plain `send` on x86-64, the adapter makes it
-  whole. For any other write, such as `sendfile`, it reruns the command and says that the system lost
-  track. A child's ending isn't evidence by itself.
-- Each seek in the command's own files takes about 23 microseconds more, and each process that it
-  starts about 0.4 ms, with 20 microseconds more for each thread of a parent that has several.
-  Reading, writing and asking for the position are about as fast as ever.
-
-| Measured on a virtual machine with 4 cores | `--ignore-seeks` | Watched |
-|-|-:|-:|
-| `cat` of three lines | 0.056 s | 0.060 s |
-| `wc -l` of 2 GB | 2.5 s | 2.6 s |
-| `sort` of 3 million lines | 1.7 s | 1.7 s |
-| A shell loop that runs 2,000 programs | 2.3 s | 3.0 s |
-| 100,000 seeks in the command's own file, each with a small read | 0.11 s | 2.5 s |
-
-## Background work
-As in a shell pipeline, each attempt lasts while any process that the command started still has its
-standard output or standard error open. There's no time limit, so **a daemon that keeps either stream
-is waited for.** Evidence or an interruption still stops them all at once. What has let go of both
-streams then gets one more second, and is killed with a warning. The exit code is the command's own.
+## Other limits
+- A command that waits for its input to have a size hangs, since a pipe has none.
+- As in a shell pipeline, a daemon that keeps the command's output or error stream is waited for.
+  One that has let go of both gets a second, and is then killed with a warning.
+- Ctrl-C stops the command and removes the temporary folder, but leaves its `--creates` paths.
+- Under nohup, only the adapter ignores SIGHUP, and not the command.
+- A script with no `#!` line gets exit code 126, though a shell would run it.
 
 ## What's proved, and what's only tested
-The numbers are those of the rules in NOTES.md. Each item says what's proved, and then what's only
-tested. Three gaps apply to them all:
-- The proofs are about what the adapter decides from what the system reports. That it watches the
-  right things, and that the reports match what the command did, is only tested. See "What it can't
-  see" below.
-- That a run gets to a result is only tested. The proofs allow a hang, an error or a panic.
-- That the options reach the proved code as you typed them is only tested.
+The numbers are those of the rules in NOTES.md. The proofs are about what the adapter decides from
+what the system reports, and they assume that the five small C files behave. It's only tested that the
+reports match what the command did, that your options reach the proved code, and that a run ends
+without a hang, an error or a panic.
 
-1. **Every byte.** While the input is within the cap, all that's read is added to the copy, unless a
-   read or a write fails. The rerun starts only once the input has ended and the copy is closed. The
-   pipe gets the input in order, and the adapter marks its end only when all of it has been sent. The
-   input's end counts only if no signal is found then, since Ctrl-C ends the feeder too. Only tested:
-   that a failed write ends the run, that the command is given the file's name, and that after a
-   failure it's stopped before the pipe closes.
-2. **Only the accepted attempt.** No output is passed on during the first attempt. If it's accepted,
-   the whole of its output and errors and its exit code are kept. If it's rejected, they're dropped,
-   and the rerun's exit code is kept. You get what was kept, unless a signal or an error comes first
-   or the output can't be written. Only tested: that each stream goes to the right place.
-3. **A part isn't believed.** The first attempt is accepted only if the adapter counted one open of
-   the pipe, and as many bytes taken from it as the whole input has. Only tested: that the count of
-   opens is right unless 8 applies.
-4. **A rerun takes evidence.** The command is started at most twice. The first attempt is rejected
-   only if the adapter found one of the things under "When it reruns", lost track, or couldn't make
-   or watch the pipe, and that's the reason it gives. So no timeout causes a rerun. Only tested: that
-   a complaint or a stall is noticed while the command runs, and that a slow command isn't given up
-   with an error. That test pauses for 22 s in each stage, or for `$PAUSE` seconds.
-5. **One attempt at a time.** Before a rerun, or the removal of an output, the first attempt has been
-   rejected, and has ended or been stopped. With `--file` there's no first attempt, and no output is
-   removed. Only tested: that stopping a command ends all of its processes.
-6. **Nothing is left.** Whether the run succeeds or fails, the command has ended or been told to
-   stop, and the adapter tries to remove the temporary folder or set it aside. A panic would leave
-   the folder. Only tested: that the cleanup works, even on read-only folders, that a folder that's
-   set aside has no pipe or copy, and the cleanup after a signal.
-7. **Only new outputs are removed.** Apart from its temporary folder, the adapter removes or sets
-   aside a path only after rejecting the first attempt, and before any rerun. `--creates` must have
-   named it, the name must have been free before the command started, and its folder must still be
-   the same one. Only tested: that new outputs do get removed, and that no link is followed.
-8. **A moved input isn't believed.** The first attempt is accepted only if, once it has ended, the
-   pipe is found where the adapter put it, with no new hard link. Nor is it accepted if the system
-   reported a move, or more uses of the pipe than of its own names. Only tested: that a link or a move
-   that was undone shows in that way, that moving the pipe's folder is noticed even if a symbolic link
-   takes its place, and that a running command is stopped once its input is gone.
-9. **Nothing older is deleted.** An output is removed only if a search of it found nothing that was
-   created before the command started, and is set aside only if it found something. Setting aside
-   overwrites nothing. Only tested: that the search reaches every file, that the starting time falls
-   between your files and the command's, the new name and its notice, and that the temporary folder
-   gets the same care.
-10. **Slow work isn't killed.** There's no time limit on what a command leaves running. It's killed
-    as a leftover only once the command is seen to have ended, and no process is seen to have its
-    output or error stream. Only tested: the one more second, and that a daemon does get killed.
-11. **A seek isn't believed.** Without `--ignore-seeks`, the first attempt is accepted only if it was
-    watched until its last thread ended, and each seek that was seen was found not to be in the pipe.
-    On x86-64, every `pread` and `preadv` counts as a seek, and so does every `lseek` but the one
-    that asks for the position. Only tested: the other ways to seek, including AIO and io_uring, and
-    that the process that does the watching gets its finding to the adapter unchanged. Nothing has
-    been run on Arm.
-12. **Nothing else is taken for a seek.** A call is taken for a seek in the pipe only if it was found
-    to be aimed at the pipe. A seek that's found to be in another file is let through, and on x86-64
-    so is an `lseek` that asks for the position. Only tested: the same as for 11, and that watching
-    doesn't change the results of the command's other seeks.
-13. **The copy stays within the cap.** There's one copy, and it never grows beyond the cap. It's
-    emptied only once the input has passed the cap. SIZE is accepted if and only if it has the form
-    above and is below 2^63, and then means that many bytes. Only tested: that the copy does get
-    emptied, and that the rest isn't kept in memory or among the held output.
-14. **The cap doesn't affect an accepted first attempt.** What 1 says of the pipe, and all of 2 to 4,
-    hold whatever the cap. You get the cap's error only if the input is larger and a file is needed:
-    the first attempt was rejected, the pipe couldn't be made or watched, or you gave `--file`. **A
-    tool that can stream may still be rejected,** and so fail over the cap, as `bzip2` does and `tar`
-    does on some runs. Only tested: that real commands give the same result under each cap.
-15. **A file over the cap is refused.** The command is never given a file that the cap has cut short,
-    and by 2 the rejected attempt's output is dropped. Only tested: the message and the exit code.
-16. **A result isn't deleted without a word.** After an accepted attempt, the adapter removes the
-    temporary folder only if its search found no result. Otherwise it tries to set it aside, and
-    prints a notice either way. Only tested: that the search finds every result, and that nothing but
-    the input is taken out before it.
-17. **A slow death doesn't cost the rerun.** Stopping a command fails only if the system refuses to
-    signal one of its processes. Only tested: that they've all died by the time that the adapter goes
-    on. That test keeps one from dying for 14 s.
-18. **Watching leaves no write short.** A watched attempt is accepted only if the tracer could
-    resume each short write that it took up. On x86-64, a `write` counts as short just if it wrote
-    only a part or failed as interrupted, and the rest starts at exactly the next byte. Only tested:
-    that the tracer takes up every write that watching interrupts, the other ways to write,
-    and the count that the command is given in the end.
+1. **Every byte.** It's proved that the pipe gets the input in order, and that the adapter marks its
+   end only after all of it. Within the cap, all that's read is added to the copy unless a read or a
+   write fails, and the rerun waits for the end. An end that comes with a signal doesn't count. It's
+   only tested that a failed write ends the run, that the command is then stopped before the pipe
+   closes, and that it's given the right file name.
+2. **Only the accepted attempt.** It's proved that an accepted first attempt's whole output and exit
+   code are passed on, unless a signal or an error comes first, and that a rejected one's never are.
+   It's only tested that each stream goes to the right place.
+3. **What isn't believed.** It's proved that a first attempt is accepted only if one open and every
+   byte were counted, no move was reported, and the pipe is found in place with no new link. Without
+   `--ignore-seeks`, it must also have been watched to its end, with no seek seen in the pipe and no
+   write found to be left short. Which `lseek`, `pread` and `preadv` calls are seeks, and where a
+   short `write` goes on, are proved for x86-64. The other ways to seek and write are only tested, as
+   is the tracer's report reaching the adapter. So is noticing every open, move and short write.
+4. **A rerun takes evidence.** It's proved that the command starts at most twice, and is rejected
+   only for a reason under "When it reruns". Time passing is never one, nor is a seek that's found to
+   be in another file, nor asking for the position on x86-64. It's only tested that evidence stops a
+   command promptly, that the notice has the right words, that a slow command isn't given up with an
+   error, and that watching doesn't change the results of the command's own seeks and writes.
+5. **One attempt at a time.** It's proved that the first attempt has ended or been stopped before a
+   rerun, and that stopping it fails only if the system refuses a signal. It's only tested that all of
+   its processes have died by then.
+6. **Nothing is left.** It's proved that on success or failure the command has ended or been told to
+   stop, and the adapter tries to remove the temporary folder or set it aside. It's only tested that
+   the cleanup works, and that it happens after a signal.
+7. **Only new outputs are removed.** It's proved that an output is removed only between giving up the
+   pipe and any rerun, only if `--creates` named it and its name was free, and only if a search of it
+   found nothing older. Setting one aside overwrites nothing. It's only tested that the search reaches
+   every file, follows no link and tells old from new, and that new outputs do get removed.
+8. **A result isn't deleted without a word.** It's proved that after an accepted attempt the temporary
+   folder is removed only if a search found no result, and that otherwise you get a notice. It's only
+   tested that the search finds every result, and that only the input is taken out before it.
+9. **Slow work isn't killed.** It's proved that a leftover is killed only once the command is seen to
+   have ended, and no process is seen to have its streams. It's only tested that a daemon does get
+   killed, after its one more second.
+10. **The cap.** It's proved that SIZE is read correctly, that the copy never grows beyond it, and
+    that no command is given a file that the cap has cut short. You get the cap's error only if the
+    input is larger and a file is needed. It's only tested that the copy is emptied, that the rest
+    isn't kept in memory, and that real commands stream as before. So are the message and exit code.
 
-The scripts in test/ run real commands for what's only tested. They need Python 3, Perl and a C
-compiler that can link statically, and most of endings.py is skipped without strace. The proofs
-assume that the five C files, which call inotify, fanotify, statx, raise and ptrace, behave.
+`stet prove` checks the proofs, and `stet test --scripts` runs the tests. The scripts in test/ need
+Python 3, Perl and a C compiler that can link statically, and one skips most of its tests without
+strace. Nothing has been run on Arm.
 
-## What it can't see
-- A command that reads everything once, but silently answers differently for a pipe, is believed.
-  That includes one that only asks for the pipe's size, kind or position, ignores a failed `mmap`,
-  or pads short reads as `dd conv=sync` does. **Use `--file` for such a tool.**
-- A seek is missed if it's made by a process that the command didn't start, such as a server that
-  it passed the pipe to, or by one that escaped the tracer through `clone3`. So is one whose
-  descriptor or ring another thread changes in that instant, or one by a process that /proc hides
-  and that's killed in that instant.
-- A write that was cut short is missed if, in the instant that a child ends, one thread of its parent
-  wakes and starts the write, and another wakes and changes which signals it blocks. So is one that
-  another thread interrupts by sending their own process a SIGPIPE or SIGXFSZ that it ignores.
-- A copy of the pipe itself, as by `cp -r` or `cp -a`, isn't seen. **A command that makes one and
-  then reads it may hang** until you interrupt it, so use `--file`. One that reads its input and then
-  keeps it that way has an empty named pipe.
-- A file of yours that's moved to a `--creates` path is removed if the file system records no
-  creation times, or if the move crossed file systems or an overlay's layers, which makes a new file.
-  A network disk whose clock is ahead makes recent files look new too.
-- The same goes for a file that's moved into the temporary folder. That's also removed if it was made
-  in the same few milliseconds as the folder, or if the folder can't be searched or renamed.
-  If it can't be renamed, a result is lost too, and the adapter says so.
-- If the program that feeds the adapter dies by itself, what it sent looks like the whole input.
-- Complaints are only recognized in English.
-- Two opens in the same microsecond, whose closes coincide too, can be counted as one. That takes
-  two threads of one process, or else a system without fanotify, such as a default Docker container.
-- Without fanotify, or before Linux 5.9, a second open is also missed if it's through the adapter's
-  own name for the pipe, or through a hard link that's made and removed just after changes to the
-  input's mode or times. Such a link may be missed on any system if nothing opens it.
-- A command that opens the pipe to both read and write, and writes while it's full, is found through
-  /proc. If it's hidden there, as under sudo, it hangs until you interrupt it.
-- In the rerun, who has the output is found through /proc too. A leftover whose descriptors are
-  hidden there is waited for, even if it's a daemon. If `hidepid` hides the whole process, it's killed.
-- A signal is missed if it comes in the few microseconds after the cleanup when the adapter stops
-  catching signals. The adapter then passes on the command's whole result as usual.
-- After SIGKILL, or a fatal signal that NOTES.md doesn't list, such as SIGALRM, the temporary folder
-  stays. The children still die, but a command that's streaming may first see its data end early.
+## Rare gaps and races
+These are exceptions to the rules in NOTES.md.
+- **Signals.** SIGKILL leaves the temporary folder, and so does a fatal signal that NOTES.md doesn't
+  list. The children still die, but may first see their data end early. A signal in the few
+  microseconds after the cleanup is missed, and you get the whole result as usual.
+- **Hidden processes.** If /proc hides a process, as under sudo, it hangs when it has the pipe open to
+  read and write, and writes while that's full. In the rerun it's waited for even if it's a daemon, or
+  killed as a leftover if `hidepid` hides all of it.
+- **Ages.** A file of yours counts as new if it was moved across an overlay's layers, or is recent and
+  on a network disk whose clock is ahead. In the temporary folder it's lost wherever it counts as new,
+  or if it was made in the same few milliseconds as that folder, or the folder can't be searched or
+  renamed. If it can't be renamed, a result is lost too, and the adapter says so.
+- **Second opens.** Two in the same microsecond may be counted as one, if they're by one process or
+  there's no fanotify, as in a default Docker container. Without fanotify or before Linux 5.9, one is
+  also missed through the adapter's own name for the pipe, or through a brief hard link just after a
+  change of mode or times. Such a link may be missed anywhere if nothing opens it.
+- **Seeks.** One is missed if it's made by a process that the command didn't start, or that escaped
+  through `clone3`. So it is if, in that instant, another thread changes its descriptor or ring, or a
+  hidden process that makes it is killed.
+- **Interrupted calls.** As under a debugger, a signal that the command ignores can interrupt
+  `epoll_wait`, `sigtimedwait`, a socket's timed wait, or a long read of `/dev/urandom` or with
+  `MSG_WAITALL`. An interrupted write is finished or causes a rerun. But one is missed if another thread
+  sends their own process an ignored SIGPIPE or SIGXFSZ, or if, just as a child ends, one thread wakes
+  to write and another changes which signals it blocks.
